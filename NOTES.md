@@ -1,0 +1,18 @@
+# Notes
+
+## Open questions
+SPEC.md leaves these open. Each says what the library does until the owner decides otherwise.
+
+- **How few landmarks are too few?** Fewer than two pairs with both sides observed, or fewer than four such pairs and observed midline points in all. One pair fixes the shear and three landmarks fix the plane, so this is the least that leaves the fit something to be checked against.
+- **How flat is "nearly coplanar"?** The landmarks' spread in their thinnest direction is under 2% of their spread in their longest. It hasn't been tried on real scans.
+- **Which shear is undone?** Many maps make a skull symmetric, since symmetry says nothing about squashing that's the same on both sides. The library picks the simple shear that leaves the plane of symmetry where it is and keeps the volume. A skull that was only flattened from above stays flattened.
+- **Is the surviving half of a pair evidence?** No. Alone it says nothing about symmetry, so it's carried along by the warp like a vertex.
+
+## Rules that must always hold
+1. If the library refuses, my mesh, my distances and my landmarks are exactly as I passed them.
+2. Too few landmarks, or nearly coplanar ones, are refused.
+3. A landmark that was estimated by mirroring is always labeled so, even after I pass it back in.
+4. An estimated landmark never affects the fit.
+5. Every vertex keeps its place in my list, so my triangles still fit, and the distance beside it is how far it moved.
+6. After a restoration my pairs are mirror images and my midline points are on the plane. A skull that was already symmetric doesn't move.
+7. The library never writes a NaN or an infinity into my mesh.

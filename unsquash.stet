@@ -1,0 +1,1 @@
+// Restores the symmetry of a distorted skull from its landmarks.
