@@ -1,0 +1,52 @@
+// The landmarks that a researcher marks on a skull, and which of them count as evidence.
+
+import vectors { Vec3 }
+
+pub type Point = Vec3<F64>
+
+// What's known of one anatomical point. It's `observed` if someone found it on the fossil, and
+// `mirrored` if it was estimated from the other side.
+pub type Mark = observed(Point) | mirrored(Point) | lost
+
+// The same anatomical point on each side of the skull.
+pub data Pair { left: Mark, right: Mark }
+
+pub type Landmark = pair(Pair) | midline(Mark)
+
+// Two observed points that were mirror images in life.
+pub data Match { left: Point, right: Point }
+
+// The fit is given only this, so it can't depend on anything that was estimated.
+pub data Evidence { pairs: List<Match>, midline: List<Point> }
+
+fn Landmark.observed_pair(self) -> Match? {
+  :pair(Pair { left: :observed(left), right: :observed(right) }) = self else return none
+  Match { left, right }
+}
+
+fn Landmark.observed_midline(self) -> Point? {
+  :midline(:observed(point)) = self else return none
+  point
+}
+
+// The surviving half of a pair is left out, since alone it says nothing about symmetry.
+pub fn Evidence.of(landmarks: [Landmark]) -> Evidence {
+  Evidence {
+    pairs: landmarks.filter_map(landmark => landmark.observed_pair()),
+    midline: landmarks.filter_map(landmark => landmark.observed_midline()),
+  }
+}
+
+// One pair fixes the shear, and three landmarks fix the plane. With one more of each, the fit has
+// something to be checked against.
+pub const min_pairs = 2
+pub const min_landmarks = 4
+
+pub fn Evidence.is_enough(self) -> Bool {
+  @pairs.size >= min_pairs and @pairs.size + @midline.size >= min_landmarks
+}
+
+// Both sides of each pair, and then the midline points.
+pub fn Evidence.points(self) -> List<Point> {
+  @pairs.flat_map(pair => [pair.left, pair.right]) + @midline
+}
