@@ -2,7 +2,7 @@
 
 import random
 import vectors { vec3 }
-import ./landmarks { Point }
+import ./landmarks { Evidence, Match, Point }
 
 pub fn is_near(a: Point, b: Point, tolerance: F64 = 1e-9) -> Bool { (a - b).length() <= tolerance }
 
@@ -24,3 +24,40 @@ pub fn Pose.new(seed: u32) -> Pose {
 pub fn Pose.turn(self, vector: Point) -> Point { @x * vector.x + @y * vector.y + @z * vector.z }
 
 pub fn Pose.place(self, point: Point) -> Point { @origin + @turn(point) }
+
+// The landmarks of a skull as it was in life, in millimeters. It's symmetric about x = 0, long in y
+// and low in z. The first few are fixed, so that no seed gives a flat one.
+pub fn living_skull(seed: u32) -> Evidence {
+  var rng = random.new(seed)
+  var rights: List<Point> = [
+    vec3(40.0, 450.0, -20.0),
+    vec3(190.0, -250.0, -90.0),
+    vec3(120.0, -300.0, 110.0),
+    vec3(90.0, 50.0, 60.0),
+  ]
+  var midline: List<Point> = [vec3(0.0, 500.0, 0.0), vec3(0.0, -450.0, 40.0)]
+  for _ in 0..rng.below(10) {
+    rights.push(any_point(edit rng) * vec3(80.0, 450.0, 120.0) + vec3(120.0, 0.0, 0.0))
+  }
+
+  for _ in 0..rng.below(4) { midline.push(any_point(edit rng) * vec3(0.0, 450.0, 120.0)) }
+  Evidence { pairs: rights.map(right => Match { left: flipped(right), right }), midline }
+}
+
+pub fn flipped(point: Point) -> Point { vec3(-point.x, point.y, point.z) }
+
+pub fn distorted(skull: Evidence, distort: fn(Point) -> Point) -> Evidence {
+  Evidence {
+    pairs: skull.pairs.map(pair => Match { left: distort(pair.left), right: distort(pair.right) }),
+    midline: skull.midline.map(point => distort(point)),
+  }
+}
+
+// Slides the right side forward and up, by an angle whose tangent is 0.5.
+pub fn sheared(point: Point) -> Point { point + vec3(0.0, 0.4, 0.3) * point.x }
+
+// Curves the snout to the right, and twists it.
+pub fn bent(point: Point) -> Point {
+  along = point.y / 500.0
+  point + vec3(40.0 * along * along - 0.1 * along * point.z, 0.0, 0.1 * along * point.x)
+}

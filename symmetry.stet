@@ -1,0 +1,55 @@
+// Finds a skull's plane of symmetry, and the overall shear along it.
+
+import ./landmarks { Evidence, Match, Point }
+import ./spread { Spread }
+
+// `normal` has length 1, and points to the skull's right.
+pub data Plane { point: Point, normal: Point }
+
+// Returns the plane that best separates left from right, or none if the pairs cancel out and there
+// is no right. The evidence mustn't be coplanar.
+//
+// In a sheared skull the plane still halves each pair, but isn't square to them. So this is a
+// least-squares regression of each point's side (-1, 0 or 1) on its position, which a shear doesn't
+// disturb. A plane that was only fitted to the midpoints would lie flat in a low, bent skull.
+pub fn Plane.of(evidence: Evidence) -> Plane? {
+  spread = Spread.of(evidence.points())
+  Plane { point: spread.center, normal: try spread.solve(left_to_right(evidence)).normalize() }
+}
+
+fn left_to_right(evidence: Evidence) -> Point {
+  var sum = Point.zero()
+  for pair in evidence.pairs { sum += pair.right - pair.left }
+  sum
+}
+
+// How far a point is to the right of the plane.
+pub fn Plane.offset(self, point: Point) -> F64 { (point - @point).dot(@normal) }
+
+// How far a pair's right side is to the right of its left.
+pub fn Plane.width(self, pair: Match) -> F64 { (pair.right - pair.left).dot(@normal) }
+
+pub fn Plane.project(self, point: Point) -> Point { point - @normal * @offset(point) }
+
+pub fn Plane.mirror(self, point: Point) -> Point { point - @normal * (2.0 * @offset(point)) }
+
+// The nearest pair that's exactly symmetric, in which each side is averaged with the other's image.
+pub fn Plane.symmetrize(self, pair: Match) -> Match {
+  left = (pair.left + @mirror(pair.right)) / 2.0
+  Match { left, right: @mirror(left) }
+}
+
+// A simple shear, which leaves the plane where it is and keeps volumes. Each point has slid along
+// the plane by `slide` times its offset from it.
+pub data Shear { plane: Plane, slide: Point }
+
+// Returns the shear whose undoing makes the pairs, taken together, square to the plane.
+pub fn Shear.of(evidence: Evidence, plane: Plane) -> Shear {
+  across = left_to_right(evidence)
+  Shear { plane, slide: across / across.dot(plane.normal) - plane.normal }
+}
+
+pub fn Shear.undo(self, point: Point) -> Point { point - @slide * @plane.offset(point) }
+
+// The angle between the pairs and the plane's normal.
+pub fn Shear.degrees(self) -> F64 { @slide.length().atan().to_degrees() }
