@@ -1,0 +1,45 @@
+// Solves dense systems of linear equations.
+
+import ./landmarks { Point }
+
+// Says that the sum of each coefficient times its unknown is `value`. The unknowns are points, so
+// one solution serves for all three coordinates.
+pub data Equation { coefficients: List<F64>, value: Point }
+
+// Gaussian elimination with partial pivoting. The system must have exactly one solution.
+pub fn solve(take equations: List<Equation>) -> List<Point> {
+  count = equations.size
+  for column in 0..count {
+    largest = equations[column..].find_max_by(equation => equation.coefficients[column].abs())
+    equations.swap(column, column + (largest else panic("there's a row for each column")))
+    eliminate(column, equations[column], edit equations[column + 1..])
+  }
+
+  var unknowns = List.filled(count, Point.zero())
+  for row, equation in reverse equations {
+    var rest = equation.value
+    for column in row + 1..count { rest -= unknowns[column] * equation.coefficients[column] }
+    unknowns[row] = rest / equation.coefficients[row]
+  }
+
+  unknowns
+}
+
+// Takes the unknown at `column` out of the other equations. Their coefficients up to that column
+// are never read again, so they aren't set to zero.
+simd fn eliminate(column: Size, pivot: Equation, edit others: [Equation]) {
+  lead = pivot.coefficients[column]
+  if lead == 0.0 { panic("the equations have no single solution") }
+
+  for edit other in others {
+    factor = other.coefficients[column] / lead
+    subtract(edit other.coefficients[column + 1..], pivot.coefficients[column + 1..], factor)
+    other.value -= pivot.value * factor
+  }
+}
+
+inline fn subtract(edit row: [F64], pivot_row: [F64], factor: F64) {
+  require row.size == pivot_row.size
+
+  for i in 0..row.size { row[i] -= pivot_row[i] * factor }
+}

@@ -1,0 +1,57 @@
+// The thin-plate spline in three dimensions, which is the warp that takes given points to their
+// targets with the least bending (Bookstein, 1989). Its kernel in space is the plain distance.
+
+import ./equations { Equation }
+import ./landmarks { Point }
+import ./spread { Spread }
+
+// A point, and where the spline has to take it.
+pub data Pin { from: Point, to: Point }
+
+// A point moves by `weight` times its distance from `at`.
+pub data Knot { at: Point, weight: Point }
+
+// A point moves by `shift`, by `x`, `y` and `z` for each unit that it is from `center` along that
+// axis, and by the pull of each knot.
+pub data Spline { center: Point, shift: Point, x: Point, y: Point, z: Point, knots: List<Knot> }
+
+// The pins have to start at different points, which aren't coplanar.
+pub fn Spline.through(pins: [Pin]) -> Spline {
+  // The equations are in units of the pins' radius, so that the scan's own units don't matter.
+  spread = Spread.of(pins.map(pin => pin.from))
+  radius = spread.radius()
+  places = pins.map(pin => (pin.from - spread.center) / radius)
+
+  // The unknowns are each knot's weight, and then shift, x, y and z. Each pin reaches its target.
+  var system = List.filled_by(pins.size, i => Equation {
+    coefficients: places.map(other => (places[i] - other).length()) + affine_terms(places[i]),
+    value: pins[i].to - pins[i].from,
+  })
+
+  // The knots add nothing affine of their own, so their pull doesn't grow with distance.
+  for term in 0..4 {
+    coefficients = places.map(place => affine_terms(place)[term]) + List.filled(4, 0.0)
+    system.push(Equation { coefficients, value: Point.zero() })
+  }
+
+  solution = equations.solve(system)
+  [shift, x, y, z] = solution[pins.size..] else panic("there are four affine terms")
+  Spline {
+    center: spread.center,
+    shift,
+    x: x / radius,
+    y: y / radius,
+    z: z / radius,
+    knots: List.filled_by(pins.size, i => Knot { at: pins[i].from, weight: solution[i] / radius }),
+  }
+}
+
+fn affine_terms(place: Point) -> [F64; 4] { [1.0, place.x, place.y, place.z] }
+
+pub fn Spline.apply(self, point: Point) -> Point {
+  var pull = Point.zero()
+  for knot in @knots { pull += knot.weight * (point - knot.at).length() }
+
+  offset = point - @center
+  point + (@shift + @x * offset.x + @y * offset.y + @z * offset.z + pull)
+}
