@@ -1,0 +1,41 @@
+// The map from a fossil to its restored shape: undo the shear, and then bend what's left.
+
+import ./landmarks { Evidence, Match, Point }
+import ./spline { Pin, Spline }
+import ./symmetry { Plane, Shear }
+
+pub data Warp { shear: Shear, spline: Spline }
+
+// The evidence has to be fit for it: enough points, apart, not coplanar, and with a left and a
+// right.
+pub fn Warp.of(evidence: Evidence) -> Warp {
+  plane = Plane.of(evidence) else panic("evidence with no plane is refused")
+  shear = Shear.of(evidence, plane)
+
+  var pins = List<Pin>()
+  for pair in evidence.pairs {
+    from = Match { left: shear.undo(pair.left), right: shear.undo(pair.right) }
+    to = plane.symmetrize(from)
+    pins.push(Pin { from: from.left, to: to.left })
+    pins.push(Pin { from: from.right, to: to.right })
+  }
+
+  for point in evidence.midline {
+    from = shear.undo(point)
+    pins.push(Pin { from, to: plane.project(from) })
+  }
+
+  Warp { shear, spline: Spline.through(pins) }
+}
+
+pub fn Warp.apply(self, point: Point) -> Point { @spline.apply(@shear.undo(point)) }
+
+// The root mean square of how far the spline moves the evidence, once the shear is undone.
+pub fn Warp.bend(self) -> F64 {
+  var squares = 0.0
+  for knot in @spline.knots {
+    squares += (@spline.apply(knot.at) - knot.at).length_squared()
+  }
+
+  (squares / F64(@spline.knots.size)).sqrt()
+}

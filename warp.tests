@@ -1,0 +1,49 @@
+import random
+import vectors { vec3 }
+import ./samples { Pose, any_point, bent, distorted, flipped, is_near, living_skull, sheared }
+
+fn any_bone(edit rng: random.Rng) -> Point { any_point(edit rng) * vec3(200.0, 450.0, 100.0) }
+
+test "a sheared and bent skull's landmarks end up symmetric" (seed: u32) {
+  pose = Pose.new(seed)
+  fossil = distorted(living_skull(seed), point => pose.place(sheared(bent(point))))
+  warp = Warp.of(fossil)
+  plane = warp.shear.plane
+  for pair in fossil.pairs {
+    expect is_near(plane.mirror(warp.apply(pair.left)), warp.apply(pair.right))
+    expect plane.offset(warp.apply(pair.right)) > 20.0
+  }
+
+  for point in fossil.midline { expect plane.offset(warp.apply(point)).abs() < 1e-9 }
+  expect 1.0 < warp.bend() < 40.0
+}
+
+test "a skull that was only sheared gets its old shape back, with no bending" (seed: u32) {
+  var rng = random.new(seed)
+  warp = Warp.of(distorted(living_skull(seed), sheared))
+  bone = any_bone(edit rng)
+  expect is_near(warp.apply(sheared(bone)), bone)
+  expect warp.bend() < 1e-9
+}
+
+test "a symmetric skull doesn't move" (seed: u32) {
+  var rng = random.new(seed)
+  bone = any_bone(edit rng)
+  expect is_near(Warp.of(living_skull(seed)).apply(bone), bone)
+}
+
+test "bone between the landmarks loses most of its asymmetry too" (seed: u16) {
+  var rng = random.new(seed)
+  warp = Warp.of(distorted(living_skull(seed), point => sheared(bent(point))))
+  plane = warp.shear.plane
+
+  var before = 0.0, after = 0.0
+  for _ in 0..50 {
+    bone = any_bone(edit rng)
+    (one, other) = (sheared(bent(bone)), sheared(bent(flipped(bone))))
+    before += (plane.mirror(one) - other).length()
+    after += (plane.mirror(warp.apply(one)) - warp.apply(other)).length()
+  }
+
+  expect after < before / 3.0
+}
