@@ -4,7 +4,7 @@
 SPEC.md leaves these open. Each says what the library does until the owner decides otherwise.
 
 - **How few landmarks are too few?** Fewer than two pairs with both sides observed, or fewer than four such pairs and observed midline points in all. One pair fixes the shear and three landmarks fix the plane, so this is the least that leaves the fit something to be checked against.
-- **How flat is "nearly coplanar"?** The landmarks' spread in their thinnest direction is under 2% of their spread in their longest. It hasn't been tried on real scans.
+- **How flat is "nearly coplanar"?** The landmarks' spread in their thinnest direction is under 2% of their spread in their longest. Flat landmarks can pass that test because the rock twisted them, so they're also refused if untwisting them would take away more than half of the skull's volume. Neither number has been tried on real scans.
 - **Which shear is undone?** Many maps make a skull symmetric, since symmetry says nothing about squashing that's the same on both sides. The library picks the simple shear that leaves the plane of symmetry where it is and keeps the volume. A skull that was only flattened from above stays flattened.
 - **Is the surviving half of a pair evidence?** No. Alone it says nothing about symmetry, so it's carried along by the warp like a vertex.
 
@@ -16,3 +16,7 @@ SPEC.md leaves these open. Each says what the library does until the owner decid
 5. Every vertex keeps its place in my list, so my triangles still fit, and the distance beside it is how far it moved.
 6. After a restoration my pairs are mirror images and my midline points are on the plane. A skull that was already symmetric doesn't move.
 7. The library never writes a NaN or an infinity into my mesh.
+
+## Other rules
+- Two points of evidence coincide if they're within a millionth of the landmarks' radius (their root mean square distance from their center), or within 1e-18.
+- A pair is refused as swapped unless its right side is further right than its left, by that same margin. Which way is right is decided by all the pairs together.

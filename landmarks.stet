@@ -19,7 +19,19 @@ pub data Match { left: Point, right: Point }
 // The fit is given only this, so it can't depend on anything that was estimated.
 pub data Evidence { pairs: List<Match>, midline: List<Point> }
 
-fn Landmark.observed_pair(self) -> Match? {
+// The points that were found on the fossil, whether or not they have a partner.
+pub fn Landmark.observed_points(self) -> List<Point> {
+  match self {
+    :pair(pair) => [pair.left, pair.right].filter_map(mark => mark.observed_point())
+    :midline(mark) => [mark].filter_map(only => only.observed_point())
+  }
+}
+
+fn Mark.observed_point(self) -> Point? {
+  if self is :observed(point) { point } else { none }
+}
+
+pub fn Landmark.observed_pair(self) -> Match? {
   :pair(Pair { left: :observed(left), right: :observed(right) }) = self else return none
   Match { left, right }
 }

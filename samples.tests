@@ -2,7 +2,7 @@
 
 import random
 import vectors { vec3 }
-import ./landmarks { Evidence, Match, Point }
+import ./landmarks { Evidence, Landmark, Mark, Match, Pair, Point }
 
 pub fn is_near(a: Point, b: Point, tolerance: F64 = 1e-9) -> Bool { (a - b).length() <= tolerance }
 
@@ -60,4 +60,12 @@ pub fn sheared(point: Point) -> Point { point + vec3(0.0, 0.4, 0.3) * point.x }
 pub fn bent(point: Point) -> Point {
   along = point.y / 500.0
   point + vec3(40.0 * along * along - 0.1 * along * point.z, 0.0, 0.1 * along * point.x)
+}
+
+pub fn pair_of(left: Mark, right: Mark) -> Landmark { :pair(Pair { left, right }) }
+
+// The pairs, and then the midline points, all marked as observed.
+pub fn marked(skull: Evidence) -> List<Landmark> {
+  skull.pairs.map(pair => pair_of(:observed(pair.left), :observed(pair.right)))
+    + skull.midline.map(point => Landmark.midline(:observed(point)))
 }

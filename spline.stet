@@ -1,9 +1,10 @@
 // The thin-plate spline in three dimensions, which is the warp that takes given points to their
 // targets with the least bending (Bookstein, 1989). Its kernel in space is the plain distance.
 
+import vectors { vec3 }
 import ./equations { Equation }
 import ./landmarks { Point }
-import ./spread { Spread }
+import ./spread { Spread, determinant }
 
 // A point, and where the spline has to take it.
 pub data Pin { from: Point, to: Point }
@@ -54,4 +55,9 @@ pub fn Spline.apply(self, point: Point) -> Point {
 
   offset = point - @center
   point + (@shift + @x * offset.x + @y * offset.y + @z * offset.z + pull)
+}
+
+// What the affine part multiplies volumes by.
+pub fn Spline.volume_ratio(self) -> F64 {
+  determinant(@x + vec3(1.0, 0.0, 0.0), @y + vec3(0.0, 1.0, 0.0), @z + vec3(0.0, 0.0, 1.0))
 }

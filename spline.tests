@@ -45,3 +45,8 @@ test "lifting the center of an octahedron gives the answer that's worked out by 
   lift = s + w * (0.5 + 1.5 + 4.0 * F64(1.25).sqrt()) - 6.0 * w * 0.5
   expect is_near(Spline.through(pins).apply(vec3(0.5, 0.0, 0.0)), vec3(0.5, 0.0, lift), 1e-12)
 }
+
+test "the volume ratio is that of the affine map" {
+  spline = Spline.through(pins_for(1, point => sheared(point) * vec3(2.0, 0.5, 0.25)))
+  expect spline.volume_ratio().is_near(0.25, 1e-12)
+}

@@ -1,0 +1,118 @@
+// Decides whether a set of landmarks can support a restoration, and says why if it can't.
+
+import ./landmarks { Evidence, Landmark, Point, min_landmarks, min_pairs }
+import ./spread { Spread }
+import ./symmetry { Plane }
+import ./warp { Warp }
+
+// How many pairs have both sides observed, and how many midline points are observed.
+pub data Counts { pairs: Size, midline: Size }
+
+// Positions in the list of landmarks. They're equal if a pair's own two sides coincide.
+pub data Clash { first: Size, second: Size }
+
+// A position in one of the caller's lists counts from 0.
+pub type Refusal =
+  // The landmark at this position has an observed coordinate that's NaN or beyond `max_coordinate`.
+  | bad_landmark(Size)
+  | too_few(Counts)
+  | coincident(Clash)
+  // The landmarks' spread in their thinnest direction is only this fraction of that in their
+  // longest.
+  | nearly_coplanar(F64)
+  // The pair at this position runs from right to left.
+  | sides_swapped(Size)
+  // The landmarks owe most of their depth to the distortion, so that undoing it would leave only
+  // this fraction of the skull's volume.
+  | would_flatten(F64)
+
+// This is far beyond any scan in any unit, and low enough that nothing overflows.
+pub const max_coordinate = 1e18
+
+pub const min_thickness = 0.02
+pub const min_volume_ratio = 0.5
+
+// The spline's equations are nearly singular if two points are closer than this fraction of the
+// landmarks' radius. Below the absolute gap, products of distances would underflow.
+const min_relative_gap = 1e-6
+const min_absolute_gap = 1e-18
+
+// Returns the warp that these landmarks call for, unless it couldn't be trusted.
+pub fn trusted_warp(landmarks: [Landmark]) -> Warp fails Refusal {
+  bad = landmarks.find_where(landmark => not landmark.observed_points().all(is_in_range))
+  if bad is some(index) { fail :bad_landmark(index) }
+
+  evidence = Evidence.of(landmarks)
+  if not evidence.is_enough() {
+    fail :too_few(Counts { pairs: evidence.pairs.size, midline: evidence.midline.size })
+  }
+
+  spread = Spread.of(evidence.points())
+  gap = max(spread.radius() * min_relative_gap, min_absolute_gap)
+  if find_clash(landmarks, gap) is some(clash) { fail :coincident(clash) }
+
+  thickness = spread.thickness()
+  if not (thickness >= min_thickness) { fail :nearly_coplanar(thickness) }
+  if find_swapped(landmarks, Plane.of(evidence), gap) is some(index) { fail :sides_swapped(index) }
+
+  warp = Warp.of(evidence)
+  volume_ratio = warp.spline.volume_ratio()
+  if not (volume_ratio >= min_volume_ratio) { fail :would_flatten(volume_ratio) }
+  warp
+}
+
+// A NaN isn't in range.
+pub fn is_in_range(point: Point) -> Bool {
+  point.x.abs() <= max_coordinate
+    and point.y.abs() <= max_coordinate
+    and point.z.abs() <= max_coordinate
+}
+
+// Finds two points of evidence that are within `gap` of each other.
+fn find_clash(landmarks: [Landmark], gap: F64) -> Clash? {
+  var earlier = List<(Size, Point)>()
+  for second in 0..landmarks.size {
+    for point in Evidence.of(landmarks[second..second + 1]).points() {
+      for (first, other) in earlier {
+        if (point - other).length() <= gap { return Clash { first, second } }
+      }
+
+      earlier.push((second, point))
+    }
+  }
+
+  none
+}
+
+// Finds a pair that doesn't run from left to right. If there's no plane, none of them does.
+fn find_swapped(landmarks: [Landmark], plane: Plane?, gap: F64) -> Size? {
+  landmarks.find_where(landmark => {
+    pair = landmark.observed_pair() else return false
+    not (plane is some(found) and found.width(pair) > gap)
+  })
+}
+
+Refusal is Shown {
+  fn text(self) -> Text {
+    match self {
+      :bad_landmark(index) =>
+        "landmark {index} has a coordinate that's too large, or isn't a number"
+      :too_few(counts) =>
+        "too few landmarks: {counts.pairs.with_noun("whole pair", "whole pairs")} and "
+          + "{counts.midline.with_noun("midline point", "midline points")} were observed, and it "
+          + "takes {min_pairs} pairs and {min_landmarks} landmarks in all"
+      :coincident(clash) if clash.first == clash.second =>
+        "both sides of landmark {clash.first} are at the same point"
+      :coincident(clash) => "landmarks {clash.first} and {clash.second} are at the same point"
+      :nearly_coplanar(thickness) =>
+        "the landmarks are nearly coplanar: they're {percent(thickness)} as thick as they're long, "
+          + "and it takes {percent(min_thickness)}"
+      :sides_swapped(index) => "landmark {index} seems to have its left and right swapped"
+      :would_flatten(ratio) =>
+        "the landmarks have too little depth apart from the distortion: undoing it would leave "
+          + "{percent(ratio)} of the skull's volume"
+    }
+  }
+}
+
+fn percent(fraction: F64) -> Text { "{(fraction * 100.0).to_fixed(1)}%" }
