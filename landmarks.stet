@@ -49,6 +49,11 @@ pub fn Evidence.of(landmarks: [Landmark]) -> Evidence {
   }
 }
 
+// How many pairs have both sides observed, and how many midline points are observed.
+pub data Counts { pairs: Size, midline: Size }
+
+pub fn Evidence.counts(self) -> Counts { Counts { pairs: @pairs.size, midline: @midline.size } }
+
 // One pair fixes the shear, and three landmarks fix the plane. With one more of each, the fit has
 // something to be checked against.
 pub const min_pairs = 2

@@ -1,18 +1,19 @@
-// Decides whether a set of landmarks can support a restoration, and says why if it can't.
+// Decides whether a mesh and its landmarks can support a restoration, and says why if they can't.
 
-import ./landmarks { Evidence, Landmark, Point, min_landmarks, min_pairs }
+import ./landmarks { Counts, Evidence, Landmark, Point, min_landmarks, min_pairs }
 import ./spread { Spread }
 import ./symmetry { Plane }
 import ./warp { Warp }
-
-// How many pairs have both sides observed, and how many midline points are observed.
-pub data Counts { pairs: Size, midline: Size }
 
 // Positions in the list of landmarks. They're equal if a pair's own two sides coincide.
 pub data Clash { first: Size, second: Size }
 
 // A position in one of the caller's lists counts from 0.
 pub type Refusal =
+  // The list of distances isn't as long as the list of vertices.
+  | sizes_differ
+  // The vertex at this position has a coordinate that's NaN or beyond `max_coordinate`.
+  | bad_vertex(Size)
   // The landmark at this position has an observed coordinate that's NaN or beyond `max_coordinate`.
   | bad_landmark(Size)
   | too_few(Counts)
@@ -27,7 +28,7 @@ pub type Refusal =
   | would_flatten(F64)
 
 // This is far beyond any scan in any unit, and low enough that nothing overflows.
-pub const max_coordinate = 1e18
+export const max_coordinate = 1e18
 
 pub const min_thickness = 0.02
 pub const min_volume_ratio = 0.5
@@ -37,15 +38,20 @@ pub const min_volume_ratio = 0.5
 const min_relative_gap = 1e-6
 const min_absolute_gap = 1e-18
 
+pub fn check_mesh(vertices: [Point], moved: [F64]) fails Refusal {
+  if moved.size != vertices.size { fail :sizes_differ }
+  if vertices.find_where(vertex => not is_in_range(vertex)) is some(index) {
+    fail :bad_vertex(index)
+  }
+}
+
 // Returns the warp that these landmarks call for, unless it couldn't be trusted.
 pub fn trusted_warp(landmarks: [Landmark]) -> Warp fails Refusal {
   bad = landmarks.find_where(landmark => not landmark.observed_points().all(is_in_range))
   if bad is some(index) { fail :bad_landmark(index) }
 
   evidence = Evidence.of(landmarks)
-  if not evidence.is_enough() {
-    fail :too_few(Counts { pairs: evidence.pairs.size, midline: evidence.midline.size })
-  }
+  if not evidence.is_enough() { fail :too_few(evidence.counts()) }
 
   spread = Spread.of(evidence.points())
   gap = max(spread.radius() * min_relative_gap, min_absolute_gap)
@@ -62,7 +68,7 @@ pub fn trusted_warp(landmarks: [Landmark]) -> Warp fails Refusal {
 }
 
 // A NaN isn't in range.
-pub fn is_in_range(point: Point) -> Bool {
+fn is_in_range(point: Point) -> Bool {
   point.x.abs() <= max_coordinate
     and point.y.abs() <= max_coordinate
     and point.z.abs() <= max_coordinate
@@ -95,6 +101,8 @@ fn find_swapped(landmarks: [Landmark], plane: Plane?, gap: F64) -> Size? {
 Refusal is Shown {
   fn text(self) -> Text {
     match self {
+      :sizes_differ => "there has to be room for exactly one distance for each vertex"
+      :bad_vertex(index) => "vertex {index} has a coordinate that's too large, or isn't a number"
       :bad_landmark(index) =>
         "landmark {index} has a coordinate that's too large, or isn't a number"
       :too_few(counts) =>

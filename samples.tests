@@ -44,6 +44,9 @@ pub fn living_skull(seed: u32) -> Evidence {
   Evidence { pairs: rights.map(right => Match { left: flipped(right), right }), midline }
 }
 
+// A point somewhere in that skull.
+pub fn any_bone(edit rng: random.Rng) -> Point { any_point(edit rng) * vec3(200.0, 450.0, 100.0) }
+
 pub fn flipped(point: Point) -> Point { vec3(-point.x, point.y, point.z) }
 
 pub fn distorted(skull: Evidence, distort: fn(Point) -> Point) -> Evidence {

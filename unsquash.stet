@@ -1,1 +1,50 @@
 // Restores the symmetry of a distorted skull from its landmarks.
+
+import ./landmarks { Counts, Evidence, Landmark, Point }
+import ./refusals { Refusal, check_mesh, trusted_warp }
+import ./symmetry { Plane }
+import ./warp { Warp }
+
+// What a restoration found. Lengths are in the mesh's own units.
+pub data Fit {
+  // The restored skull is symmetric about this.
+  plane: Plane,
+  // How far the pairs were from square to the plane, overall.
+  shear_degrees: F64,
+  // The root mean square of how far the spline moved the evidence, once the shear was undone.
+  bend: F64,
+  // Roughly what the skull's volume was multiplied by. Well under 1 calls for more landmarks.
+  volume_ratio: F64,
+  // The landmarks that the fit rests on.
+  evidence: Counts,
+}
+
+// Moves each vertex to its restored position, and writes how far it went at the same index of
+// `moved`. If it refuses, it changes nothing.
+export fn restore(edit vertices: [Point], edit moved: [F64], landmarks: [Landmark]) -> Fit
+    fails Refusal {
+  check_mesh(vertices, moved)
+  warp = trusted_warp(landmarks)
+  fit = Fit.of(warp, Evidence.of(landmarks))
+
+  for i in 0..vertices.size {
+    restored = warp.apply(vertices[i])
+    moved[i] = (restored - vertices[i]).length()
+    vertices[i] = restored
+  }
+
+  fit
+}
+
+// Explains a refusal in English.
+export fn explain(refusal: Refusal) -> Text { "{refusal}" }
+
+fn Fit.of(warp: Warp, evidence: Evidence) -> Fit {
+  Fit {
+    plane: warp.shear.plane,
+    shear_degrees: warp.shear.degrees(),
+    bend: warp.bend(),
+    volume_ratio: warp.spline.volume_ratio(),
+    evidence: evidence.counts(),
+  }
+}

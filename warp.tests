@@ -1,8 +1,6 @@
 import random
 import vectors { vec3 }
-import ./samples { Pose, any_point, bent, distorted, flipped, is_near, living_skull, sheared }
-
-fn any_bone(edit rng: random.Rng) -> Point { any_point(edit rng) * vec3(200.0, 450.0, 100.0) }
+import ./samples { Pose, any_bone, bent, distorted, flipped, is_near, living_skull, sheared }
 
 test "a sheared and bent skull's landmarks end up symmetric" (seed: u32) {
   pose = Pose.new(seed)

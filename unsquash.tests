@@ -1,0 +1,76 @@
+import random
+import vectors { vec3 }
+import ./samples { any_bone, any_point, distorted, is_near, living_skull, marked, sheared }
+
+// A viewer's lists, as it passes them to `restore`.
+data Scan { vertices: List<Point>, moved: List<F64>, landmarks: List<Landmark> }
+
+fn Scan.new(vertices: [Point], landmarks: [Landmark]) -> Scan {
+  Scan { vertices, moved: List.filled(vertices.size, -1.0), landmarks }
+}
+
+fn Scan.restore(edit self) -> Fit { restore(edit @vertices, edit @moved, @landmarks) }
+
+fn bones(seed: u32, count: Size) -> List<Point> {
+  var rng = random.new(seed)
+  List.filled_by(count, _ => any_bone(edit rng))
+}
+
+test "each vertex is restored in its own place, with how far it moved" (seed: u32, count: u8) {
+  skull = living_skull(seed)
+  living = bones(seed, count)
+  var scan = Scan.new(living.map(sheared), marked(distorted(skull, sheared)))
+  fit = scan.restore()
+  for i, bone in living {
+    expect is_near(scan.vertices[i], bone)
+    expect scan.moved[i].is_near(0.5 * bone.x.abs(), 1e-9)
+  }
+
+  expect is_near(fit.plane.normal, vec3(1.0, 0.0, 0.0)) and fit.plane.point.x.abs() < 1e-9
+  expect fit.shear_degrees.is_near(26.565051177, 1e-6)
+  expect fit.bend < 1e-9 and fit.volume_ratio.is_near(1.0, 1e-9)
+  expect fit.evidence == Counts { pairs: skull.pairs.size, midline: skull.midline.size }
+}
+
+test "a bad last vertex leaves the earlier ones alone" {
+  bad = each(F64.nan(), F64.infinity(), 1.1e18)
+  before =
+    Scan.new(bones(1, 9) + [vec3(0.0, bad, 0.0)], marked(distorted(living_skull(1), sheared)))
+  var scan = copy before
+  expect scan.restore() fails :bad_vertex(9)
+  expect scan.vertices[..9] == before.vertices[..9] and scan.moved == before.moved
+}
+
+test "there has to be one distance for each vertex" {
+  var scan = Scan.new(bones(1, 9), marked(living_skull(1)))
+  scan.moved = List.filled(each(0, 8, 10), 0.0)
+  expect scan.restore() fails :sizes_differ
+}
+
+test "coplanar landmarks leave the mesh unchanged" {
+  flat = distorted(living_skull(1), point => sheared(point * vec3(1.0, 1.0, 0.0)))
+  before = Scan.new(bones(1, 9), marked(flat))
+  var scan = copy before
+  expect scan.restore() fails :nearly_coplanar(_)
+  expect scan == before
+}
+
+test "wild landmarks at any scale give finite numbers or a refusal" (seed: u32) {
+  var rng = random.new(seed)
+  scale = F64(10).powi(rng.between(-22, 14))
+  noise = F64(10).powi(rng.between(-1, 3))
+  skull = distorted(living_skull(seed), point => (point + any_point(edit rng) * noise) * scale)
+  before =
+    Scan.new([vec3(1e18, -1e18, 1e18), vec3(5e-324, 0.0, 0.0), skull.midline[0]], marked(skull))
+
+  var scan = copy before
+  fit = scan.restore() catch _ {
+    expect scan == before
+    return
+  }
+
+  expect scan.vertices.all(vertex => vertex.is_finite()) and scan.moved.all(far => far.is_finite())
+  expect fit.plane.offset(scan.vertices[2]).abs() < 1e-8 * scale
+}
+
+expect explain(:bad_vertex(7)) == "vertex 7 has a coordinate that's too large, or isn't a number"
