@@ -1,5 +1,6 @@
 // Restores the symmetry of a distorted skull from its landmarks.
 
+import ./estimates { restored_landmark }
 import ./landmarks { Counts, Evidence, Landmark, Point }
 import ./refusals { Refusal, check_mesh, trusted_warp }
 import ./symmetry { Plane }
@@ -20,8 +21,9 @@ pub data Fit {
 }
 
 // Moves each vertex to its restored position, and writes how far it went at the same index of
-// `moved`. If it refuses, it changes nothing.
-export fn restore(edit vertices: [Point], edit moved: [F64], landmarks: [Landmark]) -> Fit
+// `moved`. The landmarks move with the mesh, and a pair that has only one observed side gets the
+// other as `mirrored`. If it refuses, it changes nothing.
+export fn restore(edit vertices: [Point], edit moved: [F64], edit landmarks: [Landmark]) -> Fit
     fails Refusal {
   check_mesh(vertices, moved)
   warp = trusted_warp(landmarks)
@@ -33,6 +35,7 @@ export fn restore(edit vertices: [Point], edit moved: [F64], landmarks: [Landmar
     vertices[i] = restored
   }
 
+  for edit landmark in landmarks { landmark = restored_landmark(landmark, warp) }
   fit
 }
 

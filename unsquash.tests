@@ -1,6 +1,9 @@
 import random
 import vectors { vec3 }
-import ./samples { any_bone, any_point, distorted, is_near, living_skull, marked, sheared }
+import ./landmarks { Pair }
+import ./samples {
+  any_bone, any_point, bent, distorted, flipped, is_near, living_skull, marked, pair_of, sheared,
+}
 
 // A viewer's lists, as it passes them to `restore`.
 data Scan { vertices: List<Point>, moved: List<F64>, landmarks: List<Landmark> }
@@ -9,11 +12,15 @@ fn Scan.new(vertices: [Point], landmarks: [Landmark]) -> Scan {
   Scan { vertices, moved: List.filled(vertices.size, -1.0), landmarks }
 }
 
-fn Scan.restore(edit self) -> Fit { restore(edit @vertices, edit @moved, @landmarks) }
+fn Scan.restore(edit self) -> Fit { restore(edit @vertices, edit @moved, edit @landmarks) }
 
 fn bones(seed: u32, count: Size) -> List<Point> {
   var rng = random.new(seed)
   List.filled_by(count, _ => any_bone(edit rng))
+}
+
+fn bent_fossil(seed: u32) -> Evidence {
+  distorted(living_skull(seed), point => sheared(bent(point)))
 }
 
 test "each vertex is restored in its own place, with how far it moved" (seed: u32, count: u8) {
@@ -71,6 +78,43 @@ test "wild landmarks at any scale give finite numbers or a refusal" (seed: u32) 
 
   expect scan.vertices.all(vertex => vertex.is_finite()) and scan.moved.all(far => far.is_finite())
   expect fit.plane.offset(scan.vertices[2]).abs() < 1e-8 * scale
+}
+
+test "a landmark that's on a vertex stays exactly on it" (seed: u32) {
+  fossil = bent_fossil(seed)
+  var scan = Scan.new(fossil.points(), marked(fossil))
+  _ = scan.restore()
+  expect Evidence.of(scan.landmarks).points() == scan.vertices
+}
+
+test "a lost landmark is put where it was in life" (seed: u32) {
+  bone = vec3(150.0, 20.0, -70.0)
+  half = pair_of(:lost, :observed(sheared(bone)))
+  var scan = Scan.new([], [half] + marked(distorted(living_skull(seed), sheared)))
+  _ = scan.restore()
+  expect scan.landmarks[0] is :pair(Pair { left: :mirrored(left), right: :observed(right) })
+    and is_near(left, flipped(bone))
+    and is_near(right, bone)
+}
+
+test "estimates and their partners don't affect the mesh or the fit" (seed: u32, estimate: Point) {
+  var plain = Scan.new(bones(seed, 5), marked(bent_fossil(seed)))
+  var padded = copy plain
+  padded.landmarks.insert(0, pair_of(:observed(vec3(-90.0, 9.0, 9.0)), :mirrored(estimate)))
+  padded.landmarks.insert(3, pair_of(:mirrored(estimate), :mirrored(vec3(F64.nan(), 0.0, 0.0))))
+  padded.landmarks.push(:midline(:mirrored(estimate)))
+  expect padded.restore() == plain.restore()
+  expect padded.vertices == plain.vertices and padded.moved == plain.moved
+}
+
+test "restoring twice moves nothing more, and an estimate stays an estimate" (seed: u32) {
+  half = pair_of(:observed(vec3(-90.0, 9.0, 9.0)), :lost)
+  var scan = Scan.new(bones(seed, 5), [half] + marked(bent_fossil(seed)))
+  first = scan.restore()
+  second = scan.restore()
+  expect scan.moved.all(distance => distance < 1e-9)
+  expect scan.landmarks[0] is :pair(Pair { left: :observed(_), right: :mirrored(_) })
+  expect second.evidence == first.evidence
 }
 
 expect explain(:bad_vertex(7)) == "vertex 7 has a coordinate that's too large, or isn't a number"
