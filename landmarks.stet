@@ -5,8 +5,9 @@ import vectors { Vec3 }
 pub type Point = Vec3<F64>
 
 // What's known of one anatomical point. It's `observed` if someone found it on the fossil, and
-// `mirrored` if it was estimated from the other side.
-pub type Mark = observed(Point) | mirrored(Point) | lost
+// `mirrored` if it was estimated from the other side. `lost` comes first so that a mark which C++
+// has only zeroed isn't taken for an observation at the origin.
+pub type Mark = lost | observed(Point) | mirrored(Point)
 
 // The same anatomical point on each side of the skull.
 pub data Pair { left: Mark, right: Mark }

@@ -1,0 +1,149 @@
+// Calls the built library as a viewer would.
+#include <algorithm>
+#include <cmath>
+#include <cstdio>
+#include <cstdlib>
+#include <cstring>
+#include <thread>
+#include <vector>
+
+#include "unsquash.hpp"
+
+using namespace unsquash;
+
+#define CHECK(condition)                                                    \
+  do {                                                                      \
+    if (!(condition)) {                                                     \
+      std::fprintf(stderr, "%s:%d: %s\n", __FILE__, __LINE__, #condition);  \
+      std::exit(1);                                                         \
+    }                                                                       \
+  } while (false)
+
+static double distance(Point a, Point b) { return std::hypot(a.x - b.x, a.y - b.y, a.z - b.z); }
+static Point flipped(Point p) { return {-p.x, p.y, p.z}; }
+static Point sheared(Point p) { return {p.x, p.y + 0.4 * p.x, p.z + 0.3 * p.x}; }
+static Point bent(Point p) { return sheared({p.x + p.y * p.y / 6000, p.y, p.z + p.x * p.y / 5000}); }
+
+// The i-th of some points that are spread evenly over a skull-sized ellipsoid, in millimeters.
+static Point bone(size_t i, size_t count) {
+  double along = 1 - (2.0 * i + 1) / count, girth = std::sqrt(1 - along * along);
+  double angle = 2.399963229728653 * i;
+  return {200 * girth * std::cos(angle), 500 * along, 120 * girth * std::sin(angle)};
+}
+
+template <class T> static bool same_bytes(const std::vector<T> &a, const std::vector<T> &b) {
+  return a.size() == b.size() && std::memcmp(a.data(), b.data(), a.size() * sizeof(T)) == 0;
+}
+
+// Landmarks have padding, so they're compared by value.
+static bool same_mark(Mark a, Mark b) {
+  return a.kind == b.kind && (a.kind == unsquash_Mark_lost || distance(a.observed, b.observed) == 0);
+}
+
+static bool same_landmark(const Landmark &a, const Landmark &b) {
+  if (a.kind != b.kind) return false;
+  if (a.kind == unsquash_Landmark_midline) return same_mark(a.midline, b.midline);
+  return same_mark(a.pair.left, b.pair.left) && same_mark(a.pair.right, b.pair.right);
+}
+
+struct Scan {
+  std::vector<Point> vertices;
+  std::vector<double> moved;
+  std::vector<Landmark> landmarks;
+
+  Scan(Point distort(Point), size_t vertex_count, size_t pair_count) : moved(vertex_count, -1) {
+    for (size_t i = 0; i < vertex_count; i++) vertices.push_back(distort(bone(i, vertex_count)));
+    for (size_t i = 0; i < pair_count; i++) {
+      Point right = bone(i, pair_count);
+      right.x = std::abs(right.x) + 5;
+      landmarks.push_back(pair(observed(distort(flipped(right))), observed(distort(right))));
+    }
+  }
+
+  Fit restore() { return unsquash::restore(vertices, moved, landmarks); }
+
+  // Checks that the library refuses this scan without changing it, and returns its reason.
+  Refused refusal() {
+    Scan before = *this;
+    try {
+      restore();
+    } catch (const Refused &refused) {
+      CHECK(same_bytes(vertices, before.vertices) && same_bytes(moved, before.moved));
+      CHECK(std::ranges::equal(landmarks, before.landmarks, same_landmark));
+      return refused;
+    }
+    CHECK(!"refused");
+  }
+};
+
+static void a_shear_is_undone_in_order() {
+  Scan scan(sheared, 1001, 8);
+  scan.landmarks.push_back(midline(observed({0, 500, 0})));
+  Fit fit = scan.restore();
+  for (size_t i = 0; i < 1001; i++) {
+    CHECK(distance(scan.vertices[i], bone(i, 1001)) < 1e-9);
+    CHECK(std::abs(scan.moved[i] - 0.5 * std::abs(bone(i, 1001).x)) < 1e-9);
+  }
+  CHECK(distance(fit.plane.normal, {1, 0, 0}) < 1e-12);
+  CHECK(std::abs(fit.shear_degrees - 26.565051177) < 1e-6);
+  CHECK(fit.evidence.pairs == 8 && fit.evidence.midline == 1);
+}
+
+static void a_lost_side_is_labeled_and_is_never_evidence() {
+  Scan scan(sheared, 0, 8);
+  scan.landmarks.push_back(pair(observed(sheared({-70, 10, 20})), lost()));
+  scan.landmarks.push_back(Landmark{});
+  for (int pass = 0; pass < 2; pass++) {
+    CHECK(scan.restore().evidence.pairs == 8);
+    Mark estimate = scan.landmarks[8].pair.right;
+    CHECK(estimate.kind == unsquash_Mark_mirrored && distance(estimate.mirrored, {70, 10, 20}) < 1e-9);
+    CHECK(scan.landmarks[9].pair.left.kind == unsquash_Mark_lost);
+  }
+}
+
+static void a_refusal_changes_nothing() {
+  Scan few(bent, 100, 3);
+  few.landmarks.push_back(pair(observed({-70, 10, 20}), mirrored({70, 10, 20})));
+  Refused refused = few.refusal();
+  CHECK(refused.reason.kind == unsquash_Refusal_too_few && refused.reason.too_few.pairs == 3);
+  CHECK(std::string(refused.what()).starts_with("too few landmarks: 3 whole pairs"));
+
+  Scan flat([](Point p) { return sheared({p.x, p.y, p.z / 100}); }, 100, 8);
+  CHECK(flat.refusal().reason.kind == unsquash_Refusal_nearly_coplanar);
+
+  Scan holed(bent, 100, 8);
+  holed.vertices[99].y = NAN;
+  unsquash_Refusal reason = holed.refusal().reason;
+  CHECK(reason.kind == unsquash_Refusal_bad_vertex && reason.bad_vertex == 99);
+}
+
+static void a_corrupt_landmark_throws_and_does_not_abort() {
+  Scan scan(bent, 100, 8);
+  scan.landmarks[2].pair.left.kind = 77;
+  try {
+    scan.restore();
+  } catch (const std::logic_error &) {
+    return;
+  }
+  CHECK(!"thrown");
+}
+
+static void several_threads_get_the_same_answer() {
+  Scan alone(bent, 50'000, 20);
+  std::vector<Scan> scans(4, alone);
+  alone.restore();
+
+  std::vector<std::thread> threads;
+  for (Scan &scan : scans) threads.emplace_back([&scan] { scan.restore(); });
+  for (std::thread &thread : threads) thread.join();
+  for (Scan &scan : scans) CHECK(same_bytes(scan.vertices, alone.vertices) && same_bytes(scan.moved, alone.moved));
+}
+
+int main() {
+  a_shear_is_undone_in_order();
+  a_lost_side_is_labeled_and_is_never_evidence();
+  a_refusal_changes_nothing();
+  a_corrupt_landmark_throws_and_does_not_abort();
+  several_threads_get_the_same_answer();
+  std::puts("The C++ tests passed.");
+}
