@@ -49,10 +49,16 @@ pub fn Spline.through(pins: [Pin]) -> Spline {
 
 fn affine_terms(place: Point) -> [F64; 4] { [1.0, place.x, place.y, place.z] }
 
-pub fn Spline.apply(self, point: Point) -> Point {
-  var pull = Point.zero()
-  for knot in @knots { pull += knot.weight * (point - knot.at).length() }
+pub fn Spline.apply(self, point: Point) -> Point { @apply_with(point, pull_on(point, @knots)) }
 
+pub fn pull_on(point: Point, knots: [Knot]) -> Point {
+  var pull = Point.zero()
+  for knot in knots { pull += knot.weight * (point - knot.at).length() }
+  pull
+}
+
+// Moves a point whose pull has been worked out already.
+pub fn Spline.apply_with(self, point: Point, pull: Point) -> Point {
   offset = point - @center
   point + (@shift + @x * offset.x + @y * offset.y + @z * offset.z + pull)
 }

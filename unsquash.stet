@@ -2,6 +2,7 @@
 
 import ./estimates { restored_landmark }
 import ./landmarks { Counts, Evidence, Landmark, Point }
+import ./mesh { warp_mesh }
 import ./refusals { Refusal, check_mesh, trusted_warp }
 import ./symmetry { Plane }
 import ./warp { Warp }
@@ -29,12 +30,7 @@ export fn restore(edit vertices: [Point], edit moved: [F64], edit landmarks: [La
   warp = trusted_warp(landmarks)
   fit = Fit.of(warp, Evidence.of(landmarks))
 
-  for i in 0..vertices.size {
-    restored = warp.apply(vertices[i])
-    moved[i] = (restored - vertices[i]).length()
-    vertices[i] = restored
-  }
-
+  warp_mesh(warp, edit vertices, edit moved)
   for edit landmark in landmarks { landmark = restored_landmark(landmark, warp) }
   fit
 }

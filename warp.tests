@@ -1,5 +1,4 @@
 import random
-import vectors { vec3 }
 import ./samples { Pose, any_bone, bent, distorted, flipped, is_near, living_skull, sheared }
 
 test "a sheared and bent skull's landmarks end up symmetric" (seed: u32) {

@@ -1,5 +1,6 @@
 // Calls the built library as a viewer would.
 #include <algorithm>
+#include <chrono>
 #include <cmath>
 #include <cstdio>
 #include <cstdlib>
@@ -23,6 +24,12 @@ static double distance(Point a, Point b) { return std::hypot(a.x - b.x, a.y - b.
 static Point flipped(Point p) { return {-p.x, p.y, p.z}; }
 static Point sheared(Point p) { return {p.x, p.y + 0.4 * p.x, p.z + 0.3 * p.x}; }
 static Point bent(Point p) { return sheared({p.x + p.y * p.y / 6000, p.y, p.z + p.x * p.y / 5000}); }
+
+static Point mirror(unsquash_Plane plane, Point p) {
+  Point n = plane.normal, o = plane.point;
+  double twice = 2 * ((p.x - o.x) * n.x + (p.y - o.y) * n.y + (p.z - o.z) * n.z);
+  return {p.x - twice * n.x, p.y - twice * n.y, p.z - twice * n.z};
+}
 
 // The i-th of some points that are spread evenly over a skull-sized ellipsoid, in millimeters.
 static Point bone(size_t i, size_t count) {
@@ -139,11 +146,36 @@ static void several_threads_get_the_same_answer() {
   for (Scan &scan : scans) CHECK(same_bytes(scan.vertices, alone.vertices) && same_bytes(scan.moved, alone.moved));
 }
 
+// The landmarks' right sides are made the last vertices, which shows that the end of the mesh is
+// reached, and that a mesh follows its landmarks exactly.
+static void a_large_scan_is_restored(size_t vertex_count, size_t pair_count) {
+  Scan scan(bent, vertex_count, pair_count);
+  std::span last = std::span(scan.vertices).last(pair_count);
+  for (size_t i = 0; i < pair_count; i++) last[i] = scan.landmarks[i].pair.right.observed;
+  std::vector<Point> before = scan.vertices;
+
+  auto start = std::chrono::steady_clock::now();
+  unsquash_Plane plane = scan.restore().plane;
+  std::chrono::duration<double> taken = std::chrono::steady_clock::now() - start;
+  std::printf("%zu vertices and %zu pairs took %.2f s.\n", vertex_count, pair_count, taken.count());
+
+  for (size_t i = 0; i < vertex_count; i++) {
+    CHECK(std::abs(scan.moved[i] - distance(scan.vertices[i], before[i])) < 1e-9);
+  }
+  for (size_t i = 0; i < pair_count; i++) {
+    unsquash_Pair sides = scan.landmarks[i].pair;
+    CHECK(distance(last[i], sides.right.observed) == 0);
+    CHECK(distance(mirror(plane, sides.left.observed), sides.right.observed) < 1e-7);
+  }
+}
+
 int main() {
   a_shear_is_undone_in_order();
   a_lost_side_is_labeled_and_is_never_evidence();
   a_refusal_changes_nothing();
   a_corrupt_landmark_throws_and_does_not_abort();
   several_threads_get_the_same_answer();
+  a_large_scan_is_restored(10'000'003, 100);
+  a_large_scan_is_restored(100'000, 1'500);
   std::puts("The C++ tests passed.");
 }

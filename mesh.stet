@@ -1,0 +1,70 @@
+// Warps a whole mesh. A scan has millions of vertices, and each takes a square root for every
+// landmark, so this works on several vertices at a time and on every core.
+
+import arrays
+import parallel
+import vectors { vec3 }
+import ./landmarks { Point }
+import ./spline { Knot }
+import ./warp { Warp }
+
+// A thread takes this many vertices at a time.
+const run_size = 4096
+
+// This many vertices go through the knots side by side.
+const lanes = 8
+
+pub fn warp_mesh(warp: Warp, edit vertices: [Point], edit moved: [F64]) {
+  require moved.size == vertices.size
+
+  parallel.each_index(vertices.size.ceil_div(run_size), run => {
+    warp_run(warp, edit vertices.chunk_up_to(run, run_size), edit moved.chunk_up_to(run, run_size))
+  })
+}
+
+fn warp_run(warp: Warp, edit vertices: [Point], edit moved: [F64]) {
+  require moved.size == vertices.size
+
+  var at = 0
+  while at + lanes <= vertices.size {
+    var points = [Point.zero(); lanes]
+    for k in 0..lanes { points[k] = warp.shear.undo(vertices[at + k]) }
+
+    pulls = pulls_on(points, warp.spline.knots)
+    for k in 0..lanes {
+      move(edit vertices[at + k], edit moved[at + k], warp.spline.apply_with(points[k], pulls[k]))
+    }
+
+    at += lanes
+  }
+
+  for i in at..vertices.size {
+    move(edit vertices[i], edit moved[i], warp.apply(vertices[i]))
+  }
+}
+
+fn move(edit vertex: Point, edit moved: F64, to: Point) {
+  moved = (to - vertex).length()
+  vertex = to
+}
+
+// `spline.pull_on` for each point, with the same roundings.
+simd fn pulls_on(points: [Point; lanes], knots: [Knot]) -> [Point; lanes] {
+  xs = arrays.map(points, point => point.x)
+  ys = arrays.map(points, point => point.y)
+  zs = arrays.map(points, point => point.z)
+
+  var pull_x = [0.0; lanes], pull_y = [0.0; lanes], pull_z = [0.0; lanes]
+  for knot in knots {
+    for k in 0..lanes {
+      distance = (vec3(xs[k], ys[k], zs[k]) - knot.at).length()
+      pull_x[k] += knot.weight.x * distance
+      pull_y[k] += knot.weight.y * distance
+      pull_z[k] += knot.weight.z * distance
+    }
+  }
+
+  var pulls = [Point.zero(); lanes]
+  for k in 0..lanes { pulls[k] = vec3(pull_x[k], pull_y[k], pull_z[k]) }
+  pulls
+}
