@@ -12,7 +12,7 @@ pub fn solve(take equations: List<Equation>) -> List<Point> {
   for column in 0..count {
     largest = equations[column..].find_max_by(equation => equation.coefficients[column].abs())
     equations.swap(column, column + (largest else panic("there's a row for each column")))
-    eliminate(column, equations[column], edit equations[column + 1..])
+    eliminate_in_parallel(column, equations[column], edit equations[column + 1..])
   }
 
   var unknowns = List.filled(count, Point.zero())
@@ -23,6 +23,13 @@ pub fn solve(take equations: List<Equation>) -> List<Point> {
   }
 
   unknowns
+}
+
+// A thread takes this many equations at a time.
+const batch_size = 64
+
+fn eliminate_in_parallel(column: Size, pivot: Equation, edit others: [Equation]) {
+  others.parallel_chunks(batch_size, (_, edit batch) => eliminate(column, pivot, edit batch))
 }
 
 // Takes the unknown at `column` out of the other equations. Their coefficients up to that column
