@@ -1,6 +1,7 @@
 // The landmarks that a researcher marks on a skull, and which of them count as evidence.
 
 import vectors { Vec3 }
+import ./rules { is_seen_midline, is_whole_pair }
 
 pub type Point = Vec3<F64>
 
@@ -44,6 +45,9 @@ fn Landmark.observed_midline(self) -> Point? {
 
 // The surviving half of a pair is left out, since alone it says nothing about symmetry.
 pub fn Evidence.of(landmarks: [Landmark]) -> Evidence {
+  claim result.pairs.size == landmarks.count(is_whole_pair)
+  claim result.midline.size == landmarks.count(is_seen_midline)
+
   Evidence {
     pairs: landmarks.filter_map(landmark => landmark.observed_pair()),
     midline: landmarks.filter_map(landmark => landmark.observed_midline()),

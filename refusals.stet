@@ -1,6 +1,7 @@
 // Decides whether a mesh and its landmarks can support a restoration, and says why if they can't.
 
 import ./landmarks { Counts, Evidence, Landmark, Point, min_landmarks, min_pairs }
+import ./rules { has_enough }
 import ./spread { Spread }
 import ./symmetry { Plane }
 import ./warp { Warp }
@@ -47,6 +48,9 @@ pub fn check_mesh(vertices: [Point], moved: [F64]) fails Refusal {
 
 // Returns the warp that these landmarks call for, unless it couldn't be trusted.
 pub fn trusted_warp(landmarks: [Landmark]) -> Warp fails Refusal {
+  claim if not has_enough(landmarks) { fails }
+  claim if fails Refusal.too_few(_) { not has_enough(landmarks) }
+
   bad = landmarks.find_where(landmark => not landmark.observed_points().all(is_in_range))
   if bad is some(index) { fail :bad_landmark(index) }
 

@@ -4,6 +4,8 @@ import ./estimates { restored_landmark }
 import ./landmarks { Counts, Evidence, Landmark, Point }
 import ./mesh { warp_mesh }
 import ./refusals { Refusal, check_mesh, trusted_warp }
+import ./rules { has_enough, is_labeled_honestly }
+import ./spread { Spread }
 import ./symmetry { Plane }
 import ./warp { Warp }
 
@@ -26,6 +28,27 @@ pub data Fit {
 // other as `mirrored`. If it refuses, it changes nothing.
 export fn restore(edit vertices: [Point], edit moved: [F64], edit landmarks: [Landmark]) -> Fit
     fails Refusal {
+  // A refusal changes nothing.
+  claim if fails {
+    identical(vertices, old vertices)
+      and identical(moved, old moved)
+      and identical(landmarks, old landmarks)
+  }
+
+  // Too few landmarks are refused, and only too few are refused for that reason.
+  claim if not has_enough(old landmarks) { fails }
+  claim if fails Refusal.too_few(_) { not has_enough(old landmarks) }
+
+  // So are nearly coplanar ones.
+  claim if succeeds {
+    Spread.of(Evidence.of(old landmarks).points()).thickness() >= 0.02
+  }
+
+  // Every estimate is labeled as one.
+  claim if succeeds {
+    every i in 0..landmarks.size { is_labeled_honestly((old landmarks)[i], landmarks[i]) }
+  }
+
   check_mesh(vertices, moved)
   warp = trusted_warp(landmarks)
   fit = Fit.of(warp, Evidence.of(landmarks))
