@@ -1,7 +1,7 @@
 // The landmarks that a researcher marks on a skull, and which of them count as evidence.
 
 import vectors { Vec3 }
-import ./rules { is_seen_midline, is_whole_pair }
+import ./rules { is_evidence, is_seen_midline, is_whole_pair }
 
 pub type Point = Vec3<F64>
 
@@ -52,6 +52,31 @@ pub fn Evidence.of(landmarks: [Landmark]) -> Evidence {
     pairs: landmarks.filter_map(landmark => landmark.observed_pair()),
     midline: landmarks.filter_map(landmark => landmark.observed_midline()),
   }
+}
+
+// Adding, removing or moving an estimate, or its partner, leaves the evidence as it was.
+pub proof fn estimates_are_not_evidence(some_marks: [Landmark], other_marks: [Landmark]) {
+  require identical(some_marks.filter(is_evidence), other_marks.filter(is_evidence))
+
+  claim identical(Evidence.of(some_marks), Evidence.of(other_marks))
+
+  filtering_keeps_evidence(some_marks)
+  filtering_keeps_evidence(other_marks)
+}
+
+proof fn filtering_keeps_evidence(landmarks: [Landmark]) {
+  spec kept = landmarks.filter(is_evidence)
+
+  claim identical(
+    kept.filter_map(landmark => landmark.observed_pair()),
+    landmarks.filter_map(landmark => landmark.observed_pair()),
+  )
+  claim identical(
+    kept.filter_map(landmark => landmark.observed_midline()),
+    landmarks.filter_map(landmark => landmark.observed_midline()),
+  )
+
+  if landmarks.size > 0 { filtering_keeps_evidence(landmarks[..landmarks.size - 1]) }
 }
 
 // How many pairs have both sides observed, and how many midline points are observed.

@@ -5,7 +5,7 @@ import arrays
 import parallel
 import vectors { vec3 }
 import ./landmarks { Point }
-import ./spline { Knot }
+import ./spline { Knot, pull_on }
 import ./warp { Warp }
 
 // A thread takes this many vertices at a time.
@@ -14,8 +14,15 @@ const run_size = 4096
 // This many vertices go through the knots side by side.
 const lanes = 8
 
+// `now` is exactly what the plain warp makes of `was`, and `moved` is the distance between them.
+pub spec fn is_warped(warp: Warp, was: Point, now: Point, moved: F64) -> Bool {
+  identical(now, warp.apply(was)) and identical(moved, (now - was).length())
+}
+
 pub fn warp_mesh(warp: Warp, edit vertices: [Point], edit moved: [F64]) {
   require moved.size == vertices.size
+
+  claim every i in 0..vertices.size { is_warped(warp, (old vertices)[i], vertices[i], moved[i]) }
 
   parallel.each_index(vertices.size.ceil_div(run_size), run => {
     warp_run(warp, edit vertices.chunk_up_to(run, run_size), edit moved.chunk_up_to(run, run_size))
@@ -25,8 +32,13 @@ pub fn warp_mesh(warp: Warp, edit vertices: [Point], edit moved: [F64]) {
 fn warp_run(warp: Warp, edit vertices: [Point], edit moved: [F64]) {
   require moved.size == vertices.size
 
+  claim every i in 0..vertices.size { is_warped(warp, (old vertices)[i], vertices[i], moved[i]) }
+
   var at = 0
   while at + lanes <= vertices.size {
+    invariant every i in 0..at { is_warped(warp, (old vertices)[i], vertices[i], moved[i]) }
+    invariant every i in at..vertices.size { identical(vertices[i], (old vertices)[i]) }
+
     var points = [Point.zero(); lanes]
     for k in 0..lanes { points[k] = warp.shear.undo(vertices[at + k]) }
 
@@ -48,14 +60,22 @@ fn move(edit vertex: Point, edit moved: F64, to: Point) {
   vertex = to
 }
 
-// `spline.pull_on` for each point, with the same roundings.
 simd fn pulls_on(points: [Point; lanes], knots: [Knot]) -> [Point; lanes] {
+  claim every k in 0..lanes { identical(result[k], pull_on(points[k], knots)) }
+
   xs = arrays.map(points, point => point.x)
   ys = arrays.map(points, point => point.y)
   zs = arrays.map(points, point => point.z)
 
   var pull_x = [0.0; lanes], pull_y = [0.0; lanes], pull_z = [0.0; lanes]
-  for knot in knots {
+  for done, knot in knots {
+    invariant every k in 0..lanes {
+      identical(
+        vec3(pull_x[k], pull_y[k], pull_z[k]),
+        pull_on.given(points[k], knots).after(done).pull,
+      )
+    }
+
     for k in 0..lanes {
       distance = (vec3(xs[k], ys[k], zs[k]) - knot.at).length()
       pull_x[k] += knot.weight.x * distance

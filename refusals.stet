@@ -50,6 +50,7 @@ pub fn check_mesh(vertices: [Point], moved: [F64]) fails Refusal {
 pub fn trusted_warp(landmarks: [Landmark]) -> Warp fails Refusal {
   claim if not has_enough(landmarks) { fails }
   claim if fails Refusal.too_few(_) { not has_enough(landmarks) }
+  claim if succeeds { identical(result, Warp.of(Evidence.of(landmarks))) }
 
   bad = landmarks.find_where(landmark => not landmark.observed_points().all(is_in_range))
   if bad is some(index) { fail :bad_landmark(index) }

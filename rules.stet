@@ -9,6 +9,10 @@ pub spec fn is_whole_pair(landmark: Landmark) -> Bool {
 
 pub spec fn is_seen_midline(landmark: Landmark) -> Bool { landmark is :midline(:observed(_)) }
 
+pub spec fn is_evidence(landmark: Landmark) -> Bool {
+  is_whole_pair(landmark) or is_seen_midline(landmark)
+}
+
 pub spec fn has_enough(landmarks: [Landmark]) -> Bool {
   pairs = landmarks.count(is_whole_pair)
   pairs >= 2 and pairs + landmarks.count(is_seen_midline) >= 4

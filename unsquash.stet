@@ -2,7 +2,7 @@
 
 import ./estimates { restored_landmark }
 import ./landmarks { Counts, Evidence, Landmark, Point }
-import ./mesh { warp_mesh }
+import ./mesh { is_warped, warp_mesh }
 import ./refusals { Refusal, check_mesh, trusted_warp }
 import ./rules { has_enough, is_labeled_honestly }
 import ./spread { Spread }
@@ -47,6 +47,15 @@ export fn restore(edit vertices: [Point], edit moved: [F64], edit landmarks: [La
   // Every estimate is labeled as one.
   claim if succeeds {
     every i in 0..landmarks.size { is_labeled_honestly((old landmarks)[i], landmarks[i]) }
+  }
+
+  // The fit comes from the evidence alone. Each vertex is warped by it in its own place, and the
+  // distance beside it is how far it went.
+  claim if succeeds {
+    evidence = Evidence.of(old landmarks)
+    identical(result, Fit.of(Warp.of(evidence), evidence)) and every i in 0..vertices.size {
+      is_warped(Warp.of(evidence), (old vertices)[i], vertices[i], moved[i])
+    }
   }
 
   check_mesh(vertices, moved)
