@@ -1,7 +1,6 @@
 // Warps a whole mesh. A scan has millions of vertices, and each takes a square root for every
 // landmark, so this works on several vertices at a time and on every core.
 
-import arrays
 import parallel
 import vectors { vec3 }
 import ./landmarks { Point }
@@ -36,6 +35,7 @@ fn warp_run(warp: Warp, edit vertices: [Point], edit moved: [F64]) {
 
   var at = 0
   while at + lanes <= vertices.size {
+    // The vertices before `at` are done, and the rest are untouched.
     invariant every i in 0..at { is_warped(warp, (old vertices)[i], vertices[i], moved[i]) }
     invariant every i in at..vertices.size { identical(vertices[i], (old vertices)[i]) }
 
@@ -63,9 +63,10 @@ fn move(edit vertex: Point, edit moved: F64, to: Point) {
 simd fn pulls_on(points: [Point; lanes], knots: [Knot]) -> [Point; lanes] {
   claim every k in 0..lanes { identical(result[k], pull_on(points[k], knots)) }
 
-  xs = arrays.map(points, point => point.x)
-  ys = arrays.map(points, point => point.y)
-  zs = arrays.map(points, point => point.z)
+  var xs = [0.0; lanes], ys = [0.0; lanes], zs = [0.0; lanes]
+  for k in 0..lanes {
+    (xs[k], ys[k], zs[k]) = (points[k].x, points[k].y, points[k].z)
+  }
 
   var pull_x = [0.0; lanes], pull_y = [0.0; lanes], pull_z = [0.0; lanes]
   for done, knot in knots {
