@@ -1,4 +1,5 @@
 import random
+import vectors { vec3 }
 import ./samples { Pose, any_bone, bent, distorted, flipped, is_near, living_skull, sheared }
 
 test "a sheared and bent skull's landmarks end up symmetric" (seed: u32) {
@@ -43,4 +44,20 @@ test "bone between the landmarks loses most of its asymmetry too" (seed: u16) {
   }
 
   expect after < before / 3.0
+}
+
+test "the bend is the root mean square of how far the evidence has to move" {
+  // These four are 3 off the plane, and balance each other so that the plane stays at x = 0.
+  midline: List<Point> = [
+    vec3(3.0, 100.0, 50.0),
+    vec3(3.0, -100.0, -50.0),
+    vec3(-3.0, 100.0, -50.0),
+    vec3(-3.0, -100.0, 50.0),
+  ]
+  pairs = [vec3(90.0, 0.0, 80.0), vec3(90.0, 0.0, -80.0)].map(right => Match {
+    left: flipped(right),
+    right,
+  })
+
+  expect Warp.of(Evidence { pairs, midline }).bend().is_near(F64(4.5).sqrt(), 1e-12)
 }
