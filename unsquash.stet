@@ -4,7 +4,7 @@ import ./estimates { restored_landmark }
 import ./landmarks { Counts, Evidence, Landmark, Point }
 import ./mesh { is_warped, warp_mesh }
 import ./refusals { Refusal, check_mesh, trusted_warp }
-import ./rules { has_enough, is_labeled_honestly }
+import ./rules { has_enough, is_labeled_honestly, is_seen_midline, is_whole_pair }
 import ./spread { Spread }
 import ./symmetry { Plane }
 import ./warp { Warp }
@@ -58,6 +58,11 @@ export fn restore(edit vertices: [Point], edit moved: [F64], edit landmarks: [La
     }
   }
 
+  // The figures that it reports are that warp's.
+  claim if succeeds {
+    is_report_of(result, Warp.of(Evidence.of(old landmarks)), old landmarks)
+  }
+
   check_mesh(vertices, moved)
   warp = trusted_warp(landmarks)
   fit = Fit.of(warp, Evidence.of(landmarks))
@@ -65,6 +70,15 @@ export fn restore(edit vertices: [Point], edit moved: [F64], edit landmarks: [La
   warp_mesh(warp, edit vertices, edit moved)
   for edit landmark in landmarks { landmark = restored_landmark(landmark, warp) }
   fit
+}
+
+spec fn is_report_of(fit: Fit, warp: Warp, landmarks: [Landmark]) -> Bool {
+  identical(fit.plane, warp.shear.plane)
+    and identical(fit.shear_degrees, warp.shear.degrees())
+    and identical(fit.bend, warp.bend())
+    and identical(fit.volume_ratio, warp.spline.volume_ratio())
+    and fit.evidence.pairs == landmarks.count(is_whole_pair)
+    and fit.evidence.midline == landmarks.count(is_seen_midline)
 }
 
 // Explains a refusal in English.

@@ -39,6 +39,43 @@ test "each vertex is restored in its own place, with how far it moved" (seed: u3
   expect fit.evidence == Counts { pairs: skull.pairs.size, midline: skull.midline.size }
 }
 
+test "the reported bend is how far the evidence moved, apart from the shear" (seed: u32) {
+  fossil = bent_fossil(seed)
+  var scan = Scan.new(fossil.points(), marked(fossil))
+  fit = scan.restore()
+
+  // The shear is what tilts the pairs, taken together, away from the plane's normal.
+  normal = fit.plane.normal
+  var across = Point.zero(), squares = 0.0
+  for pair in fossil.pairs { across += pair.right - pair.left }
+  tilt = across / across.dot(normal) - normal
+  for i, was in fossil.points() {
+    unsheared = was - tilt * (was - fit.plane.point).dot(normal)
+    squares += (scan.vertices[i] - unsheared).length_squared()
+  }
+
+  expect fit.bend > 1.0 and fit.bend.is_near((squares / F64(scan.vertices.size)).sqrt(), 1e-9)
+}
+
+test "the reported volume ratio is what becomes of a box around the skull" (seed: u32) {
+  // These are the middles of its faces, which are too far away for any one landmark to pull on.
+  axes: List<Point> = [vec3(1.0, 0.0, 0.0), vec3(0.0, 1.0, 0.0), vec3(0.0, 0.0, 1.0)]
+  faces = axes.flat_map(axis => [axis * 1e7, axis * -1e7])
+  var scan = Scan.new(faces, marked(bent_fossil(seed)))
+  fit = scan.restore()
+
+  edges = List.filled_by(3, i => (scan.vertices[2 * i] - scan.vertices[2 * i + 1]) / 2e7)
+  expect fit.volume_ratio.is_near(edges[0].cross(edges[1]).dot(edges[2]), 1e-6)
+}
+
+test "a wrongly matched pair shows in the bend and in the volume ratio" {
+  var skull = living_skull(1)
+  (skull.pairs[1].left, skull.pairs[3].left) = (skull.pairs[3].left, skull.pairs[1].left)
+  var scan = Scan.new([], marked(skull))
+  fit = scan.restore()
+  expect fit.bend > 50.0 and fit.volume_ratio < 0.9
+}
+
 test "a bad last vertex leaves the earlier ones alone" {
   bad = each(F64.nan(), F64.infinity(), 1.1e18)
   before =
