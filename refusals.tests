@@ -10,6 +10,14 @@ fn slab(height: F64) -> Evidence {
   Evidence { pairs: rights.map(right => Match { left: flipped(right), right }), midline: [] }
 }
 
+// A skull that's twisted about its length, and has this fraction of its own height left.
+fn twisted_skull(seed: u32, height: F64) -> Evidence {
+  distorted(
+    living_skull(seed),
+    point => vec3(point.x, point.y, point.z * height + point.x * point.y / 500.0),
+  )
+}
+
 test "a sheared and bent skull is accepted, in any unit" (seed: u32) {
   for unit in [1e-15, 1e-3, 1.0, 1e15] {
     _ = trusted_warp(marked(distorted(living_skull(seed), point => sheared(bent(point)) * unit)))
@@ -47,9 +55,25 @@ test "an estimate doesn't give flat landmarks depth" {
 }
 
 test "flat landmarks that only a twist has made thick are refused" (seed: u32) {
-  twisted =
-    distorted(living_skull(seed), point => vec3(point.x, point.y, point.x * point.y / 500.0))
-  expect trusted_warp(marked(twisted)) fails :would_flatten(_)
+  expect trusted_warp(marked(twisted_skull(seed, 0.0))) fails :would_flatten(_)
+}
+
+test "the limit is half of the volume" {
+  // This closes in on the height at which the answer changes.
+  var refused = 0.0, accepted = 1.0
+  for _ in 0..40 {
+    height = (refused + accepted) / 2.0
+    _ = trusted_warp(marked(twisted_skull(1, height))) catch _ {
+      refused = height
+      continue
+    }
+
+    accepted = height
+  }
+
+  expect trusted_warp(marked(twisted_skull(1, refused))) fails :would_flatten(ratio)
+    and 0.499999 < ratio < 0.5
+  expect 0.5 <= trusted_warp(marked(twisted_skull(1, accepted))).spline.volume_ratio() < 0.500001
 }
 
 test "a coordinate that can't be used is refused, even with no partner" {
@@ -61,6 +85,18 @@ test "a coordinate that can't be used is refused, even with no partner" {
     pair_of(:observed(Point.zero()), :observed(point)),
   )
   expect trusted_warp(marked(slab(200.0)) + [landmark]) fails :bad_landmark(4)
+}
+
+test "a coordinate may be as large as 1e18, and no larger" {
+  axis = each(vec3(1.0, 0.0, 0.0), vec3(0.0, 1.0, 0.0), vec3(0.0, 0.0, 1.0)) * each(1.0, -1.0)
+  largest = axis * 1e18
+  beyond = axis * F64.from_bits(F64(1e18).bits() + 1)
+  check_mesh([largest], [0.0])
+  expect check_mesh([largest, beyond, beyond], [0.0, 0.0, 0.0]) fails :bad_vertex(1)
+
+  landmarks = marked(slab(200.0))
+  _ = trusted_warp(landmarks + [pair_of(:lost, :observed(largest))])
+  expect trusted_warp(landmarks + [pair_of(:lost, :observed(beyond))]) fails :bad_landmark(4)
 }
 
 test "points that coincide are refused, and close ones aren't" {
@@ -78,6 +114,34 @@ test "points that coincide are refused, and close ones aren't" {
   )
 }
 
+// The slab, and a fifth pair at its center whose sides are `across` apart.
+fn slab_around(across: Point, unit: F64) -> List<Landmark> {
+  var skull = distorted(slab(200.0), point => point * unit)
+  skull.pairs.push(Match { left: across / -2.0, right: across / 2.0 })
+  marked(skull)
+}
+
+// Each unit is given with the gap that goes with it. Eight of the ten points are at the slab's
+// corners, so their radius is the square root of 0.8 * (200^2 + 500^2 + 100^2), which is 489.898.
+const gaps: List<(F64, F64)> = [(1.0, 489.898e-6), (1e9, 489.898e3), (1e-16, 1e-18)]
+
+test "points coincide within a millionth of the radius, or within 1e-18" {
+  (unit, gap) = each(gaps)
+  expect trusted_warp(slab_around(vec3(0.999 * gap, 0.0, 0.0), unit)) fails :coincident(Clash {
+    first: 4,
+    second: 4,
+  })
+
+  _ = trusted_warp(slab_around(vec3(1.001 * gap, 0.0, 0.0), unit))
+}
+
+test "a right side has to be further right than its left by that same margin" {
+  (unit, gap) = each(gaps)
+  width = each(-1.001, 0.0, 0.999) * gap
+  expect trusted_warp(slab_around(vec3(width, 0.0, 2.0 * gap), unit)) fails :sides_swapped(4)
+  _ = trusted_warp(slab_around(vec3(1.001 * gap, 0.0, 2.0 * gap), unit))
+}
+
 test "landmarks that are too small to compute with are refused" {
   expect trusted_warp(marked(distorted(slab(200.0), point => point * 1e-160))) fails :coincident(_)
 }
@@ -86,6 +150,14 @@ test "a pair that's the wrong way around is named" {
   var skull = distorted(living_skull(1), sheared)
   skull.pairs[1] = Match { left: skull.pairs[1].right, right: skull.pairs[1].left }
   expect trusted_warp(marked(skull)) fails :sides_swapped(1)
+}
+
+test "a refusal counts lost and estimated landmarks in the position that it gives" {
+  unseen = [Landmark.midline(:lost), pair_of(:mirrored(Point.zero()), :observed(Point.zero()))]
+  landmarks = unseen + marked(slab(200.0))
+  backward = pair_of(:observed(vec3(50.0, 0.0, 0.0)), :observed(vec3(-50.0, 0.0, 0.0)))
+  expect trusted_warp(landmarks + [backward]) fails :sides_swapped(6)
+  expect trusted_warp(landmarks + [landmarks[3]]) fails :coincident(Clash { first: 3, second: 6 })
 }
 
 test "pairs that cancel out are refused" {
@@ -100,3 +172,20 @@ expect "{Refusal.too_few(Counts { pairs: 1, midline: 3 })}"
 
 expect "{Refusal.nearly_coplanar(0.0123)}"
   == "the landmarks are nearly coplanar: they're 1.2% as thick as they're long, and it takes 2.0%"
+
+expect "{Refusal.sizes_differ}" == "there has to be room for exactly one distance for each vertex"
+
+expect "{Refusal.bad_landmark(3)}"
+  == "landmark 3 has a coordinate that's too large, or isn't a number"
+
+expect "{Refusal.coincident(Clash { first: 2, second: 5 })}"
+  == "landmarks 2 and 5 are at the same point"
+
+expect "{Refusal.coincident(Clash { first: 4, second: 4 })}"
+  == "both sides of landmark 4 are at the same point"
+
+expect "{Refusal.sides_swapped(6)}" == "landmark 6 seems to have its left and right swapped"
+
+expect "{Refusal.would_flatten(0.314)}"
+  == "the landmarks have too little depth apart from the distortion: undoing it would leave 31.4% "
+    + "of the skull's volume"
