@@ -18,12 +18,28 @@ work=$(mktemp -d)
 trap 'rm -r "$work"' EXIT
 
 # The sample keeps its faces and its number of vertices, and its lost orbit is labeled.
-dist/restore_obj sample/skull.obj sample/landmarks.txt "$work/once"
+dist/restore_obj sample/skull.obj sample/landmarks.txt "$work/once" > "$work/report"
 test "$(sed 's/^v .*/v/' sample/skull.obj)" = "$(sed 's/^v .*/v/' "$work/once.obj")"
 test "$(grep -c '^v ' sample/skull.obj)" -eq "$(wc -l < "$work/once.moved.txt")"
 awk '$1 > 50 { far = 1 } END { exit !far }' "$work/once.moved.txt"
 grep -q '^pair orbit mirrored .* observed ' "$work/once.landmarks.txt"
 grep -q '^midline rhinion lost$' "$work/once.landmarks.txt"
+
+# It reports what README.md says it does.
+test "$(cat "$work/report")" = \
+  'Fitted 8 pairs and 5 midline points: shear 26.3 degrees, bend 16.4, volume 98%'
+
+# Each distance is the one between that vertex's old position and its new one.
+grep '^v ' sample/skull.obj > "$work/before"
+grep '^v ' "$work/once.obj" > "$work/after"
+paste "$work/before" "$work/after" "$work/once.moved.txt" | awk '
+  { error = sqrt(($6 - $2) ^ 2 + ($7 - $3) ^ 2 + ($8 - $4) ^ 2) - $9 }
+  NF != 9 || !(error ^ 2 < 1e-18) { exit 1 }'
+
+# The landmarks keep their order, names and labels, but for the orbit's new estimate.
+labels() { sed -E '/^#/d; s/ -?[0-9][^ ]*//g' "$1"; }
+test "$(labels sample/landmarks.txt | sed 's/orbit lost/orbit mirrored/')" = \
+  "$(labels "$work/once.landmarks.txt")"
 
 # The vertex that's the right condyle is written where that landmark went.
 condyle=$(sed -n 's/^pair condyle observed .* observed //p' "$work/once.landmarks.txt")
@@ -35,13 +51,31 @@ grep -q '^Fitted 8 pairs and 5 midline points: shear 0.0 degrees' "$work/report"
 grep -q '^pair orbit mirrored ' "$work/twice.landmarks.txt"
 awk '$1 > 1e-9 { exit 1 }' "$work/twice.moved.txt"
 
+# All that's not a position is kept, such as colors, normals and Windows line ends. The landmarks
+# say that each point has slid along y by half of its x.
+cat > "$work/sheared.txt" <<'END'
+pair a observed -2 3 1 observed 2 5 1
+pair b observed -2 3 -1 observed 2 5 -1
+pair c observed -2 -5 1 observed 2 -3 1
+pair d observed -2 -5 -1 observed 2 -3 -1
+pair e observed -4 0 7 lost
+END
+obj() { printf '%bv 4 %s 1 0.5 0.25 1\r\nvn 1 0 0\r\nvt 1 1\r\nv -6 %s 2\r\nf 2 1 2\r\n' "$@"; }
+for start in '' '# v 1 2 3\r\n'; do
+  obj "$start" 3 5 > "$work/small.obj"
+  dist/restore_obj "$work/small.obj" "$work/sheared.txt" "$work/exact" > "$work/report"
+  obj "$start" 1 8 | cmp - "$work/exact.obj"
+  printf '2\n3\n' | cmp - "$work/exact.moved.txt"
+  grep -qx 'pair e observed -4 2 7 mirrored 4 2 7' "$work/exact.landmarks.txt"
+done
+
 # A refusal or a bad file says why, and writes nothing.
 fails_with() {
   status=0
   dist/restore_obj sample/skull.obj "$work/bad.txt" "$work/none" 2> "$work/error" || status=$?
   test "$status" -eq 1
   grep -q "$1" "$work/error"
-  test ! -e "$work/none.obj"
+  for written in "$work"/none*; do test ! -e "$written"; done
 }
 
 fails_with "can't read"
@@ -49,3 +83,17 @@ grep -v '^pair' sample/landmarks.txt > "$work/bad.txt"
 fails_with 'too few landmarks: 0 whole pairs and 5 midline points'
 echo 'pair orbit observed 1 2 lost' > "$work/bad.txt"
 fails_with 'bad.txt:1: expected three numbers'
+echo 'pair orbit lost lost lost' > "$work/bad.txt"
+fails_with 'bad.txt:1: expected the end of the line'
+printf '\nmidline nasion seen 1 2 3\n' > "$work/bad.txt"
+fails_with 'bad.txt:2: expected observed, mirrored or lost'
+echo 'single nasion lost' > "$work/bad.txt"
+fails_with 'bad.txt:1: expected pair or midline'
+sed -E 's/^(pair maxilla) (observed .*) (observed .*)/\1 \3 \2/' sample/landmarks.txt > "$work/bad.txt"
+fails_with '^restore_obj: landmark 6 seems to have its left and right swapped$'
+
+# A file that can't be saved is an error too.
+status=0
+dist/restore_obj sample/skull.obj sample/landmarks.txt "$work/no/folder" 2> "$work/error" || status=$?
+test "$status" -eq 1
+grep -q "can't write" "$work/error"

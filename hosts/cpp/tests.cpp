@@ -122,6 +122,16 @@ static void a_refusal_changes_nothing() {
   holed.vertices[99].y = NAN;
   unsquash_Refusal reason = holed.refusal().reason;
   CHECK(reason.kind == unsquash_Refusal_bad_vertex && reason.bad_vertex == 99);
+
+  Scan cramped(bent, 100, 8);
+  cramped.moved.pop_back();
+  CHECK(cramped.refusal().reason.kind == unsquash_Refusal_sizes_differ);
+
+  Scan swapped(bent, 100, 8);
+  std::swap(swapped.landmarks[5].pair.left, swapped.landmarks[5].pair.right);
+  refused = swapped.refusal();
+  CHECK(refused.reason.kind == unsquash_Refusal_sides_swapped && refused.reason.sides_swapped == 5);
+  CHECK(std::string(refused.what()) == "landmark 5 seems to have its left and right swapped");
 }
 
 static void a_corrupt_landmark_throws_and_does_not_abort() {
@@ -130,6 +140,17 @@ static void a_corrupt_landmark_throws_and_does_not_abort() {
   try {
     scan.restore();
   } catch (const std::logic_error &) {
+    return;
+  }
+  CHECK(!"thrown");
+}
+
+static void overlapping_spans_throw_and_change_nothing() {
+  Scan scan(bent, 100, 8), before = scan;
+  try {
+    restore(scan.vertices, {&scan.vertices[50].x, 100}, scan.landmarks);
+  } catch (const std::logic_error &) {
+    CHECK(same_bytes(scan.vertices, before.vertices));
     return;
   }
   CHECK(!"thrown");
@@ -174,6 +195,7 @@ int main() {
   a_lost_side_is_labeled_and_is_never_evidence();
   a_refusal_changes_nothing();
   a_corrupt_landmark_throws_and_does_not_abort();
+  overlapping_spans_throw_and_change_nothing();
   several_threads_get_the_same_answer();
   a_large_scan_is_restored(10'000'003, 100);
   a_large_scan_is_restored(100'000, 1'500);
