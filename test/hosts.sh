@@ -61,7 +61,8 @@ pair d observed -2 -5 -1 observed 2 -3 -1
 pair e observed -4 0 7 lost
 END
 obj() { printf '%bv 4 %s 1 0.5 0.25 1\r\nvn 1 0 0\r\nvt 1 1\r\nv -6 %s 2\r\nf 2 1 2\r\n' "$@"; }
-for start in '' '# v 1 2 3\r\n'; do
+byte_order_mark='\0357\0273\0277'
+for start in '' '# v 1 2 3\r\n' "$byte_order_mark"; do
   obj "$start" 3 5 > "$work/small.obj"
   dist/restore_obj "$work/small.obj" "$work/sheared.txt" "$work/exact" > "$work/report"
   obj "$start" 1 8 | cmp - "$work/exact.obj"
@@ -91,6 +92,13 @@ echo 'single nasion lost' > "$work/bad.txt"
 fails_with 'bad.txt:1: expected pair or midline'
 sed -E 's/^(pair maxilla) (observed .*) (observed .*)/\1 \3 \2/' sample/landmarks.txt > "$work/bad.txt"
 fails_with '^restore_obj: landmark 6 seems to have its left and right swapped$'
+
+# So does a mesh whose lines end in a bare carriage return, which would pass for one line.
+tr '\n' '\r' < sample/skull.obj > "$work/mac.obj"
+status=0
+dist/restore_obj "$work/mac.obj" sample/landmarks.txt "$work/none" 2> "$work/error" || status=$?
+test "$status" -eq 1
+grep -q 'mac.obj:1: expected LF or CR LF' "$work/error"
 
 # A file that can't be saved is an error too.
 status=0

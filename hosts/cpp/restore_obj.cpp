@@ -12,6 +12,7 @@
 #include <cstdio>
 #include <fstream>
 #include <sstream>
+#include <string_view>
 #include <vector>
 
 #include "unsquash.hpp"
@@ -73,13 +74,24 @@ static std::string text(Mark mark) {
   return "lost";
 }
 
+static constexpr std::string_view byte_order_mark = "\xEF\xBB\xBF";
+
 struct Mesh {
   std::vector<Point> vertices;
   // The file's text before each vertex's position, and after the last. The faces are in here.
   std::vector<std::string> between{""};
 
   explicit Mesh(const std::string &path) {
-    for_each_line(path, [&](const std::string &line) {
+    for_each_line(path, [&](std::string line) {
+      // Either of these would hide vertices, which would then be left where they were.
+      if (line.find_first_not_of('\r', line.find('\r')) != line.npos) {
+        throw std::invalid_argument("expected LF or CR LF at the end of each line");
+      }
+      if (line.starts_with(byte_order_mark)) {
+        between.back() += byte_order_mark;
+        line.erase(0, byte_order_mark.size());
+      }
+
       std::istringstream in(line + "\n");
       if (read_word(in) != "v") {
         between.back() += line + "\n";
