@@ -1,6 +1,9 @@
+import random
 import vectors { vec3 }
 import ./landmarks { Match }
-import ./samples { Pose, bent, distorted, flipped, living_skull, marked, pair_of, sheared }
+import ./samples {
+  Pose, bent, distorted, flipped, living_skull, marked, pair_of, plain_thickness, sheared,
+}
 
 // The corners of a box that's 400 wide and 1,000 long.
 fn slab(height: F64) -> Evidence {
@@ -46,6 +49,33 @@ test "landmarks under 2% thick are refused, however they lie" (seed: u32) {
   }
 
   _ = trusted_warp(marked(distorted(slab(20.1), point => pose.place(point))))
+}
+
+test "a skull is refused as coplanar just if the plain measure is under 2%" (seed: u32) {
+  var rng = random.new(seed)
+  pose = Pose.new(seed)
+
+  // The left sides, the right sides and the midline each keep their own share of their height.
+  shares = List.filled_by(3, _ => 0.25 * rng.float().powi(2))
+  skull = distorted(living_skull(seed), point => {
+    share = if point.x < 0.0 { shares[0] } else if point.x > 0.0 { shares[1] } else { shares[2] }
+    pose.place(sheared(point * vec3(1.0, 1.0, share)))
+  })
+
+  var points = copy skull.midline
+  for pair in skull.pairs { points.extend([pair.left, pair.right]) }
+  thickness = plain_thickness(points)
+  if thickness < 0.02 {
+    expect trusted_warp(marked(skull)) fails :nearly_coplanar(found)
+      and found.is_near(thickness, 1e-6)
+  } else {
+    expect not (trusted_warp(marked(skull)) fails :nearly_coplanar(_))
+  }
+}
+
+test "flat landmarks are refused even if their size is a rounding error of their height" {
+  flat = distorted(living_skull(0), point => vec3(point.x * 1e-18, point.y * 1e-18, 0.1))
+  expect trusted_warp(marked(flat)) fails :nearly_coplanar(_)
 }
 
 test "an estimate doesn't give flat landmarks depth" {

@@ -72,3 +72,28 @@ pub fn marked(skull: Evidence) -> List<Landmark> {
   skull.pairs.map(pair => pair_of(:observed(pair.left), :observed(pair.right)))
     + skull.midline.map(point => Landmark.midline(:observed(point)))
 }
+
+// A slow measure of thickness that shares nothing with Spread's. It needs no center and solves no
+// cubic. It turns the lines between all the points, about one axis after another, until the cloud
+// lies square to the axes (Jacobi's method).
+pub fn plain_thickness(points: [Point]) -> F64 {
+  var lines = List<Point>()
+  for i, point in points {
+    for other in points[..i] { lines.push(point - other) }
+  }
+
+  for _ in 0..18 {
+    lean = lines.sum(line => line.x * line.y)
+    excess = lines.sum(line => line.x * line.x - line.y * line.y)
+    angle = if lean == 0.0 { 0.0 } else { (2.0 * lean / excess).atan() / 2.0 }
+    (cos, sin) = (angle.cos(), angle.sin())
+    for edit line in lines {
+      line = vec3(line.y * cos - line.x * sin, line.z, line.x * cos + line.y * sin)
+    }
+  }
+
+  x = lines.sum(line => line.x * line.x)
+  y = lines.sum(line => line.y * line.y)
+  z = lines.sum(line => line.z * line.z)
+  (min(x, min(y, z)) / max(x, max(y, z))).sqrt()
+}

@@ -10,20 +10,23 @@ pub type Spread { pub readonly center: Point, x: Point, y: Point, z: Point }
 pub fn Spread.of(points: [Point]) -> Spread {
   require not points.is_empty()
 
+  // Everything is measured from the first point. Far from the origin the center can't be held
+  // exactly, and measuring from a rounded one would give a flat cloud some thickness.
+  first = points[0]
   count = F64(points.size)
   var sum = Point.zero()
-  for point in points { sum += point }
-  center = sum / count
+  for point in points { sum += point - first }
+  to_center = sum / count
 
   var x = Point.zero(), y = Point.zero(), z = Point.zero()
   for point in points {
-    offset = point - center
+    offset = point - first - to_center
     x += offset * offset.x
     y += offset * offset.y
     z += offset * offset.z
   }
 
-  Spread { center, x: x / count, y: y / count, z: z / count }
+  Spread { center: first + to_center, x: x / count, y: y / count, z: z / count }
 }
 
 // The root mean square of the points' distances from their center.

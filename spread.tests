@@ -1,4 +1,5 @@
-import ./samples { Pose, is_near }
+import random
+import ./samples { Pose, any_point, is_near, plain_thickness }
 
 fn box_corners(x: F64, y: F64, z: F64, pose: Pose) -> List<Point> {
   List.filled_by(8, corner => {
@@ -15,6 +16,17 @@ test "a box's thickness is its shortest side over its longest, however it lies" 
     expect spread.radius().is_near(vec3(x, y, z).length(), 1e-9)
     expect is_near(spread.center, pose.origin)
   }
+}
+
+test "any cloud's thickness is the plain one, however far it is from the origin" (seed: u32) {
+  var rng = random.new(seed)
+  pose = Pose.new(seed)
+  sides = vec3(1000.0, 1000.0 * rng.float(), 1000.0 * rng.float().powi(3))
+  far = any_point(edit rng) * F64(10).powi(rng.between(0, 17))
+  points = List.filled_by(rng.between(4, 12), _ => far + pose.turn(any_point(edit rng) * sides))
+
+  // The squares are compared, since a root magnifies the rounding of what's nearly zero.
+  expect Spread.of(points).thickness().powi(2).is_near(plain_thickness(points).powi(2), 1e-7)
 }
 
 test "a plane, a line and a point have no thickness" (seed: u32) {
