@@ -6,7 +6,9 @@ import ./landmarks { Point }
 // one solution serves for all three coordinates.
 pub data Equation { coefficients: List<F64>, value: Point }
 
-// Gaussian elimination with partial pivoting. The system must have exactly one solution.
+// Gaussian elimination with partial pivoting. If the system has no single solution, the answer is
+// meaningless, and may not be finite. Rounding can hide that from any test here, so the caller has
+// to check what it gets.
 pub fn solve(take equations: List<Equation>) -> List<Point> {
   count = equations.size
   for column in 0..count {
@@ -36,8 +38,6 @@ fn eliminate_in_parallel(column: Size, pivot: Equation, edit others: [Equation])
 // are never read again, so they aren't set to zero.
 simd fn eliminate(column: Size, pivot: Equation, edit others: [Equation]) {
   lead = pivot.coefficients[column]
-  if lead == 0.0 { panic("the equations have no single solution") }
-
   for edit other in others {
     factor = other.coefficients[column] / lead
     subtract(edit other.coefficients[column + 1..], pivot.coefficients[column + 1..], factor)

@@ -27,6 +27,9 @@ pub type Refusal =
   // The landmarks owe most of their depth to the distortion, so that undoing it would leave only
   // this fraction of the skull's volume.
   | would_flatten(F64)
+  // Rounding has spoiled the fit, as it does if the skull is tiny beside its distance from the
+  // origin.
+  | imprecise
 
 // This is far beyond any scan in any unit, and low enough that nothing overflows.
 export const max_coordinate = 1e18
@@ -38,6 +41,10 @@ pub const min_volume_ratio = 0.5
 // landmarks' radius. Below the absolute gap, products of distances would underflow.
 const min_relative_gap = 1e-6
 const min_absolute_gap = 1e-18
+
+// Restored landmarks have to be symmetric to within this fraction of their radius, which is finer
+// than a scan. A sound fit does about a trillion times better.
+const max_asymmetry = 1e-4
 
 pub fn check_mesh(vertices: [Point], moved: [F64]) fails Refusal {
   if moved.size != vertices.size { fail :sizes_differ }
@@ -67,6 +74,8 @@ pub fn trusted_warp(landmarks: [Landmark]) -> Warp fails Refusal {
   if find_swapped(landmarks, Plane.of(evidence), gap) is some(index) { fail :sides_swapped(index) }
 
   warp = Warp.of(evidence)
+  if not warp.makes_symmetric(evidence, spread.radius() * max_asymmetry) { fail :imprecise }
+
   volume_ratio = warp.spline.volume_ratio()
   if not (volume_ratio >= min_volume_ratio) { fail :would_flatten(volume_ratio) }
   warp
@@ -124,6 +133,7 @@ Refusal is Shown {
       :would_flatten(ratio) =>
         "the landmarks have too little depth apart from the distortion: undoing it would leave "
           + "{percent(ratio)} of the skull's volume"
+      :imprecise => "rounding has spoiled the fit: try moving the scan closer to the origin"
     }
   }
 }

@@ -2,7 +2,8 @@ import random
 import vectors { vec3 }
 import ./landmarks { Match }
 import ./samples {
-  Pose, bent, distorted, flipped, living_skull, marked, pair_of, plain_thickness, sheared,
+  Pose, any_point, bent, distorted, flipped, living_skull, marked, pair_of, plain_thickness,
+  sheared,
 }
 
 // The corners of a box that's 400 wide and 1,000 long.
@@ -176,6 +177,28 @@ test "landmarks that are too small to compute with are refused" {
   expect trusted_warp(marked(distorted(slab(200.0), point => point * 1e-160))) fails :coincident(_)
 }
 
+// A steeply sheared skull that's `far` from the origin, with two of its points about `gap` apart.
+fn distant_skull(seed: u32, far: F64, gap: F64) -> Evidence {
+  var rng = random.new(seed)
+  pose = Pose.new(seed)
+  var skull = distorted(living_skull(seed), point => pose.turn(sheared(sheared(bent(point)))))
+  skull.midline.push(skull.midline[0] + any_point(edit rng) * gap)
+  distorted(skull, point => point + vec3(far, far, far))
+}
+
+test "points that rounding merges as the shear is undone are refused" {
+  expect trusted_warp(marked(distant_skull(893, 1e13, 0.003))) fails :imprecise
+  expect trusted_warp(marked(distant_skull(548, 1e15, 0.2))) fails :imprecise
+}
+
+test "a skull is refused once it's too far from the origin to be made symmetric" (seed: u32) {
+  // A ten-thousandth of its radius is about 0.035. Coordinates go in steps of 0.002, and then 0.5.
+  pose = Pose.new(seed)
+  skull = distorted(living_skull(seed), point => pose.turn(sheared(bent(point))))
+  _ = trusted_warp(marked(distorted(skull, point => point + 1e13)))
+  expect trusted_warp(marked(distorted(skull, point => point + 4e15))) fails :imprecise
+}
+
 test "a pair that's the wrong way around is named" {
   var skull = distorted(living_skull(1), sheared)
   skull.pairs[1] = Match { left: skull.pairs[1].right, right: skull.pairs[1].left }
@@ -219,3 +242,6 @@ expect "{Refusal.sides_swapped(6)}" == "landmark 6 seems to have its left and ri
 expect "{Refusal.would_flatten(0.314)}"
   == "the landmarks have too little depth apart from the distortion: undoing it would leave 31.4% "
     + "of the skull's volume"
+
+expect "{Refusal.imprecise}"
+  == "rounding has spoiled the fit: try moving the scan closer to the origin"

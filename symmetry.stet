@@ -33,6 +33,12 @@ pub fn Plane.project(self, point: Point) -> Point { point - @normal * @offset(po
 
 pub fn Plane.mirror(self, point: Point) -> Point { point - @normal * (2.0 * @offset(point)) }
 
+// How far `right` is from the mirror image of `left`. They're subtracted first, since far from the
+// origin that image would be rounded.
+pub fn Plane.mismatch(self, left: Point, right: Point) -> F64 {
+  (right - left + @normal * (2.0 * @offset(left))).length()
+}
+
 // The nearest pair that's exactly symmetric, in which each side is averaged with the other's image.
 pub fn Plane.symmetrize(self, pair: Match) -> Match {
   left = (pair.left + @mirror(pair.right)) / 2.0

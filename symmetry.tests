@@ -56,5 +56,6 @@ test "both sides of a pair give way equally" {
   pair = Match { left: vec3(8.0, 1.0, 5.0), right: vec3(14.0, 3.0, 5.0) }
   expect plane.width(pair) == 6.0
   expect plane.symmetrize(pair) == Match { left: vec3(7.0, 2.0, 5.0), right: vec3(13.0, 2.0, 5.0) }
+  expect plane.mismatch(pair.left, vec3(15.0, 1.0, 9.0)) == 5.0
   expect plane.project(pair.left) == vec3(10.0, 1.0, 5.0)
 }

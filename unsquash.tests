@@ -108,8 +108,8 @@ test "wild landmarks at any scale give finite numbers or a refusal" (seed: u32) 
     Scan.new([vec3(1e18, -1e18, 1e18), vec3(5e-324, 0.0, 0.0), skull.midline[0]], marked(skull))
 
   var scan = copy before
-  fit = scan.restore() catch _ {
-    expect scan == before
+  fit = scan.restore() catch refusal {
+    expect scan == before and refusal is not :imprecise
     return
   }
 

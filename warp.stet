@@ -30,6 +30,14 @@ pub fn Warp.of(evidence: Evidence) -> Warp {
 
 pub fn Warp.apply(self, point: Point) -> Point { @spline.apply(@shear.undo(point)) }
 
+// Whether it leaves each pair within `tolerance` of being mirror images, and each midline point
+// within that of the plane. A NaN is within nothing.
+pub fn Warp.makes_symmetric(self, evidence: Evidence, tolerance: F64) -> Bool {
+  plane = @shear.plane
+  evidence.pairs.all(pair => plane.mismatch(@apply(pair.left), @apply(pair.right)) <= tolerance)
+    and evidence.midline.all(point => plane.offset(@apply(point)).abs() <= tolerance)
+}
+
 // The root mean square of how far the spline moves the evidence, once the shear is undone.
 pub fn Warp.bend(self) -> F64 {
   var squares = 0.0

@@ -61,3 +61,17 @@ test "the bend is the root mean square of how far the evidence has to move" {
 
   expect Warp.of(Evidence { pairs, midline }).bend().is_near(F64(4.5).sqrt(), 1e-12)
 }
+
+test "one landmark that's left out of place is noticed" {
+  skull = living_skull(1)
+  warp = Warp.of(skull)
+  var other = copy skull
+  nudge = vec3(each(0.5, -0.5), 0.0, 0.0)
+  match each(0..3) {
+    0 => other.pairs[2].left += nudge
+    1 => other.pairs[2].right += vec3(0.0, 0.0, nudge.x)
+    else => other.midline[1] += nudge
+  }
+
+  expect warp.makes_symmetric(other, 0.501) and not warp.makes_symmetric(other, 0.499)
+}
