@@ -1,7 +1,8 @@
 // Decides whether a mesh and its landmarks can support a restoration, and says why if they can't.
 
+import ./estimates { restored_landmark }
 import ./landmarks { Counts, Evidence, Landmark, Point, min_landmarks, min_pairs }
-import ./rules { has_enough }
+import ./rules { has_enough, is_symmetric }
 import ./spread { Spread }
 import ./symmetry { Plane }
 import ./warp { Warp }
@@ -58,6 +59,12 @@ pub fn trusted_warp(landmarks: [Landmark]) -> Warp fails Refusal {
   claim if not has_enough(landmarks) { fails }
   claim if fails Refusal.too_few(_) { not has_enough(landmarks) }
   claim if succeeds { identical(result, Warp.of(Evidence.of(landmarks))) }
+  claim if succeeds {
+    radius = Spread.of(Evidence.of(landmarks).points()).radius()
+    every landmark in landmarks {
+      is_symmetric(restored_landmark(landmark, result), result.shear.plane, radius * 1e-4)
+    }
+  }
 
   bad = landmarks.find_where(landmark => not landmark.observed_points().all(is_in_range))
   if bad is some(index) { fail :bad_landmark(index) }
@@ -74,7 +81,7 @@ pub fn trusted_warp(landmarks: [Landmark]) -> Warp fails Refusal {
   if find_swapped(landmarks, Plane.of(evidence), gap) is some(index) { fail :sides_swapped(index) }
 
   warp = Warp.of(evidence)
-  if not warp.makes_symmetric(evidence, spread.radius() * max_asymmetry) { fail :imprecise }
+  if not warp.makes_symmetric(landmarks, spread.radius() * max_asymmetry) { fail :imprecise }
 
   volume_ratio = warp.spline.volume_ratio()
   if not (volume_ratio >= min_volume_ratio) { fail :would_flatten(volume_ratio) }

@@ -1,7 +1,8 @@
 // The terms that the library's claims use. They're written from NOTES.md, and call none of the
 // code.
 
-import ./landmarks { Landmark, Mark, Pair }
+import ./landmarks { Landmark, Mark, Pair, Point }
+import ./symmetry { Plane }
 
 pub spec fn is_whole_pair(landmark: Landmark) -> Bool {
   landmark is :pair(Pair { left: :observed(_), right: :observed(_) })
@@ -34,5 +35,27 @@ spec fn has_right_label(now: Mark, was: Mark, partner: Mark) -> Bool {
     :observed(_) => was is :observed(_)
     :mirrored(_) => was is not :observed(_) and partner is :observed(_)
     :lost => was is not :observed(_) and partner is not :observed(_)
+  }
+}
+
+spec fn height_above(plane: Plane, point: Point) -> F64 { (point - plane.point).dot(plane.normal) }
+
+// If either side is an estimate, it's exactly the mirror image of the other.
+pub spec fn is_estimated_by_mirroring(landmark: Landmark, plane: Plane) -> Bool {
+  match landmark {
+    :pair(Pair { left: :mirrored(estimate), right: :observed(partner) })
+      | :pair(Pair { left: :observed(partner), right: :mirrored(estimate) }) =>
+        identical(estimate, partner - plane.normal * (2.0 * height_above(plane, partner)))
+    else => true
+  }
+}
+
+// A whole pair's sides are mirror images, and an observed midline point is on the plane.
+pub spec fn is_symmetric(landmark: Landmark, plane: Plane, tolerance: F64) -> Bool {
+  match landmark {
+    :pair(Pair { left: :observed(left), right: :observed(right) }) =>
+      (right - left + plane.normal * (2.0 * height_above(plane, left))).length() <= tolerance
+    :midline(:observed(point)) => height_above(plane, point).abs() <= tolerance
+    else => true
   }
 }

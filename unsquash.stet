@@ -1,10 +1,13 @@
 // Restores the symmetry of a distorted skull from its landmarks.
 
-import ./estimates { restored_landmark }
+import ./estimates { is_carried, restored_landmark }
 import ./landmarks { Counts, Evidence, Landmark, Point }
 import ./mesh { is_warped, warp_mesh }
 import ./refusals { Refusal, check_mesh, trusted_warp }
-import ./rules { has_enough, is_labeled_honestly, is_seen_midline, is_whole_pair }
+import ./rules {
+  has_enough, is_estimated_by_mirroring, is_labeled_honestly, is_seen_midline, is_symmetric,
+  is_whole_pair,
+}
 import ./spread { Spread }
 import ./symmetry { Plane }
 import ./warp { Warp }
@@ -61,6 +64,22 @@ export fn restore(edit vertices: [Point], edit moved: [F64], edit landmarks: [La
   // The figures that it reports are that warp's.
   claim if succeeds {
     is_report_of(result, Warp.of(Evidence.of(old landmarks)), old landmarks)
+  }
+
+  // Observed landmarks move by that warp too, and each estimate mirrors its restored partner.
+  claim if succeeds {
+    warp = Warp.of(Evidence.of(old landmarks))
+    every i in 0..landmarks.size { is_carried(warp, (old landmarks)[i], landmarks[i]) }
+  }
+
+  claim if succeeds {
+    every landmark in landmarks { is_estimated_by_mirroring(landmark, result.plane) }
+  }
+
+  // The landmarks end up symmetric, to within a ten-thousandth of their radius.
+  claim if succeeds {
+    radius = Spread.of(Evidence.of(old landmarks).points()).radius()
+    every landmark in landmarks { is_symmetric(landmark, result.plane, radius * 1e-4) }
   }
 
   check_mesh(vertices, moved)

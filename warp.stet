@@ -1,6 +1,8 @@
 // The map from a fossil to its restored shape: undo the shear, and then bend what's left.
 
-import ./landmarks { Evidence, Match, Point }
+import ./estimates { restored_landmark }
+import ./landmarks { Evidence, Landmark, Match, Pair, Point }
+import ./rules { is_symmetric }
 import ./spline { Pin, Spline }
 import ./symmetry { Plane, Shear }
 
@@ -30,12 +32,20 @@ pub fn Warp.of(evidence: Evidence) -> Warp {
 
 pub fn Warp.apply(self, point: Point) -> Point { @spline.apply(@shear.undo(point)) }
 
-// Whether it leaves each pair within `tolerance` of being mirror images, and each midline point
-// within that of the plane. A NaN is within nothing.
-pub fn Warp.makes_symmetric(self, evidence: Evidence, tolerance: F64) -> Bool {
+// Whether it leaves each whole pair within `tolerance` of being mirror images, and each midline
+// point within that of the plane. A NaN is within nothing.
+pub fn Warp.makes_symmetric(self, landmarks: [Landmark], tolerance: F64) -> Bool {
+  claim result == every landmark in landmarks {
+    is_symmetric(restored_landmark(landmark, self), @shear.plane, tolerance)
+  }
+
   plane = @shear.plane
-  evidence.pairs.all(pair => plane.mismatch(@apply(pair.left), @apply(pair.right)) <= tolerance)
-    and evidence.midline.all(point => plane.offset(@apply(point)).abs() <= tolerance)
+  landmarks.all(landmark => match landmark {
+    :pair(Pair { left: :observed(left), right: :observed(right) }) =>
+      plane.mismatch(@apply(left), @apply(right)) <= tolerance
+    :midline(:observed(point)) => plane.offset(@apply(point)).abs() <= tolerance
+    else => true
+  })
 }
 
 // The root mean square of how far the spline moves the evidence, once the shear is undone.

@@ -1,6 +1,8 @@
 import random
 import vectors { vec3 }
-import ./samples { Pose, any_bone, bent, distorted, flipped, is_near, living_skull, sheared }
+import ./samples {
+  Pose, any_bone, bent, distorted, flipped, is_near, living_skull, marked, sheared,
+}
 
 test "a sheared and bent skull's landmarks end up symmetric" (seed: u32) {
   pose = Pose.new(seed)
@@ -73,5 +75,6 @@ test "one landmark that's left out of place is noticed" {
     else => other.midline[1] += nudge
   }
 
-  expect warp.makes_symmetric(other, 0.501) and not warp.makes_symmetric(other, 0.499)
+  expect warp.makes_symmetric(marked(other), 0.501)
+    and not warp.makes_symmetric(marked(other), 0.499)
 }
