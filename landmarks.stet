@@ -1,7 +1,7 @@
 // The landmarks that a researcher marks on a skull, and which of them count as evidence.
 
 import vectors { Vec3 }
-import ./rules { is_evidence, is_seen_midline, is_whole_pair }
+import ./rules { evidence_points, is_evidence, is_seen_midline, is_whole_pair, points_of }
 
 pub type Point = Vec3<F64>
 
@@ -47,11 +47,32 @@ fn Landmark.observed_midline(self) -> Point? {
 pub fn Evidence.of(landmarks: [Landmark]) -> Evidence {
   claim result.pairs.size == landmarks.count(is_whole_pair)
   claim result.midline.size == landmarks.count(is_seen_midline)
+  claim identical(
+    result.pairs.flat_map(pair => [pair.left, pair.right]) + result.midline,
+    evidence_points(landmarks),
+  ) by {
+    points_are_kept(landmarks)
+  }
 
   Evidence {
     pairs: landmarks.filter_map(landmark => landmark.observed_pair()),
     midline: landmarks.filter_map(landmark => landmark.observed_midline()),
   }
+}
+
+proof fn points_are_kept(landmarks: [Landmark]) {
+  claim identical(
+    landmarks
+      .filter_map(landmark => landmark.observed_pair())
+      .flat_map(pair => [pair.left, pair.right]),
+    landmarks.filter(is_whole_pair).flat_map(points_of),
+  )
+  claim identical(
+    landmarks.filter_map(landmark => landmark.observed_midline()),
+    landmarks.filter(is_seen_midline).flat_map(points_of),
+  )
+
+  if landmarks.size > 0 { points_are_kept(landmarks[..landmarks.size - 1]) }
 }
 
 // Adding, removing or moving an estimate, or its partner, leaves the evidence as it was.

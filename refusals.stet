@@ -2,7 +2,7 @@
 
 import ./estimates { restored_landmark }
 import ./landmarks { Counts, Evidence, Landmark, Point, min_landmarks, min_pairs }
-import ./rules { has_enough, is_symmetric }
+import ./rules { evidence_points, has_enough, is_symmetric }
 import ./spread { Spread }
 import ./symmetry { Plane }
 import ./warp { Warp }
@@ -60,7 +60,7 @@ pub fn trusted_warp(landmarks: [Landmark]) -> Warp fails Refusal {
   claim if fails Refusal.too_few(_) { not has_enough(landmarks) }
   claim if succeeds { identical(result, Warp.of(Evidence.of(landmarks))) }
   claim if succeeds {
-    radius = Spread.of(Evidence.of(landmarks).points()).radius()
+    radius = Spread.of(evidence_points(landmarks)).radius()
     every landmark in landmarks {
       is_symmetric(restored_landmark(landmark, result), result.shear.plane, radius * 1e-4)
     }

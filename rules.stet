@@ -14,6 +14,21 @@ pub spec fn is_evidence(landmark: Landmark) -> Bool {
   is_whole_pair(landmark) or is_seen_midline(landmark)
 }
 
+// A landmark's points, if it counts as evidence.
+pub spec fn points_of(landmark: Landmark) -> [Point] {
+  match landmark {
+    :pair(Pair { left: :observed(left), right: :observed(right) }) => [left, right]
+    :midline(:observed(point)) => [point]
+    else => []
+  }
+}
+
+// Both sides of each whole pair, and then the observed midline points.
+pub spec fn evidence_points(landmarks: [Landmark]) -> [Point] {
+  landmarks.filter(is_whole_pair).flat_map(points_of)
+    + landmarks.filter(is_seen_midline).flat_map(points_of)
+}
+
 pub spec fn has_enough(landmarks: [Landmark]) -> Bool {
   pairs = landmarks.count(is_whole_pair)
   pairs >= 2 and pairs + landmarks.count(is_seen_midline) >= 4

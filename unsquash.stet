@@ -5,8 +5,8 @@ import ./landmarks { Counts, Evidence, Landmark, Point }
 import ./mesh { is_warped, warp_mesh }
 import ./refusals { Refusal, check_mesh, trusted_warp }
 import ./rules {
-  has_enough, is_estimated_by_mirroring, is_labeled_honestly, is_seen_midline, is_symmetric,
-  is_whole_pair,
+  evidence_points, has_enough, is_estimated_by_mirroring, is_labeled_honestly, is_seen_midline,
+  is_symmetric, is_whole_pair,
 }
 import ./spread { Spread }
 import ./symmetry { Plane }
@@ -44,7 +44,7 @@ export fn restore(edit vertices: [Point], edit moved: [F64], edit landmarks: [La
 
   // So are nearly coplanar ones.
   claim if succeeds {
-    Spread.of(Evidence.of(old landmarks).points()).thickness() >= 0.02
+    Spread.of(evidence_points(old landmarks)).thickness() >= 0.02
   }
 
   // Every estimate is labeled as one.
@@ -78,7 +78,7 @@ export fn restore(edit vertices: [Point], edit moved: [F64], edit landmarks: [La
 
   // The landmarks end up symmetric, to within a ten-thousandth of their radius.
   claim if succeeds {
-    radius = Spread.of(Evidence.of(old landmarks).points()).radius()
+    radius = Spread.of(evidence_points(old landmarks)).radius()
     every landmark in landmarks { is_symmetric(landmark, result.plane, radius * 1e-4) }
   }
 
