@@ -43,6 +43,14 @@ fn Landmark.observed_midline(self) -> Point? {
   point
 }
 
+// Both sides of a whole pair, or an observed midline point, or else nothing.
+pub fn Landmark.evidence_points(self) -> List<Point> {
+  claim identical(result, points_of(self))
+
+  if @observed_pair() is some(pair) { return [pair.left, pair.right] }
+  if @observed_midline() is some(point) { [point] } else { [] }
+}
+
 // The surviving half of a pair is left out, since alone it says nothing about symmetry.
 pub fn Evidence.of(landmarks: [Landmark]) -> Evidence {
   claim result.pairs.size == landmarks.count(is_whole_pair)

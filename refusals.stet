@@ -2,7 +2,8 @@
 
 import ./estimates { restored_landmark }
 import ./landmarks { Counts, Evidence, Landmark, Point, min_landmarks, min_pairs }
-import ./rules { evidence_points, has_enough, is_symmetric }
+import ./reasons { coincide, is_swapped, is_true_of_landmarks, is_true_of_mesh, is_usable_landmark }
+import ./rules { evidence_points, has_enough, is_symmetric, points_of }
 import ./spread { Spread }
 import ./symmetry { Plane }
 import ./warp { Warp }
@@ -48,6 +49,11 @@ const min_absolute_gap = 1e-18
 const max_asymmetry = 1e-4
 
 pub fn check_mesh(vertices: [Point], moved: [F64]) fails Refusal {
+  claim if fails Refusal(refusal) { is_true_of_mesh(refusal, vertices, moved) }
+  claim if succeeds {
+    every refusal: Refusal { not is_true_of_mesh(refusal, vertices, moved) }
+  }
+
   if moved.size != vertices.size { fail :sizes_differ }
   if vertices.find_where(vertex => not is_in_range(vertex)) is some(index) {
     fail :bad_vertex(index)
@@ -57,7 +63,11 @@ pub fn check_mesh(vertices: [Point], moved: [F64]) fails Refusal {
 // Returns the warp that these landmarks call for, unless it couldn't be trusted.
 pub fn trusted_warp(landmarks: [Landmark]) -> Warp fails Refusal {
   claim if not has_enough(landmarks) { fails }
-  claim if fails Refusal.too_few(_) { not has_enough(landmarks) }
+  claim if fails Refusal(refusal) { is_true_of_landmarks(refusal, landmarks) }
+  claim if succeeds {
+    every refusal: Refusal { not is_true_of_landmarks(refusal, landmarks) }
+  }
+
   claim if succeeds { identical(result, Warp.of(Evidence.of(landmarks))) }
   claim if succeeds {
     radius = Spread.of(evidence_points(landmarks)).radius()
@@ -85,6 +95,14 @@ pub fn trusted_warp(landmarks: [Landmark]) -> Warp fails Refusal {
 
   volume_ratio = warp.spline.volume_ratio()
   if not (volume_ratio >= min_volume_ratio) { fail :would_flatten(volume_ratio) }
+
+  prove every at: Size { not is_true_of_landmarks(:bad_landmark(at), landmarks) }
+  prove every counts: Counts { not is_true_of_landmarks(:too_few(counts), landmarks) }
+  prove every clash: Clash { not is_true_of_landmarks(:coincident(clash), landmarks) }
+  prove every found: F64 { not is_true_of_landmarks(:nearly_coplanar(found), landmarks) }
+  prove every at: Size { not is_true_of_landmarks(:sides_swapped(at), landmarks) }
+  prove every found: F64 { not is_true_of_landmarks(:would_flatten(found), landmarks) }
+  prove not is_true_of_landmarks(:imprecise, landmarks)
   warp
 }
 
@@ -97,15 +115,41 @@ fn is_in_range(point: Point) -> Bool {
 
 // Finds two points of evidence that are within `gap` of each other.
 fn find_clash(landmarks: [Landmark], gap: F64) -> Clash? {
+  claim if result is some(clash) { coincide(landmarks, clash.first, clash.second, gap) }
+  claim if result is none {
+    every second in 0..landmarks.size {
+      every first in 0..=second { not coincide(landmarks, first, second, gap) }
+    }
+  }
+
   var earlier = List<(Size, Point)>()
   for second in 0..landmarks.size {
-    for point in Evidence.of(landmarks[second..second + 1]).points() {
-      for (first, other) in earlier {
-        if (point - other).length() <= gap { return Clash { first, second } }
-      }
-
-      earlier.push((second, point))
+    invariant every (at, point) in earlier {
+      at < second and any known in points_of(landmarks[at]) { identical(known, point) }
     }
+
+    invariant every at in 0..second {
+      every point in points_of(landmarks[at]) {
+        any entry in earlier { entry.0 == at and identical(entry.1, point) }
+      }
+    }
+
+    invariant every later in 0..second {
+      every first in 0..later + 1 { not coincide(landmarks, first, later, gap) }
+    }
+
+    points = landmarks[second].evidence_points()
+    for point in points {
+      if earlier.first_where(entry => (point - entry.1).length() <= gap) is some((first, _)) {
+        return Clash { first, second }
+      }
+    }
+
+    if points is [left, right] and (right - left).length() <= gap {
+      return Clash { first: second, second }
+    }
+
+    for point in points { earlier.push((second, point)) }
   }
 
   none
@@ -113,6 +157,14 @@ fn find_clash(landmarks: [Landmark], gap: F64) -> Clash? {
 
 // Finds a pair that doesn't run from left to right. If there's no plane, none of them does.
 fn find_swapped(landmarks: [Landmark], plane: Plane?, gap: F64) -> Size? {
+  claim if result is some(at) {
+    at < landmarks.size and is_swapped(landmarks[at], plane, gap)
+  }
+
+  claim if result is none {
+    every landmark in landmarks { not is_swapped(landmark, plane, gap) }
+  }
+
   landmarks.find_where(landmark => {
     pair = landmark.observed_pair() else return false
     not (plane is some(found) and found.width(pair) > gap)

@@ -3,6 +3,7 @@
 import ./estimates { is_carried, restored_landmark }
 import ./landmarks { Counts, Evidence, Landmark, Point }
 import ./mesh { is_warped, warp_mesh }
+import ./reasons { is_true_of }
 import ./refusals { Refusal, check_mesh, trusted_warp }
 import ./rules {
   evidence_points, has_enough, is_estimated_by_mirroring, is_labeled_honestly, is_seen_midline,
@@ -45,6 +46,14 @@ export fn restore(edit vertices: [Point], edit moved: [F64], edit landmarks: [La
   // So are nearly coplanar ones.
   claim if succeeds {
     Spread.of(evidence_points(old landmarks)).thickness() >= 0.02
+  }
+
+  // It refuses only for a reason that's true, and whenever there is one.
+  claim if fails Refusal(refusal) { is_true_of(refusal, old vertices, old moved, old landmarks) }
+  claim if succeeds {
+    every refusal: Refusal {
+      not is_true_of(refusal, old vertices, old moved, old landmarks)
+    }
   }
 
   // Every estimate is labeled as one.

@@ -1,0 +1,111 @@
+// When each refusal is the right answer. The limits are written out from NOTES.md, and not taken
+// from the code. The measurements that they're compared with are the code's, and are only tested.
+
+import ./estimates { restored_landmark }
+import ./landmarks { Evidence, Landmark, Mark, Pair, Point }
+import ./refusals { Refusal }
+import ./rules {
+  evidence_points, has_enough, is_seen_midline, is_symmetric, is_whole_pair, points_of,
+}
+import ./spread { Spread }
+import ./symmetry { Plane }
+import ./warp { Warp }
+
+// Whether what a refusal says is true, down to the positions and the figures that it gives.
+pub spec fn is_true_of(
+  refusal: Refusal,
+  vertices: [Point],
+  moved: [F64],
+  landmarks: [Landmark],
+) -> Bool {
+  is_true_of_mesh(refusal, vertices, moved) or is_true_of_landmarks(refusal, landmarks)
+}
+
+pub spec fn is_true_of_mesh(refusal: Refusal, vertices: [Point], moved: [F64]) -> Bool {
+  match refusal {
+    :sizes_differ => moved.size != vertices.size
+    :bad_vertex(at) => at < vertices.size and not is_usable(vertices[at])
+    else => false
+  }
+}
+
+pub spec fn is_true_of_landmarks(refusal: Refusal, landmarks: [Landmark]) -> Bool {
+  match refusal {
+    :sizes_differ | :bad_vertex(_) => false
+    :bad_landmark(at) => at < landmarks.size and not is_usable_landmark(landmarks[at])
+    :too_few(counts) => not has_enough(landmarks)
+      and counts.pairs == landmarks.count(is_whole_pair)
+      and counts.midline == landmarks.count(is_seen_midline)
+    :coincident(clash) =>
+      is_measurable(landmarks) and coincide(landmarks, clash.first, clash.second, gap_of(landmarks))
+    :nearly_coplanar(thickness) => is_measurable(landmarks)
+      and identical(thickness, Spread.of(evidence_points(landmarks)).thickness())
+      and not (thickness >= 0.02)
+    :sides_swapped(at) => is_measurable(landmarks)
+      and at < landmarks.size
+      and is_swapped(landmarks[at], Plane.of(Evidence.of(landmarks)), gap_of(landmarks))
+    :would_flatten(ratio) => has_plane(landmarks)
+      and identical(ratio, Warp.of(Evidence.of(landmarks)).spline.volume_ratio())
+      and not (ratio >= 0.5)
+    :imprecise => has_plane(landmarks) and not is_sound(Warp.of(Evidence.of(landmarks)), landmarks)
+  }
+}
+
+pub spec fn is_usable(point: Point) -> Bool {
+  point.x.abs() <= 1e18 and point.y.abs() <= 1e18 and point.z.abs() <= 1e18
+}
+
+pub spec fn is_usable_landmark(landmark: Landmark) -> Bool {
+  match landmark {
+    :pair(pair) => is_usable_mark(pair.left) and is_usable_mark(pair.right)
+    :midline(mark) => is_usable_mark(mark)
+  }
+}
+
+// An estimate is never read, so it may hold anything.
+spec fn is_usable_mark(mark: Mark) -> Bool {
+  if mark is :observed(point) { is_usable(point) } else { true }
+}
+
+// There are enough points to measure, and they fit in a list.
+spec fn is_measurable(landmarks: [Landmark]) -> Bool {
+  has_enough(landmarks) and 0 < evidence_points(landmarks).size <= Size.max_items()
+}
+
+spec fn radius_of(landmarks: [Landmark]) -> F64 {
+  require is_measurable(landmarks)
+
+  Spread.of(evidence_points(landmarks)).radius()
+}
+
+spec fn gap_of(landmarks: [Landmark]) -> F64 {
+  require is_measurable(landmarks)
+
+  max(radius_of(landmarks) * 1e-6, 1e-18)
+}
+
+// The landmarks at these positions have two different points of evidence within `gap`.
+pub spec fn coincide(landmarks: [Landmark], first: Int, second: Int, gap: F64) -> Bool {
+  0 <= first <= second < landmarks.size and any i, one in points_of(landmarks[first]) {
+    any j, other in points_of(landmarks[second]) {
+      (first < second or i < j) and (other - one).length() <= gap
+    }
+  }
+}
+
+pub spec fn is_swapped(landmark: Landmark, plane: Plane?, gap: F64) -> Bool {
+  landmark is :pair(Pair { left: :observed(left), right: :observed(right) })
+    and not (plane is some(found) and (right - left).dot(found.normal) > gap)
+}
+
+spec fn has_plane(landmarks: [Landmark]) -> Bool {
+  is_measurable(landmarks) and Plane.of(Evidence.of(landmarks)) is not none
+}
+
+spec fn is_sound(warp: Warp, landmarks: [Landmark]) -> Bool {
+  require is_measurable(landmarks)
+
+  every landmark in landmarks {
+    is_symmetric(restored_landmark(landmark, warp), warp.shear.plane, radius_of(landmarks) * 1e-4)
+  }
+}
