@@ -20,5 +20,5 @@ SPEC.md leaves these open. Each says what the library does until the owner decid
 ## Other rules
 - Two points of evidence coincide if they're within a millionth of the landmarks' radius (their root mean square distance from their center), or within 1e-18.
 - A pair is refused as swapped unless its right side is further right than its left, by that same margin. Which way is right is decided by all the pairs together.
-- A fit is refused as `imprecise` unless it leaves each pair within a ten-thousandth of the landmarks' radius of being mirror images, and each midline point within that of the plane.
+- A fit is refused as `imprecise` unless it leaves each pair within a ten-thousandth of the landmarks' radius of being mirror images, and each midline point within that of the plane. So is one with numbers large enough to risk an overflow, though no landmarks are known to give one that's otherwise sound.
 - The surviving half of a pair is mirrored wherever it lies, even if it's on the wrong side for its label.

@@ -1,6 +1,10 @@
 // Moves landmarks along with the mesh, and estimates those that are lost on one side.
 
 import ./landmarks { Landmark, Mark, Pair }
+import ./reasons { is_usable_landmark, is_usable_mark }
+import ./rules {
+  is_estimated_by_mirroring, is_finite_landmark, is_finite_mark, is_labeled_honestly,
+}
 import ./warp { Warp }
 
 // Each point that was observed is now exactly where the warp takes a vertex that was there.
@@ -19,6 +23,11 @@ spec fn is_mark_carried(warp: Warp, was: Mark, now: Mark) -> Bool {
 }
 
 pub fn restored_landmark(landmark: Landmark, warp: Warp) -> Landmark {
+  claim is_labeled_honestly(landmark, result)
+  claim is_carried(warp, landmark, result)
+  claim is_estimated_by_mirroring(result, warp.shear.plane)
+  claim if warp.is_bounded() and is_usable_landmark(landmark) { is_finite_landmark(result) }
+
   match landmark {
     :pair(Pair { left, right }) => :pair(Pair {
       left: restored_mark(left, right, warp),
@@ -31,6 +40,10 @@ pub fn restored_landmark(landmark: Landmark, warp: Warp) -> Landmark {
 // An earlier estimate is never read. It's made again from its partner, or else it becomes lost.
 // The partner is warped first, since it's only the restored skull that's symmetric.
 fn restored_mark(mark: Mark, partner: Mark, warp: Warp) -> Mark {
+  claim if warp.is_bounded() and is_usable_mark(mark) and is_usable_mark(partner) {
+    is_finite_mark(result)
+  }
+
   match (mark, partner) {
     (:observed(point), _) => :observed(warp.apply(point))
     (_, :observed(point)) => :mirrored(warp.shear.plane.mirror(warp.apply(point)))

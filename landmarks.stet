@@ -5,6 +5,11 @@ import ./rules { evidence_points, is_evidence, is_seen_midline, is_whole_pair, p
 
 pub type Point = Vec3<F64>
 
+// Whether no coordinate is further than `limit` from 0. A NaN isn't within any limit.
+pub fn is_within(point: Point, limit: F64) -> Bool {
+  point.x.abs() <= limit and point.y.abs() <= limit and point.z.abs() <= limit
+}
+
 // What's known of one anatomical point. It's `observed` if someone found it on the fossil, and
 // `mirrored` if it was estimated from the other side. `lost` comes first so that a mark which C++
 // has only zeroed isn't taken for an observation at the origin.

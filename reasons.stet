@@ -63,7 +63,7 @@ pub spec fn is_usable_landmark(landmark: Landmark) -> Bool {
 }
 
 // An estimate is never read, so it may hold anything.
-spec fn is_usable_mark(mark: Mark) -> Bool {
+pub spec fn is_usable_mark(mark: Mark) -> Bool {
   if mark is :observed(point) { is_usable(point) } else { true }
 }
 
@@ -105,7 +105,7 @@ spec fn has_plane(landmarks: [Landmark]) -> Bool {
 spec fn is_sound(warp: Warp, landmarks: [Landmark]) -> Bool {
   require is_measurable(landmarks)
 
-  every landmark in landmarks {
+  warp.is_bounded() and every landmark in landmarks {
     is_symmetric(restored_landmark(landmark, warp), warp.shear.plane, radius_of(landmarks) * 1e-4)
   }
 }

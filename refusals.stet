@@ -1,8 +1,10 @@
 // Decides whether a mesh and its landmarks can support a restoration, and says why if they can't.
 
 import ./estimates { restored_landmark }
-import ./landmarks { Counts, Evidence, Landmark, Point, min_landmarks, min_pairs }
-import ./reasons { coincide, is_swapped, is_true_of_landmarks, is_true_of_mesh, is_usable_landmark }
+import ./landmarks { Counts, Evidence, Landmark, Point, is_within, min_landmarks, min_pairs }
+import ./reasons {
+  coincide, is_swapped, is_true_of_landmarks, is_true_of_mesh, is_usable, is_usable_landmark,
+}
 import ./rules { evidence_points, has_enough, is_symmetric, points_of }
 import ./spread { Spread }
 import ./symmetry { Plane }
@@ -54,6 +56,10 @@ pub fn check_mesh(vertices: [Point], moved: [F64]) fails Refusal {
     every refusal: Refusal { not is_true_of_mesh(refusal, vertices, moved) }
   }
 
+  claim if succeeds {
+    every vertex in vertices { is_usable(vertex) }
+  }
+
   if moved.size != vertices.size { fail :sizes_differ }
   if vertices.find_where(vertex => not is_in_range(vertex)) is some(index) {
     fail :bad_vertex(index)
@@ -68,12 +74,19 @@ pub fn trusted_warp(landmarks: [Landmark]) -> Warp fails Refusal {
     every refusal: Refusal { not is_true_of_landmarks(refusal, landmarks) }
   }
 
-  claim if succeeds { identical(result, Warp.of(Evidence.of(landmarks))) }
+  claim if succeeds {
+    identical(result, Warp.of(Evidence.of(landmarks))) and result.is_bounded()
+  }
+
   claim if succeeds {
     radius = Spread.of(evidence_points(landmarks)).radius()
     every landmark in landmarks {
       is_symmetric(restored_landmark(landmark, result), result.shear.plane, radius * 1e-4)
     }
+  }
+
+  claim if succeeds {
+    every landmark in landmarks { is_usable_landmark(landmark) }
   }
 
   bad = landmarks.find_where(landmark => not landmark.observed_points().all(is_in_range))
@@ -91,6 +104,7 @@ pub fn trusted_warp(landmarks: [Landmark]) -> Warp fails Refusal {
   if find_swapped(landmarks, Plane.of(evidence), gap) is some(index) { fail :sides_swapped(index) }
 
   warp = Warp.of(evidence)
+  if not warp.is_bounded() { fail :imprecise }
   if not warp.makes_symmetric(landmarks, spread.radius() * max_asymmetry) { fail :imprecise }
 
   volume_ratio = warp.spline.volume_ratio()
@@ -106,12 +120,7 @@ pub fn trusted_warp(landmarks: [Landmark]) -> Warp fails Refusal {
   warp
 }
 
-// A NaN isn't in range.
-fn is_in_range(point: Point) -> Bool {
-  point.x.abs() <= max_coordinate
-    and point.y.abs() <= max_coordinate
-    and point.z.abs() <= max_coordinate
-}
+fn is_in_range(point: Point) -> Bool { is_within(point, max_coordinate) }
 
 // Finds two points of evidence that are within `gap` of each other.
 fn find_clash(landmarks: [Landmark], gap: F64) -> Clash? {

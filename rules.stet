@@ -74,3 +74,21 @@ pub spec fn is_symmetric(landmark: Landmark, plane: Plane, tolerance: F64) -> Bo
     else => true
   }
 }
+
+pub spec fn is_finite(point: Point) -> Bool {
+  point.x.is_finite() and point.y.is_finite() and point.z.is_finite()
+}
+
+pub spec fn is_finite_landmark(landmark: Landmark) -> Bool {
+  match landmark {
+    :pair(pair) => is_finite_mark(pair.left) and is_finite_mark(pair.right)
+    :midline(mark) => is_finite_mark(mark)
+  }
+}
+
+pub spec fn is_finite_mark(mark: Mark) -> Bool {
+  match mark {
+    :observed(point) | :mirrored(point) => is_finite(point)
+    :lost => true
+  }
+}

@@ -3,7 +3,7 @@
 
 import vectors { vec3 }
 import ./equations { Equation }
-import ./landmarks { Point }
+import ./landmarks { Point, is_within }
 import ./spread { Spread, determinant }
 
 // A point, and where the spline has to take it.
@@ -49,11 +49,25 @@ pub fn Spline.through(pins: [Pin]) -> Spline {
 
 fn affine_terms(place: Point) -> [F64; 4] { [1.0, place.x, place.y, place.z] }
 
-pub fn Spline.apply(self, point: Point) -> Point { @apply_with(point, pull_on(point, @knots)) }
+pub fn Spline.apply(self, point: Point) -> Point {
+  claim if @is_bounded() and is_within(point, max_length) { is_within(result, 1e58) }
+
+  @apply_with(point, pull_on(point, @knots))
+}
 
 pub fn pull_on(point: Point, knots: [Knot]) -> Point {
+  spec is_tame = is_within(point, max_length) and knots.all(knot => knot.is_bounded())
+
+  claim if is_tame { is_within(result, 1e57) }
+
   var pull = Point.zero()
-  for knot in knots { pull += knot.weight * (point - knot.at).length() }
+  for knot in knots {
+    // Each knot adds under 1e40, which is lost in the rounding of a sum as large as this.
+    invariant if is_tame { is_within(pull, 1e57) }
+
+    pull += knot.weight * (point - knot.at).length()
+  }
+
   pull
 }
 
@@ -66,4 +80,22 @@ pub fn Spline.apply_with(self, point: Point, pull: Point) -> Point {
 // What the affine part multiplies volumes by.
 pub fn Spline.volume_ratio(self) -> F64 {
   determinant(@x + vec3(1.0, 0.0, 0.0), @y + vec3(0.0, 1.0, 0.0), @z + vec3(0.0, 0.0, 1.0))
+}
+
+// These are far beyond any sound fit, and low enough that nothing overflows. The first is for
+// lengths, and the second for numbers that a length is multiplied by.
+const max_length = 1e27
+const max_factor = 1e12
+
+pub fn Spline.is_bounded(self) -> Bool {
+  is_within(@center, max_length)
+    and is_within(@shift, max_length)
+    and is_within(@x, max_factor)
+    and is_within(@y, max_factor)
+    and is_within(@z, max_factor)
+    and @knots.all(knot => knot.is_bounded())
+}
+
+fn Knot.is_bounded(self) -> Bool {
+  is_within(@at, max_length) and is_within(@weight, max_factor)
 }

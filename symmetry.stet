@@ -1,6 +1,7 @@
 // Finds a skull's plane of symmetry, and the overall shear along it.
 
-import ./landmarks { Evidence, Match, Point }
+import ./landmarks { Evidence, Match, Point, is_within }
+import ./rules { is_finite }
 import ./spread { Spread }
 
 // `normal` has length 1, and points to the skull's right.
@@ -31,7 +32,13 @@ pub fn Plane.width(self, pair: Match) -> F64 { (pair.right - pair.left).dot(@nor
 
 pub fn Plane.project(self, point: Point) -> Point { point - @normal * @offset(point) }
 
-pub fn Plane.mirror(self, point: Point) -> Point { point - @normal * (2.0 * @offset(point)) }
+pub fn Plane.mirror(self, point: Point) -> Point {
+  claim if is_within(@point, 1e19) and is_within(@normal, 2.0) and is_within(point, 1e58) {
+    is_finite(result)
+  }
+
+  point - @normal * (2.0 * @offset(point))
+}
 
 // How far `right` is from the mirror image of `left`. They're subtracted first, since far from the
 // origin that image would be rounded.
@@ -55,7 +62,20 @@ pub fn Shear.of(evidence: Evidence, plane: Plane) -> Shear {
   Shear { plane, slide: across / across.dot(plane.normal) - plane.normal }
 }
 
-pub fn Shear.undo(self, point: Point) -> Point { point - @slide * @plane.offset(point) }
+pub fn Shear.undo(self, point: Point) -> Point {
+  claim if @is_bounded() and is_within(point, 1e18) { is_within(result, 1e27) }
+
+  point - @slide * @plane.offset(point)
+}
+
+// Whether its normal has length 1, and its other numbers are too small for `undo` to overflow.
+// Landmarks that are thick enough can't call for a slide of more than about 25.
+pub fn Shear.is_bounded(self) -> Bool {
+  is_within(@plane.point, 1e19)
+    and is_within(@plane.normal, 2.0)
+    and (@plane.normal.length_squared() - 1.0).abs() <= 1e-12
+    and is_within(@slide, 1e6)
+}
 
 // The angle between the pairs and the plane's normal.
 pub fn Shear.degrees(self) -> F64 { @slide.length().atan().to_degrees() }

@@ -6,8 +6,8 @@ import ./mesh { is_warped, warp_mesh }
 import ./reasons { is_true_of }
 import ./refusals { Refusal, check_mesh, trusted_warp }
 import ./rules {
-  evidence_points, has_enough, is_estimated_by_mirroring, is_labeled_honestly, is_seen_midline,
-  is_symmetric, is_whole_pair,
+  evidence_points, has_enough, is_estimated_by_mirroring, is_finite, is_finite_landmark,
+  is_labeled_honestly, is_seen_midline, is_symmetric, is_whole_pair,
 }
 import ./spread { Spread }
 import ./symmetry { Plane }
@@ -91,11 +91,25 @@ export fn restore(edit vertices: [Point], edit moved: [F64], edit landmarks: [La
     every landmark in landmarks { is_symmetric(landmark, result.plane, radius * 1e-4) }
   }
 
+  // No position that it writes is a NaN or an infinity.
+  claim if succeeds {
+    every vertex in vertices { is_finite(vertex) }
+  }
+
+  claim if succeeds {
+    every landmark in landmarks { is_finite_landmark(landmark) }
+  }
+
   check_mesh(vertices, moved)
   warp = trusted_warp(landmarks)
   fit = Fit.of(warp, Evidence.of(landmarks))
 
   warp_mesh(warp, edit vertices, edit moved)
+  prove every i in 0..vertices.size {
+    is_finite(warp.apply((old vertices)[i]))
+      and identical(vertices[i], warp.apply((old vertices)[i]))
+  }
+
   for edit landmark in landmarks { landmark = restored_landmark(landmark, warp) }
   fit
 }

@@ -117,6 +117,22 @@ test "wild landmarks at any scale give finite numbers or a refusal" (seed: u32) 
   expect fit.plane.offset(scan.vertices[2]).abs() < 1e-8 * scale
 }
 
+test "the steepest fits still give finite distances and figures" (seed: u32) {
+  // A midline point that's all but on a pair's side has to be torn away from it.
+  var skull = distorted(living_skull(seed), point => sheared(sheared(sheared(bent(point)))))
+  skull.midline.push(skull.pairs[0].left + vec3(0.0, 0.0, 0.001))
+  unit = each(1e-14, 1.0, 1e15)
+  corners = [1e18, -1e18].flat_map(x => [vec3(x, 1e18, -1e18), vec3(x, -1e18, -1e18)])
+  var scan = Scan.new(corners, marked(distorted(skull, point => point * unit)))
+  fit = scan.restore() catch refusal {
+    expect refusal is :would_flatten(ratio) and ratio.is_finite()
+    return
+  }
+
+  expect scan.moved.all(far => far.is_finite())
+  expect [fit.shear_degrees, fit.bend, fit.volume_ratio].all(figure => figure.is_finite())
+}
+
 test "a landmark that's on a vertex stays exactly on it" (seed: u32) {
   fossil = bent_fossil(seed)
   var scan = Scan.new(fossil.points(), marked(fossil))

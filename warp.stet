@@ -1,8 +1,8 @@
 // The map from a fossil to its restored shape: undo the shear, and then bend what's left.
 
 import ./estimates { restored_landmark }
-import ./landmarks { Evidence, Landmark, Match, Pair, Point }
-import ./rules { is_symmetric }
+import ./landmarks { Evidence, Landmark, Match, Pair, Point, is_within }
+import ./rules { is_finite, is_symmetric }
 import ./spline { Pin, Spline }
 import ./symmetry { Plane, Shear }
 
@@ -30,7 +30,16 @@ pub fn Warp.of(evidence: Evidence) -> Warp {
   Warp { shear, spline: Spline.through(pins) }
 }
 
-pub fn Warp.apply(self, point: Point) -> Point { @spline.apply(@shear.undo(point)) }
+pub fn Warp.apply(self, point: Point) -> Point {
+  claim if @is_bounded() and is_within(point, 1e18) {
+    is_within(result, 1e58) and is_finite(result)
+  }
+
+  @spline.apply(@shear.undo(point))
+}
+
+// A warp that passes this takes every usable point to a finite one.
+pub fn Warp.is_bounded(self) -> Bool { @shear.is_bounded() and @spline.is_bounded() }
 
 // Whether it leaves each whole pair within `tolerance` of being mirror images, and each midline
 // point within that of the plane. A NaN is within nothing.
