@@ -124,11 +124,7 @@ test "the steepest fits still give finite distances and figures" (seed: u32) {
   unit = each(1e-14, 1.0, 1e15)
   corners = [1e18, -1e18].flat_map(x => [vec3(x, 1e18, -1e18), vec3(x, -1e18, -1e18)])
   var scan = Scan.new(corners, marked(distorted(skull, point => point * unit)))
-  fit = scan.restore() catch refusal {
-    expect refusal is :would_flatten(ratio) and ratio.is_finite()
-    return
-  }
-
+  fit = scan.restore()
   expect scan.moved.all(far => far.is_finite())
   expect [fit.shear_degrees, fit.bend, fit.volume_ratio].all(figure => figure.is_finite())
 }
