@@ -6,12 +6,23 @@ import ./landmarks { Point }
 // one solution serves for all three coordinates.
 pub data Equation { coefficients: List<F64>, value: Point }
 
+pub spec fn have_width(equations: [Equation], width: Int) -> Bool {
+  every equation in equations { equation.coefficients.size == width }
+}
+
 // Gaussian elimination with partial pivoting. If the system has no single solution, the answer is
 // meaningless, and may not be finite. Rounding can hide that from any test here, so the caller has
 // to check what it gets.
 pub fn solve(take equations: List<Equation>) -> List<Point> {
+  proved require have_width(equations, equations.size)
+
+  claim never panics
+  claim result.size == equations.size
+
   count = equations.size
   for column in 0..count {
+    invariant equations.size == count and have_width(equations, count)
+
     largest = equations[column..].find_max_by(equation => equation.coefficients[column].abs())
     equations.swap(column, column + (largest else panic("there's a row for each column")))
     eliminate_in_parallel(column, equations[column], edit equations[column + 1..])
@@ -31,12 +42,22 @@ pub fn solve(take equations: List<Equation>) -> List<Point> {
 const batch_size = 64
 
 fn eliminate_in_parallel(column: Size, pivot: Equation, edit others: [Equation]) {
+  proved require column < pivot.coefficients.size and have_width(others, pivot.coefficients.size)
+
+  claim never panics
+  claim have_width(others, pivot.coefficients.size)
+
   others.parallel_chunks(batch_size, (_, edit batch) => eliminate(column, pivot, edit batch))
 }
 
 // Takes the unknown at `column` out of the other equations. Their coefficients up to that column
 // are never read again, so they aren't set to zero.
 simd fn eliminate(column: Size, pivot: Equation, edit others: [Equation]) {
+  proved require column < pivot.coefficients.size and have_width(others, pivot.coefficients.size)
+
+  claim never panics
+  claim have_width(others, pivot.coefficients.size)
+
   lead = pivot.coefficients[column]
   for edit other in others {
     factor = other.coefficients[column] / lead

@@ -18,6 +18,10 @@ pub data Spline { center: Point, shift: Point, x: Point, y: Point, z: Point, kno
 
 // The pins have to start at different points, which aren't coplanar.
 pub fn Spline.through(pins: [Pin]) -> Spline {
+  proved require not pins.is_empty()
+
+  claim never panics
+
   // The equations are in units of the pins' radius, so that the scan's own units don't matter.
   spread = Spread.of(pins.map(pin => pin.from))
   radius = spread.radius()

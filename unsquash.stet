@@ -32,6 +32,10 @@ pub data Fit {
 // other as `mirrored`. If it refuses, it changes nothing.
 export fn restore(edit vertices: [Point], edit moved: [F64], edit landmarks: [Landmark]) -> Fit
     fails Refusal {
+  // Every call ends in a restoration or a refusal, so a mesh is never left half written.
+  claim never panics
+  claim terminates
+
   // A refusal changes nothing.
   claim if fails {
     identical(vertices, old vertices)

@@ -11,6 +11,10 @@ pub data Warp { shear: Shear, spline: Spline }
 // The evidence has to be fit for it: enough points, apart, not coplanar, and with a left and a
 // right.
 pub fn Warp.of(evidence: Evidence) -> Warp {
+  proved require not evidence.pairs.is_empty() and Plane.of(evidence) is not none
+
+  claim never panics
+
   plane = Plane.of(evidence) else panic("evidence with no plane is refused")
   shear = Shear.of(evidence, plane)
 
