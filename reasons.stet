@@ -102,7 +102,7 @@ spec fn has_plane(landmarks: [Landmark]) -> Bool {
   is_measurable(landmarks) and Plane.of(Evidence.of(landmarks)) is not none
 }
 
-spec fn is_sound(warp: Warp, landmarks: [Landmark]) -> Bool {
+pub spec fn is_sound(warp: Warp, landmarks: [Landmark]) -> Bool {
   require is_measurable(landmarks)
 
   warp.is_bounded() and every landmark in landmarks {

@@ -3,7 +3,8 @@
 import ./estimates { restored_landmark }
 import ./landmarks { Counts, Evidence, Landmark, Point, is_within, min_landmarks, min_pairs }
 import ./reasons {
-  coincide, is_swapped, is_true_of_landmarks, is_true_of_mesh, is_usable, is_usable_landmark,
+  coincide, is_sound, is_swapped, is_true_of_landmarks, is_true_of_mesh, is_usable,
+  is_usable_landmark,
 }
 import ./rules { evidence_points, has_enough, is_symmetric, points_of }
 import ./spread { Spread }
@@ -110,13 +111,18 @@ pub fn trusted_warp(landmarks: [Landmark]) -> Warp fails Refusal {
   volume_ratio = warp.spline.volume_ratio()
   if not (volume_ratio >= min_volume_ratio) { fail :would_flatten(volume_ratio) }
 
+  // No refusal applies. The prover is much quicker if it takes them one at a time.
   prove every at: Size { not is_true_of_landmarks(:bad_landmark(at), landmarks) }
   prove every counts: Counts { not is_true_of_landmarks(:too_few(counts), landmarks) }
   prove every clash: Clash { not is_true_of_landmarks(:coincident(clash), landmarks) }
   prove every found: F64 { not is_true_of_landmarks(:nearly_coplanar(found), landmarks) }
   prove every at: Size { not is_true_of_landmarks(:sides_swapped(at), landmarks) }
   prove every found: F64 { not is_true_of_landmarks(:would_flatten(found), landmarks) }
-  prove not is_true_of_landmarks(:imprecise, landmarks)
+  prove not is_true_of_landmarks(:imprecise, landmarks) by {
+    prove identical(spread, Spread.of(evidence_points(landmarks)))
+    prove is_sound(warp, landmarks)
+  }
+
   warp
 }
 
@@ -133,6 +139,7 @@ fn find_clash(landmarks: [Landmark], gap: F64) -> Clash? {
 
   var earlier = List<(Size, Point)>()
   for second in 0..landmarks.size {
+    // `earlier` holds the points of the landmarks before `second`, and nothing else.
     invariant every (at, point) in earlier {
       at < second and any known in points_of(landmarks[at]) { identical(known, point) }
     }
@@ -141,10 +148,6 @@ fn find_clash(landmarks: [Landmark], gap: F64) -> Clash? {
       every point in points_of(landmarks[at]) {
         any entry in earlier { entry.0 == at and identical(entry.1, point) }
       }
-    }
-
-    invariant every later in 0..second {
-      every first in 0..later + 1 { not coincide(landmarks, first, later, gap) }
     }
 
     points = landmarks[second].evidence_points()
