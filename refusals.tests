@@ -28,6 +28,12 @@ test "a sheared and bent skull is accepted, in any unit" (seed: u32) {
   }
 }
 
+test "so is a shear that's nearly as steep as thick enough landmarks can show" {
+  narrow = distorted(slab(200.0), point => point * vec3(0.05, 0.4, 1.0))
+  fossil = distorted(narrow, point => point + vec3(0.0, 20.0, 0.0) * point.x)
+  expect trusted_warp(marked(fossil)).shear.slide.length().is_near(20.0, 1e-9)
+}
+
 test "too few landmarks are refused, and estimates don't make up the number" {
   expect trusted_warp([]) fails :too_few(Counts { pairs: 0, midline: 0 })
 
