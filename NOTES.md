@@ -5,6 +5,7 @@ SPEC.md leaves these open. Each says what the library does until the owner decid
 
 - **How few landmarks are too few?** Fewer than two pairs with both sides observed, or fewer than four such pairs and observed midline points in all. One pair fixes the shear and three landmarks fix the plane, so this is the least that leaves the fit something to be checked against.
 - **How flat is "nearly coplanar"?** The landmarks' spread in their thinnest direction is under 2% of their spread in their longest. Flat landmarks can pass that test because the rock twisted them, so they're also refused if untwisting them would take away more than half of the skull's volume. Neither number has been tried on real scans.
+- **How symmetric is symmetric enough?** Rounding keeps rule 6 from being exact. A fit is refused as `imprecise` unless it leaves each pair within a ten-thousandth of the landmarks' radius of being mirror images, and each midline point within that of the plane. In tests, that only happens to a skull that's billions of times its own size from the origin.
 - **Which shear is undone?** Many maps make a skull symmetric, since symmetry says nothing about squashing that's the same on both sides. The library picks the simple shear that leaves the plane of symmetry where it is and keeps the volume. A skull that was only flattened from above stays flattened.
 - **Is the surviving half of a pair evidence?** No. Alone it says nothing about symmetry, so it's carried along by the warp like a vertex.
 
@@ -20,5 +21,6 @@ SPEC.md leaves these open. Each says what the library does until the owner decid
 ## Other rules
 - Two points of evidence coincide if they're within a millionth of the landmarks' radius (their root mean square distance from their center), or within 1e-18.
 - A pair is refused as swapped unless its right side is further right than its left, by that same margin. Which way is right is decided by all the pairs together.
-- A fit is refused as `imprecise` unless it leaves each pair within a ten-thousandth of the landmarks' radius of being mirror images, and each midline point within that of the plane. So is one with numbers large enough to risk an overflow, though no landmarks are known to give one that's otherwise sound.
+- A fit is also refused as `imprecise` if its numbers are large enough to risk an overflow.
 - The surviving half of a pair is mirrored wherever it lies, even if it's on the wrong side for its label.
+- The small caller refuses a mesh whose lines end in a bare carriage return.
