@@ -65,6 +65,13 @@ pub fn bent(point: Point) -> Point {
   point + vec3(40.0 * along * along - 0.1 * along * point.z, 0.0, 0.1 * along * point.x)
 }
 
+// Turns the tip of the snout one way about the skull's length, and the back of the skull the other.
+pub fn twisted(point: Point, degrees: F64) -> Point {
+  angle = degrees.to_radians() * point.y / 500.0
+  (cos, sin) = (angle.cos(), angle.sin())
+  vec3(point.x * cos - point.z * sin, point.y, point.x * sin + point.z * cos)
+}
+
 pub fn pair_of(left: Mark, right: Mark) -> Landmark { :pair(Pair { left, right }) }
 
 // The pairs, and then the midline points, all marked as observed.

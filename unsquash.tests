@@ -1,8 +1,9 @@
 import random
 import vectors { vec3 }
-import ./landmarks { Pair }
+import ./landmarks { Match, Pair }
 import ./samples {
   any_bone, any_point, bent, distorted, flipped, is_near, living_skull, marked, pair_of, sheared,
+  twisted,
 }
 
 // A viewer's lists, as it passes them to `restore`.
@@ -37,6 +38,24 @@ test "each vertex is restored in its own place, with how far it moved" (seed: u3
   expect fit.shear_degrees.is_near(26.565051177, 1e-6)
   expect fit.bend < 1e-9 and fit.volume_ratio.is_near(1.0, 1e-9)
   expect fit.evidence == Counts { pairs: skull.pairs.size, midline: skull.midline.size }
+}
+
+test "a twist doesn't tip over the plane of a low skull that narrows to its snout" {
+  rights = [(200.0, -400.0), (150.0, -100.0), (70.0, 200.0), (40.0, 450.0)].flat_map(((x, y)) => [
+    vec3(x, y, 15.0),
+    vec3(x, y, -15.0),
+  ])
+  skull = Evidence {
+    pairs: rights.map(right => Match { left: flipped(right), right }),
+    midline: [vec3(0.0, 500.0, 0.0), vec3(0.0, -450.0, 30.0)],
+  }
+
+  fossil = distorted(skull, point => twisted(point, 12.0))
+  var scan = Scan.new(fossil.points(), marked(fossil))
+  fit = scan.restore()
+  width = (scan.vertices[1] - scan.vertices[0]).length()
+  expect fit.shear_degrees < 5.0 and width.is_near(400.0, 10.0)
+  expect is_near(fit.plane.normal, vec3(1.0, 0.0, 0.0), 0.1)
 }
 
 test "the reported bend is how far the evidence moved, apart from the shear" (seed: u32) {
