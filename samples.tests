@@ -1,5 +1,6 @@
 // Shapes and comparisons that several modules' tests share.
 
+import math { pi }
 import random
 import vectors { vec3 }
 import ./landmarks { Evidence, Landmark, Mark, Match, Pair, Point }
@@ -46,6 +47,28 @@ pub fn living_skull(seed: u32) -> Evidence {
 
 // A point somewhere in that skull.
 pub fn any_bone(edit rng: random.Rng) -> Point { any_point(edit rng) * vec3(200.0, 450.0, 100.0) }
+
+// A point on the surface of a skull that narrows to its snout, as a whale's does. It's `angle`
+// above the middle of the right side.
+pub fn whale_bone(y: F64, angle: F64) -> Point {
+  vec3((130.0 - 0.2 * y) * angle.cos(), y, (85.0 - 0.11 * y) * angle.sin())
+}
+
+// Landmarks along that skull, which reach only this fraction of its height.
+pub fn whale_skull(seed: u32, height: F64) -> Evidence {
+  var rng = random.new(seed)
+  count = rng.between(6, 12)
+  rights = List.filled_by(count, i => {
+    y = 960.0 * (F64(i) + rng.float()) / F64(count) - 480.0
+    whale_bone(y, (0.3 + 0.9 * rng.float()) * (if i % 2 == 0 { 1.0 } else { -1.0 }))
+  })
+
+  midline = [(-450.0, 1.0), (-200.0, -1.0), (150.0, 1.0), (480.0, -1.0)].map(
+    ((y, side)) => whale_bone(y, side * pi / 2.0)
+  )
+  skull = Evidence { pairs: rights.map(right => Match { left: flipped(right), right }), midline }
+  distorted(skull, point => point * vec3(1.0, 1.0, height))
+}
 
 pub fn flipped(point: Point) -> Point { vec3(-point.x, point.y, point.z) }
 

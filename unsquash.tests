@@ -2,8 +2,8 @@ import random
 import vectors { vec3 }
 import ./landmarks { Match, Pair }
 import ./samples {
-  any_bone, any_point, bent, distorted, flipped, is_near, living_skull, marked, pair_of, sheared,
-  twisted,
+  Pose, any_bone, any_point, bent, distorted, flipped, is_near, living_skull, marked, pair_of,
+  sheared, twisted, whale_bone, whale_skull,
 }
 
 // A viewer's lists, as it passes them to `restore`.
@@ -56,6 +56,65 @@ test "a twist doesn't tip over the plane of a low skull that narrows to its snou
   width = (scan.vertices[1] - scan.vertices[0]).length()
   expect fit.shear_degrees < 5.0 and width.is_near(400.0, 10.0)
   expect is_near(fit.plane.normal, vec3(1.0, 0.0, 0.0), 0.1)
+}
+
+// What the rock did to a skull. None of it turns the plane of symmetry as a whole.
+data Burial { twist_degrees: F64, snout_shift: F64, slide: Point, pose: Pose }
+
+fn Burial.new(edit rng: random.Rng) -> Burial {
+  amounts = any_point(edit rng)
+  Burial {
+    twist_degrees: 20.0 * amounts.x,
+    snout_shift: 80.0 * amounts.y,
+    slide: any_point(edit rng) * vec3(0.0, 0.3, 0.3),
+    pose: Pose.new(u32(rng.below(1_000_000))),
+  }
+}
+
+fn Burial.apply(self, point: Point) -> Point {
+  curved = twisted(point, @twist_degrees) + vec3(@snout_shift * (point.y / 500.0).powi(2), 0.0, 0.0)
+  @pose.place(curved + @slide * curved.x)
+}
+
+// The landmarks of a buried whale, each marked to within a millimeter along each axis.
+fn Burial.landmarks(self, seed: u32, height: F64) -> List<Landmark> {
+  var rng = random.new(seed)
+  marked(distorted(whale_skull(seed, height), point => @apply(point) + any_point(edit rng)))
+}
+
+// The root mean square error in the distances between points, which no change of pose affects.
+fn shape_error(points: [Point], living: [Point]) -> F64 {
+  var squares = List<F64>()
+  for i in 0..points.size {
+    for j in 0..i {
+      squares.push(((points[i] - points[j]).length() - (living[i] - living[j]).length()).powi(2))
+    }
+  }
+
+  (squares.sum() / F64(squares.size)).sqrt()
+}
+
+test "however low the landmarks are, the plane is found or they're refused as flat" (seed: u16) {
+  var rng = random.new(seed)
+  burial = Burial.new(edit rng)
+  var scan = Scan.new([], burial.landmarks(seed, rng.float().powi(2)))
+  fit = scan.restore() catch refusal {
+    expect refusal is :nearly_coplanar(_) | :would_flatten(_)
+    return
+  }
+
+  // Flat landmarks can hide the whole of the shear, which is up to 23 degrees.
+  expect fit.plane.normal.dot(burial.pose.x) > F64(30).to_radians().cos()
+}
+
+test "a twisted, bent and sheared skull gets its shape back, to 1.5% of its length" (seed: u16) {
+  var rng = random.new(seed)
+  burial = Burial.new(edit rng)
+  living = List.filled_by(30, i => whale_bone(33.0 * F64(i) - 480.0, 2.4 * F64(i)))
+  fossil = living.map(bone => burial.apply(bone))
+  var scan = Scan.new(fossil, burial.landmarks(seed, 0.4 + 0.6 * rng.float()))
+  _ = scan.restore()
+  expect shape_error(scan.vertices, living) < 15.0
 }
 
 test "the reported bend is how far the evidence moved, apart from the shear" (seed: u32) {
