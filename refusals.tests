@@ -5,6 +5,7 @@ import ./samples {
   Pose, any_point, bent, distorted, flipped, living_skull, marked, pair_of, plain_thickness,
   sheared,
 }
+import ./symmetry { Shear }
 
 // The corners of a box that's 400 wide and 1,000 long.
 fn slab(height: F64) -> Evidence {
@@ -192,9 +193,19 @@ fn distant_skull(seed: u32, far: F64, gap: F64) -> Evidence {
   distorted(skull, point => point + vec3(far, far, far))
 }
 
+// Whether its two close points are distinct, but aren't once the shear is undone.
+fn is_merged_by_rounding(skull: Evidence) -> Bool {
+  shear = Shear.of(skull, Plane.of(skull) else panic("no plane"))
+  (one, other) = (skull.midline[0], skull.midline[skull.midline.size - 1])
+  one != other and shear.undo(one) == shear.undo(other)
+}
+
 test "points that rounding merges as the shear is undone are refused" {
-  expect trusted_warp(marked(distant_skull(893, 1e13, 0.003))) fails :imprecise
-  expect trusted_warp(marked(distant_skull(548, 1e15, 0.2))) fails :imprecise
+  (far, gap) = each((1e13, 0.003), (1e15, 0.2))
+  merged =
+    List.filled_by(3000, seed => distant_skull(u32(seed), far, gap)).filter(is_merged_by_rounding)
+  expect not merged.is_empty()
+  for skull in merged { expect trusted_warp(marked(skull)) fails :imprecise }
 }
 
 test "a skull is refused once it's too far from the origin to be made symmetric" (seed: u32) {

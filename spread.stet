@@ -54,6 +54,16 @@ pub fn Spread.thickness(self) -> F64 {
   (max(least, 0.0) / greatest).sqrt()
 }
 
+// The same spread, with `variance` added in every direction.
+pub fn Spread.widened(self, variance: F64) -> Spread {
+  Spread {
+    center: @center,
+    x: @x + vec3(variance, 0.0, 0.0),
+    y: @y + vec3(0.0, variance, 0.0),
+    z: @z + vec3(0.0, 0.0, variance),
+  }
+}
+
 // Returns the vector that the covariance takes to `target`. The points mustn't be coplanar.
 pub fn Spread.solve(self, target: Point) -> Point {
   cofactors =

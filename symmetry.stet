@@ -7,16 +7,57 @@ import ./spread { Spread }
 // `normal` has length 1, and points to the skull's right.
 pub data Plane { point: Point, normal: Point }
 
-// Returns the plane that best separates left from right, or none if the pairs cancel out and there
-// is no right. The evidence mustn't be coplanar.
+// Returns the plane that halves the pairs and holds the midline, or none if the pairs cancel out
+// and there is no right. The evidence mustn't be coplanar.
 //
-// In a sheared skull the plane still halves each pair, but isn't square to them. So this is a
-// least-squares regression of each point's side (-1, 0 or 1) on its position, which a shear doesn't
-// disturb. A plane that was only fitted to the midpoints would lie flat in a low, bent skull.
+// In a sheared skull the plane still halves each pair, but isn't square to them. So it's fitted to
+// their midpoints and the midline by least squares, with each miss measured along the pairs.
+//
+// In a low skull those points say little about how the plane leans, and a bend could pass for a
+// steep shear. So the fit is damped by the asymmetry that no shear explains (ridge regression),
+// which keeps the plane nearer to square. A skull that's only sheared has none, and fits exactly.
 pub fn Plane.of(evidence: Evidence) -> Plane? {
-  spread = Spread.of(evidence.points())
-  Plane { point: spread.center, normal: try spread.solve(left_to_right(evidence)).normalize() }
+  across = try left_to_right(evidence).normalize()
+
+  // The pairs are made parallel, or else the fit would lean to tell left from right by the twist.
+  pairs = evidence.pairs.map(pair => Match {
+    left: pair.left + stray(pair, across),
+    right: pair.right - stray(pair, across),
+  })
+
+  spread = Spread.of(Evidence { pairs, midline: evidence.midline }.points())
+
+  twist = mean_square_stray(evidence, across)
+  rough = try damped_fit(spread, across, twist)
+  bend = mean_square_miss(evidence, rough, across)
+  damped_fit(spread, across, twist + bend)
 }
+
+// `spread` is that of parallel pairs and the midline. The pairs' widths then add to it only along
+// `across`, which doesn't turn the answer.
+fn damped_fit(spread: Spread, across: Point, variance: F64) -> Plane? {
+  Plane { point: spread.center, normal: try spread.widened(variance).solve(across).normalize() }
+}
+
+// How far a pair's right side is from the line that runs along `across` through its midpoint.
+fn stray(pair: Match, across: Point) -> Point {
+  half = (pair.right - pair.left) / 2.0
+  half - across * half.dot(across)
+}
+
+// This mean and the next are over all the points of evidence, so a pair counts twice.
+fn mean_square_stray(evidence: Evidence, across: Point) -> F64 {
+  2.0 * evidence.pairs.sum(pair => stray(pair, across).length_squared()) / point_count(evidence)
+}
+
+// How far the midpoints and the midline are from the plane, along `across`.
+fn mean_square_miss(evidence: Evidence, plane: Plane, across: Point) -> F64 {
+  pairs = evidence.pairs.sum(pair => (plane.offset(pair.left) + plane.width(pair) / 2.0).powi(2))
+  midline = evidence.midline.sum(point => plane.offset(point).powi(2))
+  (2.0 * pairs + midline) / point_count(evidence) / plane.normal.dot(across).powi(2)
+}
+
+fn point_count(evidence: Evidence) -> F64 { F64(2 * evidence.pairs.size + evidence.midline.size) }
 
 fn left_to_right(evidence: Evidence) -> Point {
   var sum = Point.zero()

@@ -27,7 +27,7 @@ grep -q '^midline rhinion lost$' "$work/once.landmarks.txt"
 
 # It reports what README.md says it does.
 test "$(cat "$work/report")" = \
-  'Fitted 8 pairs and 5 midline points: shear 26.3 degrees, bend 16.4, volume 98%'
+  'Fitted 8 pairs and 5 midline points: shear 26.7 degrees, bend 16.2, volume 98%'
 
 # Each distance is the one between that vertex's old position and its new one.
 grep '^v ' sample/skull.obj > "$work/before"
