@@ -93,8 +93,18 @@ test "an estimate doesn't give flat landmarks depth" {
 }
 
 test "flat landmarks that only a twist has made thick are refused" (seed: u32) {
-  expect trusted_warp(marked(twisted_skull(seed, 0.0))) fails :would_flatten(_)
+  skull = twisted_skull(seed, 0.0)
+
+  // Very seldom, flattening brings two of the drawn points together, and that's refused first.
+  is_apart = find_clash(marked(skull), Spread.of(skull.points()).radius() * 1e-6) is none
+  expect trusted_warp(marked(skull)) fails refusal
+    and (if is_apart { refusal is :would_flatten(_) } else { refusal is :coincident(_) })
 }
+
+expect trusted_warp(marked(twisted_skull(290168402, 0.0))) fails :coincident(Clash {
+  first: 9,
+  second: 10,
+})
 
 test "the limit is half of the volume" {
   // This closes in on the height at which the answer changes.
