@@ -117,6 +117,30 @@ test "a twisted, bent and sheared skull gets its shape back, to 1.5% of its leng
   expect shape_error(scan.vertices, living) < 15.0
 }
 
+test "a pair with its sides swapped is refused, however few and low the others are" {
+  // A fit that's fooled by this is rare, so it takes more skulls than a drawn seed would give.
+  for seed in 0..5000 { expect is_refused_with_a_swap(u32(seed)) }
+}
+
+fn is_refused_with_a_swap(seed: u32) -> Bool {
+  var rng = random.new(seed)
+  burial = Burial.new(edit rng)
+  var landmarks = burial.landmarks(seed, rng.float().powi(2))
+
+  // The last four are the midline, and at least two pairs are left.
+  for _ in 0..rng.below(landmarks.size - 5) { _ = landmarks.remove(rng.below(landmarks.size - 4)) }
+  at = rng.below(landmarks.size - 4)
+  :pair(pair) = landmarks[at] else panic("the pairs come first")
+  landmarks[at] = pair_of(pair.right, pair.left)
+
+  var scan = Scan.new([], landmarks)
+  _ = scan.restore() catch refusal {
+    return refusal is :sides_swapped(_) | :nearly_coplanar(_) | :would_flatten(_)
+  }
+
+  false
+}
+
 test "the reported bend is how far the evidence moved, apart from the shear" (seed: u32) {
   fossil = bent_fossil(seed)
   var scan = Scan.new(fossil.points(), marked(fossil))
