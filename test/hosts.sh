@@ -71,13 +71,16 @@ for start in '' '# v 1 2 3\r\n' "$byte_order_mark"; do
 done
 
 # A refusal or a bad file says why, and writes nothing.
-fails_with() {
+refuses() {
   status=0
-  dist/restore_obj sample/skull.obj "$work/bad.txt" "$work/none" 2> "$work/error" || status=$?
+  dist/restore_obj "$1" "$2" "$work/none" 2> "$work/error" || status=$?
   test "$status" -eq 1
-  grep -q "$1" "$work/error"
+  grep -q "$3" "$work/error"
   for written in "$work"/none*; do test ! -e "$written"; done
 }
+
+fails_with() { refuses sample/skull.obj "$work/bad.txt" "$1"; }
+mesh_fails_with() { refuses "$work/bad.obj" sample/landmarks.txt "$1"; }
 
 fails_with "can't read"
 grep -v '^pair' sample/landmarks.txt > "$work/bad.txt"
@@ -94,11 +97,12 @@ sed -E 's/^(pair maxilla) (observed .*) (observed .*)/\1 \3 \2/' sample/landmark
 fails_with '^restore_obj: landmark 6 seems to have its left and right swapped$'
 
 # So does a mesh whose lines end in a bare carriage return, which would pass for one line.
-tr '\n' '\r' < sample/skull.obj > "$work/mac.obj"
-status=0
-dist/restore_obj "$work/mac.obj" sample/landmarks.txt "$work/none" 2> "$work/error" || status=$?
-test "$status" -eq 1
-grep -q 'mac.obj:1: expected LF or CR LF' "$work/error"
+tr '\n' '\r' < sample/skull.obj > "$work/bad.obj"
+mesh_fails_with 'bad.obj:1: expected LF or CR LF'
+
+# And so does a number that's only partly one. This is how Microsoft's C library printed a NaN.
+echo 'v 1 2 -1.#IND' > "$work/bad.obj"
+mesh_fails_with 'bad.obj:1: expected three numbers'
 
 # A file that can't be saved is an error too.
 status=0
