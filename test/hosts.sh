@@ -104,6 +104,24 @@ mesh_fails_with 'bad.obj:1: expected LF or CR LF'
 echo 'v 1 2 -1.#IND' > "$work/bad.obj"
 mesh_fails_with 'bad.obj:1: expected three numbers'
 
+# Each coordinate of either file is read whole, in any usual spelling, or else refused.
+for place in '%s 2 2' '2 %s 2' '2 2 %s'; do
+  for word in 2,5 2.5.1 2-1 2.0D+02 2mm 0x2 2e 2.#QNAN nan inf 1e999; do
+    printf "v $place 1\n" "$word" > "$work/bad.obj"
+    mesh_fails_with 'bad.obj:1: expected three numbers'
+    printf "pair a observed $place lost\n" "$word" > "$work/bad.txt"
+    fails_with 'bad.txt:1: expected three numbers'
+  done
+
+  for word in 2 +2 2. 2.000 .2e1 20E-1; do
+    printf "v $place\n" "$word" > "$work/small.obj"
+    printf "pair f lost observed $place" "$word" | cat "$work/sheared.txt" - > "$work/small.txt"
+    dist/restore_obj "$work/small.obj" "$work/small.txt" "$work/exact" > "$work/report"
+    echo 'v 2 1 2' | cmp - "$work/exact.obj"
+    grep -qx 'pair f mirrored -2 1 2 observed 2 1 2' "$work/exact.landmarks.txt"
+  done
+done
+
 # A file that can't be saved is an error too.
 status=0
 dist/restore_obj sample/skull.obj sample/landmarks.txt "$work/no/folder" 2> "$work/error" || status=$?
