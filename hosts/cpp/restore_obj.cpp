@@ -8,6 +8,7 @@
 //
 //     pair NAME MARK MARK     (left, and then right)
 //     midline NAME MARK
+#include <cctype>
 #include <charconv>
 #include <cstdio>
 #include <fstream>
@@ -46,11 +47,14 @@ static std::string read_word(std::istream &in) {
   return word;
 }
 
-static Point read_point(std::istream &in) {
-  Point point;
-  if (!(in >> point.x >> point.y >> point.z)) throw std::invalid_argument("expected three numbers");
-  return point;
+// A stream stops at the first character that it can't use, so it would take "3,5" for 3.
+static double read_number(std::istream &in) {
+  double number;
+  if (in >> number && (in.eof() || std::isspace(in.peek()))) return number;
+  throw std::invalid_argument("expected three numbers");
 }
+
+static Point read_point(std::istream &in) { return {read_number(in), read_number(in), read_number(in)}; }
 
 static Mark read_mark(std::istream &in) {
   std::string label = read_word(in);
