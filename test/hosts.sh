@@ -122,6 +122,14 @@ for place in '%s 2 2' '2 %s 2' '2 2 %s'; do
   done
 done
 
+# A mesh in another format isn't passed off as restored.
+printf 'ply\nformat ascii 1.0\nelement vertex 1\nend_header\n1 2 3\n' > "$work/bad.obj"
+mesh_fails_with 'bad.obj has no vertices'
+
+# Nor does a comment swallow the landmark after a bare carriage return.
+sed 's/^pair condyle/# checked\rpair condyle/' sample/landmarks.txt > "$work/bad.txt"
+fails_with 'bad.txt:2: expected LF or CR LF'
+
 # A file that can't be saved is an error too.
 status=0
 dist/restore_obj sample/skull.obj sample/landmarks.txt "$work/no/folder" 2> "$work/error" || status=$?
