@@ -96,11 +96,7 @@ fails_with 'bad.txt:1: expected pair or midline'
 sed -E 's/^(pair maxilla) (observed .*) (observed .*)/\1 \3 \2/' sample/landmarks.txt > "$work/bad.txt"
 fails_with '^restore_obj: landmark 6 seems to have its left and right swapped$'
 
-# So does a mesh whose lines end in a bare carriage return, which would pass for one line.
-tr '\n' '\r' < sample/skull.obj > "$work/bad.obj"
-mesh_fails_with 'bad.obj:1: expected LF or CR LF'
-
-# And so does a number that's only partly one. This is how Microsoft's C library printed a NaN.
+# So does a number that's only partly one. This is how Microsoft's C library printed a NaN.
 echo 'v 1 2 -1.#IND' > "$work/bad.obj"
 mesh_fails_with 'bad.obj:1: expected three numbers'
 
@@ -129,6 +125,32 @@ mesh_fails_with 'bad.obj has no vertices'
 # Nor does a comment swallow the landmark after a bare carriage return.
 sed 's/^pair condyle/# checked\rpair condyle/' sample/landmarks.txt > "$work/bad.txt"
 fails_with 'bad.txt:2: expected LF or CR LF'
+
+# However either file is encoded, it's refused, or else it gives just what the plain sample does.
+windows() { sed 's/$/\r/'; }
+marked() { printf '%b' "$byte_order_mark"; cat; }
+unfinished() { printf '%s' "$(cat)"; }
+for encode in windows marked unfinished; do
+  "$encode" < sample/skull.obj > "$work/encoded.obj"
+  "$encode" < sample/landmarks.txt > "$work/encoded.txt"
+  dist/restore_obj "$work/encoded.obj" "$work/encoded.txt" "$work/same" > "$work/report"
+  cmp "$work/once.moved.txt" "$work/same.moved.txt"
+  cmp "$work/once.landmarks.txt" "$work/same.landmarks.txt"
+done
+
+old_mac() { tr '\n' '\r'; }
+mixed() { sed '1{N;s/\n/\r/;}'; }
+wide() { iconv -f UTF-8 -t UTF-16LE; }
+for encode in old_mac mixed wide; do
+  case "$encode" in
+    wide) mesh_error=' has no vertices' landmarks_error=':2: expected pair or midline' ;;
+    *) mesh_error=':1: expected LF or CR LF' landmarks_error=$mesh_error ;;
+  esac
+  "$encode" < sample/skull.obj > "$work/bad.obj"
+  mesh_fails_with "bad.obj$mesh_error"
+  "$encode" < sample/landmarks.txt > "$work/bad.txt"
+  fails_with "bad.txt$landmarks_error"
+done
 
 # A file that can't be saved is an error too.
 status=0
