@@ -20,13 +20,21 @@
 
 using namespace unsquash;
 
-// Passes each line of a file to `handle`, and adds the line's number to any complaint.
+static constexpr std::string_view byte_order_mark = "\xEF\xBB\xBF";
+
+// Passes each line of a file to `handle`, as its byte order mark (usually empty) and the rest. Adds
+// the line's number to any complaint.
 template <class Handle> static void for_each_line(const std::string &path, Handle handle) {
   std::ifstream file(path, std::ios::binary);
   std::string line;
   for (size_t number = 1; std::getline(file, line); number++) {
     try {
-      handle(line);
+      // Whatever came after a bare carriage return would be skipped.
+      if (line.find_first_not_of('\r', line.find('\r')) != line.npos) {
+        throw std::invalid_argument("expected LF or CR LF at the end of each line");
+      }
+      size_t start = line.starts_with(byte_order_mark) ? byte_order_mark.size() : 0;
+      handle(line.substr(0, start), line.substr(start));
     } catch (const std::invalid_argument &problem) {
       throw std::runtime_error(path + ":" + std::to_string(number) + ": " + problem.what());
     }
@@ -78,24 +86,14 @@ static std::string text(Mark mark) {
   return "lost";
 }
 
-static constexpr std::string_view byte_order_mark = "\xEF\xBB\xBF";
-
 struct Mesh {
   std::vector<Point> vertices;
   // The file's text before each vertex's position, and after the last. The faces are in here.
   std::vector<std::string> between{""};
 
   explicit Mesh(const std::string &path) {
-    for_each_line(path, [&](std::string line) {
-      // Either of these would hide vertices, which would then be left where they were.
-      if (line.find_first_not_of('\r', line.find('\r')) != line.npos) {
-        throw std::invalid_argument("expected LF or CR LF at the end of each line");
-      }
-      if (line.starts_with(byte_order_mark)) {
-        between.back() += byte_order_mark;
-        line.erase(0, byte_order_mark.size());
-      }
-
+    for_each_line(path, [&](const std::string &prefix, const std::string &line) {
+      between.back() += prefix;
       std::istringstream in(line + "\n");
       if (read_word(in) != "v") {
         between.back() += line + "\n";
@@ -105,6 +103,7 @@ struct Mesh {
       between.back() += "v ";
       between.push_back(in.str().substr(in.tellg()));
     });
+    if (vertices.empty()) throw std::runtime_error(path + " has no vertices: expected an OBJ file in UTF-8");
   }
 
   std::string contents() const {
@@ -119,7 +118,7 @@ struct Landmarks {
   std::vector<std::string> names;
 
   explicit Landmarks(const std::string &path) {
-    for_each_line(path, [&](const std::string &line) {
+    for_each_line(path, [&](const std::string &, const std::string &line) {
       std::istringstream in(line);
       std::string kind = read_word(in);
       if (kind.empty() || kind[0] == '#') return;
