@@ -157,3 +157,15 @@ status=0
 dist/restore_obj sample/skull.obj sample/landmarks.txt "$work/no/folder" 2> "$work/error" || status=$?
 test "$status" -eq 1
 grep -q "can't write" "$work/error"
+
+# If the disk fills while a scan is being restored in place, the scan survives.
+mkdir "$work/site"
+cp sample/skull.obj "$work/site/skull.obj"
+status=0
+(
+  trap '' XFSZ
+  ulimit -f 4
+  dist/restore_obj "$work/site/skull.obj" sample/landmarks.txt "$work/site/skull"
+) > "$work/report" 2> "$work/error" || status=$?
+test "$status" -eq 1
+cmp sample/skull.obj "$work/site/skull.obj"
