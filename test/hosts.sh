@@ -158,14 +158,51 @@ dist/restore_obj sample/skull.obj sample/landmarks.txt "$work/no/folder" 2> "$wo
 test "$status" -eq 1
 grep -q "can't write" "$work/error"
 
-# If the disk fills while a scan is being restored in place, the scan survives.
-mkdir "$work/site"
-cp sample/skull.obj "$work/site/skull.obj"
-status=0
-(
+# A scan can be restored in place.
+new_site() {
+  rm -rf "$work/site"
+  mkdir "$work/site"
+  cp sample/skull.obj "$work/site/skull.obj"
+  cp sample/landmarks.txt "$work/site/skull.landmarks.txt"
+  echo 'earlier distances' > "$work/site/skull.moved.txt"
+}
+
+in_place() { dist/restore_obj "$work/site/skull.obj" "$work/site/skull.landmarks.txt" "$work/site/skull"; }
+
+new_site
+in_place > "$work/report"
+test "$(ls "$work/site" | wc -l)" -eq 3
+for suffix in obj landmarks.txt moved.txt; do cmp "$work/once.$suffix" "$work/site/skull.$suffix"; done
+
+# Whichever write fails, it says so, and every file is left as it was.
+changes_nothing() {
+  rm -rf "$work/saved"
+  cp -R "$work/site" "$work/saved"
+  status=0
+  "$@" > "$work/report" 2> "$work/error" || status=$?
+  test "$status" -eq 1
+  grep -q "can't write" "$work/error"
+  diff -r "$work/saved" "$work/site"
+}
+
+with_room_for() (
   trap '' XFSZ
-  ulimit -f 4
-  dist/restore_obj "$work/site/skull.obj" sample/landmarks.txt "$work/site/skull"
-) > "$work/report" 2> "$work/error" || status=$?
-test "$status" -eq 1
-cmp sample/skull.obj "$work/site/skull.obj"
+  ulimit -f "$1"
+  in_place
+)
+
+# First the mesh is the file that doesn't fit, and then the landmarks are.
+new_site
+changes_nothing with_room_for 4
+echo 'v 1 2 3' > "$work/site/skull.obj"
+changes_nothing with_room_for 1
+
+new_site
+rm "$work/site/skull.moved.txt"
+mkdir "$work/site/skull.moved.txt"
+changes_nothing in_place
+
+# The report is the only warning of a bad fit, so it can't be lost either.
+unreported() { in_place >&-; }
+new_site
+changes_nothing unreported
