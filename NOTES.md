@@ -23,4 +23,5 @@ SPEC.md leaves these open. Each says what the library does until the owner decid
 - A pair is refused as swapped unless its right side is further right than its left, by that same margin. Which way is right is decided by all the pairs together.
 - A fit is also refused as `imprecise` if its numbers are large enough to risk an overflow.
 - The surviving half of a pair is mirrored wherever it lies, even if it's on the wrong side for its label.
+- The small caller writes each file beside its place with `.partial` after its name, and renames them once all three are written, so a failed write changes nothing. A kill between the renames can leave some new and some old, and nothing is synced against a power cut.
 - The small caller refuses a mesh with no vertices, a line of either file that ends in a bare carriage return, and a coordinate that isn't followed by white space or the end of its line.

@@ -11,6 +11,7 @@
 #include <cctype>
 #include <charconv>
 #include <cstdio>
+#include <filesystem>
 #include <fstream>
 #include <sstream>
 #include <string_view>
@@ -42,11 +43,26 @@ template <class Handle> static void for_each_line(const std::string &path, Handl
   if (!file.eof()) throw std::runtime_error("can't read " + path);
 }
 
-static void save(const std::string &path, const std::string &contents) {
-  std::ofstream file(path, std::ios::binary);
-  file << contents;
-  file.close();
-  if (!file) throw std::runtime_error("can't write " + path);
+struct Output {
+  std::string path, contents;
+
+  std::string draft() const { return path + ".partial"; }
+};
+
+// OUT may be the scan itself, so no file is replaced until all of them have been written in full.
+static void save(std::span<const Output> outputs) try {
+  for (const Output &output : outputs) {
+    // A rename would replace even a file that's read-only.
+    bool is_locked = std::filesystem::exists(output.path) && !std::ofstream(output.path, std::ios::app);
+    std::ofstream file(output.draft(), std::ios::binary);
+    file << output.contents;
+    file.close();
+    if (is_locked || !file) throw std::runtime_error("can't write " + output.path);
+  }
+  for (const Output &output : outputs) std::filesystem::rename(output.draft(), output.path);
+} catch (...) {
+  for (const Output &output : outputs) std::remove(output.draft().c_str());
+  throw;
 }
 
 static std::string read_word(std::istream &in) {
@@ -154,15 +170,19 @@ int main(int argc, char **argv) try {
   std::vector<double> moved(mesh.vertices.size());
   Fit fit = restore(mesh.vertices, moved, landmarks.items);
 
-  std::string out = argv[3], distances;
-  for (double distance : moved) distances += text(distance) + "\n";
-  save(out + ".obj", mesh.contents());
-  save(out + ".landmarks.txt", landmarks.contents());
-  save(out + ".moved.txt", distances);
-
   std::printf("Fitted %lld pairs and %lld midline points: shear %.1f degrees, bend %.3g, volume %.0f%%\n",
               (long long)fit.evidence.pairs, (long long)fit.evidence.midline, fit.shear_degrees, fit.bend,
               100 * fit.volume_ratio);
+  if (std::fflush(stdout) != 0 || std::ferror(stdout)) throw std::runtime_error("can't write the report");
+
+  std::string out = argv[3], distances;
+  for (double distance : moved) distances += text(distance) + "\n";
+  const Output outputs[] = {
+      {out + ".obj", mesh.contents()},
+      {out + ".landmarks.txt", landmarks.contents()},
+      {out + ".moved.txt", std::move(distances)},
+  };
+  save(outputs);
 } catch (const std::exception &problem) {
   std::fprintf(stderr, "restore_obj: %s\n", problem.what());
   return 1;
