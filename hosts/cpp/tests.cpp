@@ -1,7 +1,9 @@
 // Calls the built library as a viewer would.
 #include <algorithm>
+#include <atomic>
 #include <chrono>
 #include <cmath>
+#include <cstdint>
 #include <cstdio>
 #include <cstdlib>
 #include <cstring>
@@ -69,14 +71,18 @@ struct Scan {
 
   Fit restore() { return unsquash::restore(vertices, moved, landmarks); }
 
+  bool is_same_as(const Scan &other) const {
+    return same_bytes(vertices, other.vertices) && same_bytes(moved, other.moved) &&
+           std::ranges::equal(landmarks, other.landmarks, same_landmark);
+  }
+
   // Checks that the library refuses this scan without changing it, and returns its reason.
   Refused refusal() {
     Scan before = *this;
     try {
       restore();
     } catch (const Refused &refused) {
-      CHECK(same_bytes(vertices, before.vertices) && same_bytes(moved, before.moved));
-      CHECK(std::ranges::equal(landmarks, before.landmarks, same_landmark));
+      CHECK(is_same_as(before));
       return refused;
     }
     CHECK(!"refused");
@@ -156,6 +162,40 @@ static void overlapping_spans_throw_and_change_nothing() {
   CHECK(!"thrown");
 }
 
+// The library's memory runs out once it has been given this many blocks.
+static std::atomic<int64_t> blocks_left = INT64_MAX;
+
+static const unsquash_Allocator rationed = {
+    .allocate = [](size_t size) { return blocks_left-- > 0 ? std::malloc(size) : nullptr; },
+    .allocate_zeros = [](size_t size) { return blocks_left-- > 0 ? std::calloc(1, size) : nullptr; },
+    .resize = [](void *block, size_t size) { return blocks_left-- > 0 ? std::realloc(block, size) : nullptr; },
+    .release = std::free,
+};
+
+// Restores a scan, and returns the message if it's refused.
+static std::string outcome(Scan &scan) try {
+  scan.restore();
+  return "restored";
+} catch (const Refused &refused) {
+  return refused.what();
+}
+
+// Memory runs out at each block in turn, until there's enough for the usual outcome.
+static void a_lack_of_memory_throws_and_changes_nothing(const Scan &before) {
+  Scan expected = before, scan = before;
+  std::string usual = outcome(expected);
+  for (int64_t blocks = 0;; blocks++) {
+    blocks_left = blocks;
+    try {
+      CHECK(outcome(scan) == usual && scan.is_same_as(expected) && blocks > 0);
+      break;
+    } catch (const std::bad_alloc &) {
+      CHECK(scan.is_same_as(before));
+    }
+  }
+  blocks_left = INT64_MAX;
+}
+
 static void several_threads_get_the_same_answer() {
   Scan alone(bent, 50'000, 20);
   std::vector<Scan> scans(4, alone);
@@ -191,11 +231,14 @@ static void a_large_scan_is_restored(size_t vertex_count, size_t pair_count) {
 }
 
 int main() {
+  unsquash_use_allocator(&rationed);
   a_shear_is_undone_in_order();
   a_lost_side_is_labeled_and_is_never_evidence();
   a_refusal_changes_nothing();
   a_corrupt_landmark_throws_and_does_not_abort();
   overlapping_spans_throw_and_change_nothing();
+  a_lack_of_memory_throws_and_changes_nothing(Scan(bent, 20'000, 40));
+  a_lack_of_memory_throws_and_changes_nothing(Scan(bent, 100, 3));
   several_threads_get_the_same_answer();
   a_large_scan_is_restored(10'000'003, 100);
   a_large_scan_is_restored(100'000, 1'500);
