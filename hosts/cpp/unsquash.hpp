@@ -38,37 +38,41 @@ struct Refused : std::runtime_error {
 
 namespace detail {
 
-inline std::string explain(const unsquash_Refusal &refusal) {
-  struct Owned {
-    unsquash_Text text;
-    ~Owned() { unsquash_drop_Text(&text); }
-  } owned{unsquash_explain(&refusal)};
-  return {owned.text.data, owned.text.size};
-}
+// Holds the memory of the calls that are made through it, including their results.
+class Heap {
+ public:
+  Heap() = default;
+  Heap(const Heap &) = delete;
+  ~Heap() { unsquash_free_heap(&heap); }
 
-// Without unsquash_TRY, a bad argument or a lack of memory would abort the whole viewer.
-template <class Call> Fit fit_or_throw(Call call) {
+  // Without unsquash_TRY, a bad argument or a lack of memory would abort the whole viewer.
+  template <class Call> auto attempt(Call call) {
+    decltype(call()) result{};
+    unsquash_TryStatus status = unsquash_TRY(&heap, result = call());
+    if (status == unsquash_OUT_OF_MEMORY) throw std::bad_alloc();
+    if (status != unsquash_RETURNED) throw std::logic_error(unsquash_stopped());
+    return result;
+  }
+
+ private:
   unsquash_Heap heap{};
-  unsquash_FitOrRefusal result{};
-  unsquash_TryStatus status = unsquash_TRY(&heap, result = call());
-  unsquash_free_heap(&heap);
-
-  if (status == unsquash_OUT_OF_MEMORY) throw std::bad_alloc();
-  if (status != unsquash_RETURNED) throw std::logic_error(unsquash_stopped());
-  if (result.kind == unsquash_FitOrRefusal_ok) return result.ok;
-  throw Refused(result.failed, explain(result.failed));
-}
+};
 
 }  // namespace detail
 
 // Restores the vertices and the landmarks in place, and writes how far each vertex went to `moved`,
-// which has to be as long as `vertices`. Throws Refused if it can't, and std::logic_error if the
-// spans overlap or a landmark's `kind` is invalid.
+// which has to be as long as `vertices`. Throws Refused if it can't, std::logic_error if the spans
+// overlap or a landmark's `kind` is invalid, and std::bad_alloc if memory runs out.
 inline Fit restore(std::span<Point> vertices, std::span<double> moved, std::span<Landmark> landmarks) {
-  return detail::fit_or_throw([&] {
+  detail::Heap heap;
+  unsquash_FitOrRefusal result = heap.attempt([&] {
     return unsquash_restore({vertices.data(), vertices.size()}, {moved.data(), moved.size()},
                             {landmarks.data(), landmarks.size()});
   });
+  if (result.kind == unsquash_FitOrRefusal_ok) return result.ok;
+
+  unsquash_Text message = heap.attempt([&] { return unsquash_explain(&result.failed); });
+  throw Refused(result.failed, {message.data, message.size});
 }
 
 }  // namespace unsquash
