@@ -272,3 +272,10 @@ expect "{Refusal.would_flatten(0.314)}"
 
 expect "{Refusal.imprecise}"
   == "rounding has spoiled the fit: try moving the scan closer to the origin"
+
+test "a figure that's just short of its limit isn't shown as reaching it" {
+  thickness = each(0.01999, F64.from_bits(F64(0.02).bits() - 1))
+  expect "{Refusal.nearly_coplanar(thickness)}".contains("they're 1.9% as thick")
+  ratio = each(0.4999, F64.from_bits(F64(0.5).bits() - 1))
+  expect "{Refusal.would_flatten(ratio)}".contains("would leave 49.9%")
+}
