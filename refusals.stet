@@ -209,4 +209,9 @@ Refusal is Shown {
   }
 }
 
-fn percent(fraction: F64) -> Text { "{(fraction * 100.0).to_fixed(1)}%" }
+// It rounds down, so that a figure that's refused never looks as if it reached its limit. A skull
+// that would be flat or inside out has no volume left.
+fn percent(fraction: F64) -> Text {
+  tenths = (max(fraction, 0.0) * 1000.0).floor()
+  "{(tenths / 10.0).to_fixed(1)}%"
+}

@@ -279,3 +279,5 @@ test "a figure that's just short of its limit isn't shown as reaching it" {
   ratio = each(0.4999, F64.from_bits(F64(0.5).bits() - 1))
   expect "{Refusal.would_flatten(ratio)}".contains("would leave 49.9%")
 }
+
+expect "{Refusal.would_flatten(-1e-17)}".contains("would leave 0.0%")
