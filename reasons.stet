@@ -1,5 +1,6 @@
 // When each refusal is the right answer. The limits are written out from NOTES.md, and not taken
 // from the code. The measurements that they're compared with are the code's, and are only tested.
+// So are the bounds in `Warp.is_bounded`.
 
 import ./estimates { restored_landmark }
 import ./landmarks { Evidence, Landmark, Mark, Pair, Point }

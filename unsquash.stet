@@ -89,6 +89,9 @@ export fn restore(edit vertices: [Point], edit moved: [F64], edit landmarks: [La
     every landmark in landmarks { is_estimated_by_mirroring(landmark, result.plane) }
   }
 
+  // The claims that mirror in the reported plane only mean that if its normal has length 1.
+  claim if succeeds { (result.plane.normal.length_squared() - 1.0).abs() <= 1e-12 }
+
   // The landmarks end up symmetric, to within a ten-thousandth of their radius.
   claim if succeeds {
     radius = Spread.of(evidence_points(old landmarks)).radius()
