@@ -3,7 +3,7 @@ import vectors { vec3 }
 import ./landmarks { Match }
 import ./samples {
   Pose, any_point, bent, distorted, flipped, living_skull, marked, pair_of, plain_thickness,
-  sheared,
+  sheared, small_skull, swapped,
 }
 import ./symmetry { Shear }
 
@@ -230,6 +230,13 @@ test "a pair that's the wrong way around is named" {
   var skull = distorted(living_skull(1), sheared)
   skull.pairs[1] = Match { left: skull.pairs[1].right, right: skull.pairs[1].left }
   expect trusted_warp(marked(skull)) fails :sides_swapped(1)
+}
+
+test "it's named even if it's as wide as the others together, or wider" {
+  var skull = small_skull()
+  right = vec3(each(200.0, 110.0), -300.0, -60.0)
+  skull.pairs[1] = Match { left: flipped(right), right }
+  expect trusted_warp(marked(swapped(skull, [1]))) fails :sides_swapped(1)
 }
 
 test "a refusal counts lost and estimated landmarks in the position that it gives" {

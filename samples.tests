@@ -45,7 +45,16 @@ pub fn living_skull(seed: u32) -> Evidence {
   Evidence { pairs: rights.map(right => Match { left: flipped(right), right }), midline }
 }
 
-// A point somewhere in that skull.
+// Three pairs, of which the second is wider than the others together. Its radius is 384.3.
+pub fn small_skull() -> Evidence {
+  rights = [vec3(60.0, -400.0, 100.0), vec3(200.0, -300.0, -60.0), vec3(50.0, 300.0, 0.0)]
+  Evidence {
+    pairs: rights.map(right => Match { left: flipped(right), right }),
+    midline: [vec3(0.0, 500.0, 0.0), vec3(0.0, -450.0, 40.0)],
+  }
+}
+
+// A point somewhere in a living skull.
 pub fn any_bone(edit rng: random.Rng) -> Point { any_point(edit rng) * vec3(200.0, 450.0, 100.0) }
 
 // A point on the surface of a skull that narrows to its snout, as a whale's does. It's `angle`
@@ -77,6 +86,12 @@ pub fn distorted(skull: Evidence, distort: fn(Point) -> Point) -> Evidence {
     pairs: skull.pairs.map(pair => Match { left: distort(pair.left), right: distort(pair.right) }),
     midline: skull.midline.map(point => distort(point)),
   }
+}
+
+// The skull with the pairs at these positions entered backward.
+pub fn swapped(take skull: Evidence, positions: [Int]) -> Evidence {
+  for at in positions { swap(edit skull.pairs[at].left, edit skull.pairs[at].right) }
+  skull
 }
 
 // Slides the right side forward and up, by an angle whose tangent is 0.5.
