@@ -3,7 +3,7 @@ import vectors { vec3 }
 import ./landmarks { Match, Pair }
 import ./samples {
   Pose, any_bone, any_point, bent, distorted, flipped, is_near, living_skull, marked, pair_of,
-  sheared, twisted, whale_bone, whale_skull,
+  sheared, swapped, twisted, whale_bone, whale_skull,
 }
 
 // A viewer's lists, as it passes them to `restore`.
@@ -139,6 +139,45 @@ fn is_refused_with_a_swap(seed: u32) -> Bool {
   }
 
   false
+}
+
+test "whichever pairs are swapped, the first of the fewer is named, or else one of each half" {
+  for seed in 0..3000 {
+    var rng = random.new(seed)
+    skull = uneven_fossil(edit rng)
+    count = skull.pairs.size
+    positions = List.filled_by(count, at => at)
+    backward = positions.filter(_ => rng.below(2) == 0)
+    forward = positions.filter(at => not backward.has(at))
+    if backward.is_empty() or forward.is_empty() { continue }
+
+    expected = if backward.size == forward.size {
+      "landmarks 0 and {max(backward[0], forward[0])} "
+    } else {
+      "landmark {if backward.size < forward.size { backward[0] } else { forward[0] }} "
+    }
+
+    var scan = Scan.new([], marked(swapped(skull, backward)))
+    expect scan.restore() fails refusal and explain(refusal).starts_with(expected)
+  }
+}
+
+// A buried whale with two to six pairs, which are from 20 to 400 wide. Half of the time, one is
+// then made as wide as all the others together.
+fn uneven_fossil(edit rng: random.Rng) -> Evidence {
+  burial = Burial.new(edit rng)
+  var skull = whale_skull(u32(rng.below(1_000_000)), 0.4 + 0.6 * rng.float())
+  rng.shuffle(edit skull.pairs)
+  skull.pairs.truncate(rng.between(2, 6))
+
+  var halves = skull.pairs.map(_ => 10.0 * F64(20).pow(rng.float()))
+  if rng.below(2) == 0 { halves[0] = halves[1..].sum() }
+  for at, half in halves {
+    (skull.pairs[at].left.x, skull.pairs[at].right.x) = (-half, half)
+  }
+
+  rng.shuffle(edit skull.pairs)
+  distorted(skull, point => burial.apply(point) + any_point(edit rng))
 }
 
 test "the reported bend is how far the evidence moved, apart from the shear" (seed: u32) {
