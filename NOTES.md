@@ -23,7 +23,7 @@ SPEC.md leaves these open. Each says what the library does until the owner decid
 
 ## Other rules
 - Two points of evidence coincide if they're within a millionth of the landmarks' radius (their root mean square distance from their center), or within 1e-18.
-- A pair is refused as swapped unless its right side is further right than its left, by that same margin. Which way is right is decided by all the pairs together, and a wider one counts for more. So if a swapped pair is wider than all the others together, the refusal names one of those.
+- A pair is refused as swapped unless its right side is further right than its left, by that same margin. Which pair is named goes by a vote, across the plane that they'd have if they all ran the same way. A pair that's within that margin of having no width has no vote, and counts as running against the majority. If the vote finds no fault, the pair that's named is the first that runs backward across the plane of the landmarks as they were given.
 - A fit is also refused as `imprecise` if its numbers are large enough to risk an overflow.
 - A refusal counts vertices and landmarks from 0, even in the small caller, and rounds its percentages down.
 - The small caller writes each file beside its place with `.partial` after its name, and renames them once all three are written, so a failed write changes nothing. A kill between the renames can leave some new and some old, and nothing is synced against a power cut.

@@ -42,9 +42,10 @@ pub spec fn is_true_of_landmarks(refusal: Refusal, landmarks: [Landmark]) -> Boo
     :nearly_coplanar(thickness) => is_measurable(landmarks)
       and identical(thickness, Spread.of(evidence_points(landmarks)).thickness())
       and not (thickness >= 0.02)
-    :sides_swapped(at) => is_measurable(landmarks)
-      and at < landmarks.size
-      and is_swapped(landmarks[at], Plane.of(Evidence.of(landmarks)), gap_of(landmarks))
+    :sides_swapped(at) => has_swapped(landmarks) and is_to_blame(landmarks, at, gap_of(landmarks))
+    :either_swapped(clash) => has_swapped(landmarks)
+      and Plane.of_aligned(Evidence.of(landmarks)) is some(plane)
+      and is_tie_between(landmarks, clash.first, clash.second, plane, gap_of(landmarks))
     :would_flatten(ratio) => has_plane(landmarks)
       and identical(ratio, Warp.of(Evidence.of(landmarks)).spline.volume_ratio())
       and not (ratio >= 0.5)
@@ -97,6 +98,76 @@ pub spec fn coincide(landmarks: [Landmark], first: Int, second: Int, gap: F64) -
 pub spec fn is_swapped(landmark: Landmark, plane: Plane?, gap: F64) -> Bool {
   landmark is :pair(Pair { left: :observed(left), right: :observed(right) })
     and not (plane is some(found) and (right - left).dot(found.normal) > gap)
+}
+
+// Whether they're refused as swapped, whichever pair is named for it.
+pub spec fn has_swapped(landmarks: [Landmark]) -> Bool {
+  is_measurable(landmarks) and any landmark in landmarks {
+    is_swapped(landmark, Plane.of(Evidence.of(landmarks)), gap_of(landmarks))
+  }
+}
+
+// The pair at `at` is the first that isn't with the majority. If the vote finds no fault, it's the
+// first that the fit's own plane does.
+spec fn is_to_blame(landmarks: [Landmark], at: Int, gap: F64) -> Bool {
+  require is_measurable(landmarks)
+
+  evidence = Evidence.of(landmarks)
+  if Plane.of_aligned(evidence) is some(plane) and is_disputed(landmarks, plane, gap) {
+    is_outvoted(landmarks, at, plane, gap)
+  } else {
+    is_first_swapped(landmarks, at, Plane.of(evidence), gap)
+  }
+}
+
+pub spec fn is_first_swapped(landmarks: [Landmark], at: Int, plane: Plane?, gap: F64) -> Bool {
+  0 <= at < landmarks.size
+    and is_swapped(landmarks[at], plane, gap)
+    and every before in 0..at { not is_swapped(landmarks[before], plane, gap) }
+}
+
+spec fn votes_for(landmark: Landmark, plane: Plane, gap: F64) -> Bool {
+  is_whole_pair(landmark) and not is_swapped(landmark, plane, gap)
+}
+
+spec fn votes(landmarks: [Landmark], plane: Plane, gap: F64) -> Int {
+  landmarks.count(landmark => votes_for(landmark, plane, gap))
+}
+
+// Some pair has a vote, and neither way has them all.
+pub spec fn is_disputed(landmarks: [Landmark], plane: Plane, gap: F64) -> Bool {
+  votes(landmarks, plane, gap) + votes(landmarks, plane.reversed(), gap) > 0
+    and landmarks.any(landmark => is_swapped(landmark, plane, gap))
+    and landmarks.any(landmark => is_swapped(landmark, plane.reversed(), gap))
+}
+
+pub spec fn is_outvoted(landmarks: [Landmark], at: Int, plane: Plane, gap: F64) -> Bool {
+  lead = votes(landmarks, plane, gap) - votes(landmarks, plane.reversed(), gap)
+  (lead > 0 and is_first_swapped(landmarks, at, plane, gap))
+    or (lead < 0 and is_first_swapped(landmarks, at, plane.reversed(), gap))
+}
+
+// The vote is a tie, and these are the first pairs on each side of it, in order.
+pub spec fn is_tie_between(
+  landmarks: [Landmark],
+  first: Int,
+  second: Int,
+  plane: Plane,
+  gap: F64,
+) -> Bool {
+  other = plane.reversed()
+  votes(landmarks, plane, gap) == votes(landmarks, other, gap)
+    and first <= second
+    and ((is_first_vote(landmarks, first, plane, gap)
+        and is_first_vote(landmarks, second, other, gap))
+      or (is_first_vote(landmarks, first, other, gap)
+        and is_first_vote(landmarks, second, plane, gap)))
+}
+
+spec fn is_first_vote(landmarks: [Landmark], at: Int, plane: Plane, gap: F64) -> Bool {
+  0 <= at < landmarks.size
+    and votes_for(landmarks[at], plane, gap)
+    and every before in 0..at { not votes_for(landmarks[before], plane, gap) }
 }
 
 spec fn has_plane(landmarks: [Landmark]) -> Bool {

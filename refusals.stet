@@ -27,7 +27,7 @@ pub type Refusal =
   // The landmarks' spread in their thinnest direction is only this fraction of that in their
   // longest.
   | nearly_coplanar(F64)
-  // The pair at this position runs from right to left.
+  // The pair at this position is the first that doesn't run the way that most of them do.
   | sides_swapped(Size)
   // The landmarks owe most of their depth to the distortion, so that undoing it would leave only
   // this fraction of the skull's volume.
@@ -35,6 +35,8 @@ pub type Refusal =
   // Rounding has spoiled the fit, as it does if the skull is tiny beside its distance from the
   // origin.
   | imprecise
+  // As many pairs run one way as the other, and these are the first of each. One is swapped.
+  | either_swapped(Clash)
 
 // This is far beyond any scan in any unit, and low enough that nothing overflows.
 export const max_coordinate = 1e18
@@ -102,7 +104,11 @@ pub fn trusted_warp(landmarks: [Landmark]) -> Warp fails Refusal {
 
   thickness = spread.thickness()
   if not (thickness >= min_thickness) { fail :nearly_coplanar(thickness) }
-  if find_swapped(landmarks, Plane.of(evidence), gap) is some(index) { fail :sides_swapped(index) }
+
+  // A wide pair that's swapped can turn this plane around, so the pairs vote on which to name.
+  if find_swapped(landmarks, Plane.of(evidence), gap) is some(index) {
+    fail outvoted(landmarks, Plane.of_aligned(evidence), gap) else :sides_swapped(index)
+  }
 
   warp = Warp.of(evidence)
   if not warp.is_bounded() { fail :imprecise }
@@ -183,6 +189,27 @@ fn find_swapped(landmarks: [Landmark], plane: Plane?, gap: F64) -> Size? {
   })
 }
 
+// Gives each pair one vote on which side of the plane is the right, and names the first that isn't
+// with the winners, or the first of each side if it's a tie. It's none if they all agree.
+fn outvoted(landmarks: [Landmark], plane: Plane?, gap: F64) -> Refusal? {
+  one_way = try plane
+  other_way = one_way.reversed()
+  ayes = landmarks.count(landmark => runs_right(landmark, one_way, gap))
+  noes = landmarks.count(landmark => runs_right(landmark, other_way, gap))
+  if ayes != noes {
+    winner = if ayes > noes { one_way } else { other_way }
+    return :sides_swapped(try find_swapped(landmarks, winner, gap))
+  }
+
+  aye = try landmarks.find_where(landmark => runs_right(landmark, one_way, gap))
+  no = try landmarks.find_where(landmark => runs_right(landmark, other_way, gap))
+  :either_swapped(Clash { first: min(aye, no), second: max(aye, no) })
+}
+
+fn runs_right(landmark: Landmark, plane: Plane, gap: F64) -> Bool {
+  landmark.observed_pair() is some(pair) and plane.width(pair) > gap
+}
+
 Refusal is Shown {
   fn text(self) -> Text {
     match self {
@@ -205,6 +232,9 @@ Refusal is Shown {
         "the landmarks have too little depth apart from the distortion: undoing it would leave "
           + "{percent(ratio)} of the skull's volume"
       :imprecise => "rounding has spoiled the fit: try moving the scan closer to the origin"
+      :either_swapped(clash) =>
+        "landmarks {clash.first} and {clash.second} run opposite ways, and the pairs are evenly "
+          + "split: one or the other has its left and right swapped"
     }
   }
 }

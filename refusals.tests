@@ -250,7 +250,34 @@ test "a refusal counts lost and estimated landmarks in the position that it give
 test "pairs that cancel out are refused" {
   var skull = slab(200.0)
   for edit pair in skull.pairs[2..] { pair = Match { left: pair.right, right: pair.left } }
-  expect trusted_warp(marked(skull)) fails :sides_swapped(0)
+  expect trusted_warp(marked(skull)) fails :either_swapped(Clash { first: 0, second: 2 })
+}
+
+test "of two pairs that disagree, both are named" {
+  var skull = swapped(small_skull(), [1])
+  skull.pairs.truncate(2)
+  expect trusted_warp(marked(skull)) fails :either_swapped(Clash { first: 0, second: 1 })
+
+  unseen = [Landmark.midline(:lost), pair_of(:lost, :observed(vec3(9.0, 0.0, 0.0)))]
+  expect trusted_warp(unseen + marked(skull)) fails :either_swapped(Clash { first: 2, second: 3 })
+}
+
+test "a pair that has no width has no vote" {
+  var skull = slab(200.0)
+  skull.pairs.push(Match { left: Point.zero(), right: vec3(0.0, 0.0, 0.001) })
+  expect trusted_warp(marked(swapped(skull, [1, 2]))) fails :either_swapped(Clash {
+    first: 0,
+    second: 1,
+  })
+}
+
+test "a narrow pair that's askew in a sheared skull isn't blamed for another's swap" {
+  // It's more than a right angle from the others, but its right side is still on the right.
+  var skull = distorted(small_skull(), sheared)
+  skull.pairs.insert(0, Match { left: vec3(-2.0, 110.0, 0.0), right: vec3(2.0, 90.0, 0.0) })
+  _ = trusted_warp(marked(skull))
+  at = each(1..4)
+  expect trusted_warp(marked(swapped(skull, [at]))) fails :sides_swapped(named) and named == at
 }
 
 expect "{Refusal.too_few(Counts { pairs: 1, midline: 3 })}"
@@ -272,6 +299,10 @@ expect "{Refusal.coincident(Clash { first: 4, second: 4 })}"
   == "both sides of landmark 4 are at the same point"
 
 expect "{Refusal.sides_swapped(6)}" == "landmark 6 seems to have its left and right swapped"
+
+expect "{Refusal.either_swapped(Clash { first: 0, second: 3 })}"
+  == "landmarks 0 and 3 run opposite ways, and the pairs are evenly split: one or the other has "
+    + "its left and right swapped"
 
 expect "{Refusal.would_flatten(0.314)}"
   == "the landmarks have too little depth apart from the distortion: undoing it would leave 31.4% "

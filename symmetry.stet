@@ -33,6 +33,20 @@ pub fn Plane.of(evidence: Evidence) -> Plane? {
   damped_fit(spread, across, twist + bend)
 }
 
+// Returns the plane that the evidence would have if its pairs all ran the same way, so that one
+// which is entered backward can't turn it. Its normal may point to either side of the skull.
+pub fn Plane.of_aligned(evidence: Evidence) -> Plane? {
+  // They're aligned with the pair that's most nearly parallel to the others, however wide it is.
+  directions = evidence.pairs.map(pair => (pair.right - pair.left).normalize_or_zero())
+  typical = try directions.max_by(one => directions.sum(other => one.dot(other).abs()))
+  pairs = evidence.pairs.map(pair => {
+    is_backward = (pair.right - pair.left).dot(typical) < 0.0
+    if is_backward { Match { left: pair.right, right: pair.left } } else { pair }
+  })
+
+  Plane.of(Evidence { pairs, midline: evidence.midline })
+}
+
 // `spread` is that of parallel pairs and the midline. The pairs' widths then add to it only along
 // `across`, which doesn't turn the answer.
 fn damped_fit(spread: Spread, across: Point, variance: F64) -> Plane? {
@@ -70,6 +84,9 @@ pub fn Plane.offset(self, point: Point) -> F64 { (point - @point).dot(@normal) }
 
 // How far a pair's right side is to the right of its left.
 pub fn Plane.width(self, pair: Match) -> F64 { (pair.right - pair.left).dot(@normal) }
+
+// The same plane, with left and right exchanged.
+pub fn Plane.reversed(self) -> Plane { Plane { point: @point, normal: -@normal } }
 
 pub fn Plane.project(self, point: Point) -> Point { point - @normal * @offset(point) }
 

@@ -3,7 +3,7 @@
 import ./estimates { is_carried, restored_landmark }
 import ./landmarks { Counts, Evidence, Landmark, Point }
 import ./mesh { is_warped, warp_mesh }
-import ./reasons { is_true_of }
+import ./reasons { has_swapped, is_true_of }
 import ./refusals { Refusal, check_mesh, trusted_warp }
 import ./rules {
   evidence_points, has_enough, is_estimated_by_mirroring, is_finite, is_finite_landmark,
@@ -51,6 +51,9 @@ export fn restore(edit vertices: [Point], edit moved: [F64], edit landmarks: [La
   claim if succeeds {
     Spread.of(evidence_points(old landmarks)).thickness() >= 0.02
   }
+
+  // So is a swapped pair, however the vote on which to name comes out.
+  claim if has_swapped(old landmarks) { fails }
 
   // It refuses only for a reason that's true, and whenever there is one.
   claim if fails Refusal(refusal) { is_true_of(refusal, old vertices, old moved, old landmarks) }

@@ -135,7 +135,10 @@ fn is_refused_with_a_swap(seed: u32) -> Bool {
 
   var scan = Scan.new([], landmarks)
   _ = scan.restore() catch refusal {
-    return refusal is :sides_swapped(_) | :nearly_coplanar(_) | :would_flatten(_)
+    return refusal is :sides_swapped(_)
+      | :either_swapped(_)
+      | :nearly_coplanar(_)
+      | :would_flatten(_)
   }
 
   false
@@ -157,8 +160,15 @@ test "whichever pairs are swapped, the first of the fewer is named, or else one 
       "landmark {if backward.size < forward.size { backward[0] } else { forward[0] }} "
     }
 
-    var scan = Scan.new([], marked(swapped(skull, backward)))
-    expect scan.restore() fails refusal and explain(refusal).starts_with(expected)
+    fossil = swapped(skull, backward)
+    var scan = Scan.new([], marked(fossil))
+
+    // Widths that cancel can leave a plane that every pair crosses from left to right.
+    if Plane.of(fossil) is some(plane) and fossil.pairs.all(pair => plane.width(pair) > 0.0) {
+      expect scan.restore() fails :would_flatten(_)
+    } else {
+      expect scan.restore() fails refusal and explain(refusal).starts_with(expected)
+    }
   }
 }
 

@@ -138,6 +138,11 @@ static void a_refusal_changes_nothing() {
   refused = swapped.refusal();
   CHECK(refused.reason.kind == unsquash_Refusal_sides_swapped && refused.reason.sides_swapped == 5);
   CHECK(std::string(refused.what()) == "landmark 5 seems to have its left and right swapped");
+
+  for (size_t i : {2, 3, 7}) std::swap(swapped.landmarks[i].pair.left, swapped.landmarks[i].pair.right);
+  reason = swapped.refusal().reason;
+  CHECK(reason.kind == unsquash_Refusal_either_swapped);
+  CHECK(reason.either_swapped.first == 0 && reason.either_swapped.second == 2);
 }
 
 static void a_corrupt_landmark_throws_and_does_not_abort() {
