@@ -50,6 +50,9 @@ pub spec fn is_true_of_landmarks(refusal: Refusal, landmarks: [Landmark]) -> Boo
       and identical(ratio, Warp.of(Evidence.of(landmarks)).spline.volume_ratio())
       and not (ratio >= 0.5)
     :imprecise => has_plane(landmarks) and not is_sound(Warp.of(Evidence.of(landmarks)), landmarks)
+    :flat_once_restored(thickness) => has_plane(landmarks)
+      and is_thickness_after(Warp.of(Evidence.of(landmarks)), landmarks, thickness)
+      and not (thickness >= 0.02)
   }
 }
 
@@ -180,4 +183,9 @@ pub spec fn is_sound(warp: Warp, landmarks: [Landmark]) -> Bool {
   warp.is_bounded() and every landmark in landmarks {
     is_symmetric(restored_landmark(landmark, warp), warp.shear.plane, radius_of(landmarks) * 1e-4)
   }
+}
+
+pub spec fn is_thickness_after(warp: Warp, landmarks: [Landmark], thickness: F64) -> Bool {
+  restored = landmarks.map(landmark => restored_landmark(landmark, warp))
+  is_measurable(restored) and identical(thickness, Spread.of(evidence_points(restored)).thickness())
 }

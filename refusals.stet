@@ -37,6 +37,8 @@ pub type Refusal =
   | imprecise
   // As many pairs run one way as the other, and these are the first of each. One is swapped.
   | either_swapped(Clash)
+  // The landmarks would be nearly coplanar after restoration, with only this thickness.
+  | flat_once_restored(F64)
 
 // This is far beyond any scan in any unit, and low enough that nothing overflows.
 export const max_coordinate = 1e18
@@ -116,6 +118,10 @@ pub fn trusted_warp(landmarks: [Landmark]) -> Warp fails Refusal {
 
   volume_ratio = warp.spline.volume_ratio()
   if not (volume_ratio >= min_volume_ratio) { fail :would_flatten(volume_ratio) }
+
+  restored = landmarks.map(landmark => restored_landmark(landmark, warp))
+  thickness_left = Spread.of(Evidence.of(restored).points()).thickness()
+  if not (thickness_left >= min_thickness) { fail :flat_once_restored(thickness_left) }
 
   // No refusal applies. The prover is much quicker if it takes them one at a time.
   prove every at: Size { not is_true_of_landmarks(:bad_landmark(at), landmarks) }
@@ -235,6 +241,9 @@ Refusal is Shown {
       :either_swapped(clash) =>
         "landmarks {clash.first} and {clash.second} run opposite ways, and the pairs are evenly "
           + "split: one or the other has its left and right swapped"
+      :flat_once_restored(thickness) =>
+        "the landmarks are nearly coplanar: after restoration they're {percent(thickness)} as "
+          + "thick as they're long, and it takes {percent(min_thickness)}"
     }
   }
 }

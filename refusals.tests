@@ -124,6 +124,33 @@ test "the limit is half of the volume" {
   expect 0.5 <= trusted_warp(marked(twisted_skull(1, accepted))).spline.volume_ratio() < 0.500001
 }
 
+// The slab, with its two ends tilted opposite ways by 6 at each side.
+fn wrung_slab(height: F64) -> Evidence {
+  distorted(slab(height), point => point + vec3(0.0, 0.0, 6.0 * point.x * point.y / 100_000.0))
+}
+
+test "landmarks that are under 2% thick once restored are refused, however they lie" (seed: u32) {
+  pose = Pose.new(seed)
+  for height in [18.5, 19.999] {
+    skull = distorted(wrung_slab(height), point => pose.place(point))
+    expect plain_thickness(skull.points()) > 0.022
+    expect trusted_warp(marked(skull)) fails :flat_once_restored(found)
+      and found.is_near(height / 1000.0, 1e-9)
+  }
+
+  for height in [20.001, 22.0] {
+    _ = trusted_warp(marked(distorted(wrung_slab(height), point => pose.place(point))))
+  }
+}
+
+test "the refusal gives the restored figure, which an estimate doesn't add to" {
+  half = pair_of(:observed(vec3(-50.0, 0.0, 300.0)), :lost)
+  expect trusted_warp(marked(wrung_slab(18.5)) + [half]) fails refusal
+    and "{refusal}"
+      == "the landmarks are nearly coplanar: after restoration they're 1.8% as thick "
+        + "as they're long, and it takes 2.0%"
+}
+
 test "a coordinate that can't be used is refused, even with no partner" {
   bad = each(F64.nan(), F64.infinity(), -1.1e18)
   point = each(vec3(bad, 0.0, 0.0), vec3(0.0, bad, 0.0), vec3(0.0, 0.0, bad))
@@ -314,6 +341,7 @@ expect "{Refusal.imprecise}"
 test "a figure that's just short of its limit isn't shown as reaching it" {
   thickness = each(0.01999, F64.from_bits(F64(0.02).bits() - 1))
   expect "{Refusal.nearly_coplanar(thickness)}".contains("they're 1.9% as thick")
+  expect "{Refusal.flat_once_restored(thickness)}".contains("they're 1.9% as thick")
   ratio = each(0.4999, F64.from_bits(F64(0.5).bits() - 1))
   expect "{Refusal.would_flatten(ratio)}".contains("would leave 49.9%")
 }

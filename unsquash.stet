@@ -52,7 +52,10 @@ export fn restore(edit vertices: [Point], edit moved: [F64], edit landmarks: [La
     Spread.of(evidence_points(old landmarks)).thickness() >= 0.02
   }
 
-  // So is a swapped pair, however the vote on which to name comes out.
+  // And they aren't nearly coplanar afterward.
+  claim if succeeds { Spread.of(evidence_points(landmarks)).thickness() >= 0.02 }
+
+  // A swapped pair is refused, however the vote on which to name comes out.
   claim if has_swapped(old landmarks) { fails }
 
   // It refuses only for a reason that's true, and whenever there is one.

@@ -99,7 +99,7 @@ test "however low the landmarks are, the plane is found or they're refused as fl
   burial = Burial.new(edit rng)
   var scan = Scan.new([], burial.landmarks(seed, rng.float().powi(2)))
   fit = scan.restore() catch refusal {
-    expect refusal is :nearly_coplanar(_) | :would_flatten(_)
+    expect refusal is :nearly_coplanar(_) | :would_flatten(_) | :flat_once_restored(_)
     return
   }
 

@@ -124,6 +124,10 @@ static void a_refusal_changes_nothing() {
   Scan flat([](Point p) { return sheared({p.x, p.y, p.z / 100}); }, 100, 8);
   CHECK(flat.refusal().reason.kind == unsquash_Refusal_nearly_coplanar);
 
+  Scan wrung([](Point p) { return Point{p.x, p.y, p.z / 15 + p.x * p.y / 5000}; }, 100, 8);
+  refused = wrung.refusal();
+  CHECK(refused.reason.kind == unsquash_Refusal_flat_once_restored && refused.reason.flat_once_restored < 0.02);
+
   Scan holed(bent, 100, 8);
   holed.vertices[99].y = NAN;
   unsquash_Refusal reason = holed.refusal().reason;
