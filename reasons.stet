@@ -6,7 +6,8 @@ import ./estimates { restored_landmark }
 import ./landmarks { Evidence, Landmark, Mark, Pair, Point }
 import ./refusals { Refusal }
 import ./rules {
-  evidence_points, has_enough, is_seen_midline, is_symmetric, is_whole_pair, points_of,
+  evidence_points, has_enough, is_on_wrong_side, is_seen_midline, is_symmetric, is_whole_pair,
+  points_of,
 }
 import ./spread { Spread }
 import ./symmetry { Plane }
@@ -53,6 +54,13 @@ pub spec fn is_true_of_landmarks(refusal: Refusal, landmarks: [Landmark]) -> Boo
     :flat_once_restored(thickness) => has_plane(landmarks)
       and is_thickness_after(Warp.of(Evidence.of(landmarks)), landmarks, thickness)
       and not (thickness >= 0.02)
+    :wrong_side(at) => has_plane(landmarks)
+      and is_first_across(
+        Warp.of(Evidence.of(landmarks)),
+        landmarks,
+        at,
+        radius_of(landmarks) * 0.01,
+      )
   }
 }
 
@@ -188,4 +196,14 @@ pub spec fn is_sound(warp: Warp, landmarks: [Landmark]) -> Bool {
 pub spec fn is_thickness_after(warp: Warp, landmarks: [Landmark], thickness: F64) -> Bool {
   restored = landmarks.map(landmark => restored_landmark(landmark, warp))
   is_measurable(restored) and identical(thickness, Spread.of(evidence_points(restored)).thickness())
+}
+
+pub spec fn is_first_across(warp: Warp, landmarks: [Landmark], at: Int, margin: F64) -> Bool {
+  0 <= at < landmarks.size
+    and ends_across(warp, landmarks[at], margin)
+    and every before in 0..at { not ends_across(warp, landmarks[before], margin) }
+}
+
+pub spec fn ends_across(warp: Warp, landmark: Landmark, margin: F64) -> Bool {
+  is_on_wrong_side(restored_landmark(landmark, warp), warp.shear.plane, margin)
 }

@@ -1,7 +1,7 @@
 // Decides whether a mesh and its landmarks can support a restoration, and says why if they can't.
 
 import ./estimates { restored_landmark }
-import ./landmarks { Counts, Evidence, Landmark, Point, is_within, min_landmarks, min_pairs }
+import ./landmarks { Counts, Evidence, Landmark, Pair, Point, is_within, min_landmarks, min_pairs }
 import ./reasons {
   coincide, is_sound, is_swapped, is_true_of_landmarks, is_true_of_mesh, is_usable,
   is_usable_landmark,
@@ -39,6 +39,8 @@ pub type Refusal =
   | either_swapped(Clash)
   // The landmarks would be nearly coplanar after restoration, with only this thickness.
   | flat_once_restored(F64)
+  // The pair at this position is the first whose only observed side would end up across the plane.
+  | wrong_side(Size)
 
 // This is far beyond any scan in any unit, and low enough that nothing overflows.
 export const max_coordinate = 1e18
@@ -54,6 +56,10 @@ const min_absolute_gap = 1e-18
 // Restored landmarks have to be symmetric to within this fraction of their radius, which is finer
 // than a scan. A sound fit does about a trillion times better.
 const max_asymmetry = 1e-4
+
+// A pair's only observed side may end up across the plane by this fraction of the landmarks'
+// radius.
+const max_crossing = 0.01
 
 pub fn check_mesh(vertices: [Point], moved: [F64]) fails Refusal {
   claim if fails Refusal(refusal) { is_true_of_mesh(refusal, vertices, moved) }
@@ -122,6 +128,10 @@ pub fn trusted_warp(landmarks: [Landmark]) -> Warp fails Refusal {
   restored = landmarks.map(landmark => restored_landmark(landmark, warp))
   thickness_left = Spread.of(Evidence.of(restored).points()).thickness()
   if not (thickness_left >= min_thickness) { fail :flat_once_restored(thickness_left) }
+
+  margin = spread.radius() * max_crossing
+  crossed = restored.find_where(landmark => has_crossed(landmark, warp.shear.plane, margin))
+  if crossed is some(index) { fail :wrong_side(index) }
 
   // No refusal applies. The prover is much quicker if it takes them one at a time.
   prove every at: Size { not is_true_of_landmarks(:bad_landmark(at), landmarks) }
@@ -216,6 +226,15 @@ fn runs_right(landmark: Landmark, plane: Plane, gap: F64) -> Bool {
   landmark.observed_pair() is some(pair) and plane.width(pair) > gap
 }
 
+// Whether a restored pair's only observed side is across the plane by more than `margin`.
+fn has_crossed(landmark: Landmark, plane: Plane, margin: F64) -> Bool {
+  match landmark {
+    :pair(Pair { left: :observed(left), right: :mirrored(_) }) => plane.offset(left) > margin
+    :pair(Pair { left: :mirrored(_), right: :observed(right) }) => plane.offset(right) < -margin
+    else => false
+  }
+}
+
 Refusal is Shown {
   fn text(self) -> Text {
     match self {
@@ -244,6 +263,9 @@ Refusal is Shown {
       :flat_once_restored(thickness) =>
         "the landmarks are nearly coplanar: after restoration they're {percent(thickness)} as "
           + "thick as they're long, and it takes {percent(min_thickness)}"
+      :wrong_side(index) =>
+        "the only observed side of landmark {index} would end up on the wrong side of the skull: "
+          + "check its label, or add a midline point near it"
     }
   }
 }

@@ -1,6 +1,6 @@
 import random
 import vectors { vec3 }
-import ./landmarks { Match }
+import ./landmarks { Mark, Match }
 import ./samples {
   Pose, any_point, bent, distorted, flipped, living_skull, marked, pair_of, plain_thickness,
   sheared, small_skull, swapped,
@@ -170,7 +170,13 @@ test "a coordinate may be as large as 1e18, and no larger" {
   expect check_mesh([largest, beyond, beyond], [0.0, 0.0, 0.0]) fails :bad_vertex(1)
 
   landmarks = marked(slab(200.0))
-  _ = trusted_warp(landmarks + [pair_of(:lost, :observed(largest))])
+  half = if largest.x < 0.0 {
+    pair_of(:observed(largest), :lost)
+  } else {
+    pair_of(:lost, :observed(largest))
+  }
+
+  _ = trusted_warp(landmarks + [half])
   expect trusted_warp(landmarks + [pair_of(:lost, :observed(beyond))]) fails :bad_landmark(4)
 }
 
@@ -306,6 +312,47 @@ test "a narrow pair that's askew in a sheared skull isn't blamed for another's s
   at = each(1..4)
   expect trusted_warp(marked(swapped(skull, [at]))) fails :sides_swapped(named) and named == at
 }
+
+test "a surviving half may end up across the plane by 1% of the radius, and no more" (seed: u32) {
+  pose = Pose.new(seed)
+  landmarks = marked(distorted(small_skull(), point => pose.place(point)))
+  for unseen in [Mark.lost, Mark.mirrored(pose.origin)] {
+    for across in [-50.0, 0.0, 3.842, 3.844, 50.0] {
+      point = vec3(across, 400.0, 0.0)
+      left_only = pair_of(:observed(pose.place(point)), unseen)
+      right_only = pair_of(unseen, :observed(pose.place(flipped(point))))
+      for half in [left_only, right_only] {
+        if across < 3.843 {
+          _ = trusted_warp(landmarks + [half])
+        } else {
+          expect trusted_warp(landmarks + [half]) fails :wrong_side(5)
+          expect trusted_warp([half] + landmarks + [half]) fails :wrong_side(0)
+        }
+      }
+    }
+  }
+}
+
+test "it's where a surviving half ends up that counts, and not where it was found" {
+  // The tip of this snout has been bent well to the right of the plane.
+  fossil = distorted(living_skull(1), bent)
+  plane = Plane.of(fossil) else panic("no plane")
+  tip = bent(vec3(-8.0, 500.0, 0.0))
+  expect plane.offset(tip) > 8.0
+  _ = trusted_warp(marked(fossil) + [pair_of(:observed(tip), :lost)])
+  expect trusted_warp([pair_of(:lost, :observed(tip))] + marked(fossil)) fails :wrong_side(0)
+}
+
+test "a surviving half on the wrong side is the last fault to be found in the landmarks" {
+  half = [pair_of(:observed(vec3(90.0, 0.0, 0.0)), :lost)]
+  expect trusted_warp(half + marked(swapped(small_skull(), [1]))) fails :sides_swapped(2)
+  expect trusted_warp(half + marked(twisted_skull(1, 0.0))) fails :would_flatten(_)
+  expect trusted_warp(half + marked(wrung_slab(18.5))) fails :flat_once_restored(_)
+}
+
+expect "{Refusal.wrong_side(5)}"
+  == "the only observed side of landmark 5 would end up on the wrong side of the skull: check its "
+    + "label, or add a midline point near it"
 
 expect "{Refusal.too_few(Counts { pairs: 1, midline: 3 })}"
   == "too few landmarks: 1 whole pair and 3 midline points were observed, and it takes 2 pairs and "

@@ -75,6 +75,14 @@ pub spec fn is_symmetric(landmark: Landmark, plane: Plane, tolerance: F64) -> Bo
   }
 }
 
+// A pair has only one observed side, which is more than `margin` into the other half of the skull.
+pub spec fn is_on_wrong_side(landmark: Landmark, plane: Plane, margin: F64) -> Bool {
+  landmark is :pair(pair)
+    and not is_whole_pair(landmark)
+    and ((pair.left is :observed(left) and height_above(plane, left) > margin)
+      or (pair.right is :observed(right) and height_above(plane, right) < -margin))
+}
+
 pub spec fn is_finite(point: Point) -> Bool {
   point.x.is_finite() and point.y.is_finite() and point.z.is_finite()
 }

@@ -7,7 +7,7 @@ import ./reasons { has_swapped, is_true_of }
 import ./refusals { Refusal, check_mesh, trusted_warp }
 import ./rules {
   evidence_points, has_enough, is_estimated_by_mirroring, is_finite, is_finite_landmark,
-  is_labeled_honestly, is_seen_midline, is_symmetric, is_whole_pair,
+  is_labeled_honestly, is_on_wrong_side, is_seen_midline, is_symmetric, is_whole_pair,
 }
 import ./spread { Spread }
 import ./symmetry { Plane }
@@ -102,6 +102,12 @@ export fn restore(edit vertices: [Point], edit moved: [F64], edit landmarks: [La
   claim if succeeds {
     radius = Spread.of(evidence_points(old landmarks)).radius()
     every landmark in landmarks { is_symmetric(landmark, result.plane, radius * 1e-4) }
+  }
+
+  // No estimate mirrors a point that's on the wrong side by more than a hundredth of that radius.
+  claim if succeeds {
+    radius = Spread.of(evidence_points(old landmarks)).radius()
+    every landmark in landmarks { not is_on_wrong_side(landmark, result.plane, radius * 0.01) }
   }
 
   // No position that it writes is a NaN or an infinity.

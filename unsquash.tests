@@ -3,7 +3,7 @@ import vectors { vec3 }
 import ./landmarks { Match, Pair }
 import ./samples {
   Pose, any_bone, any_point, bent, distorted, flipped, is_near, living_skull, marked, pair_of,
-  sheared, swapped, twisted, whale_bone, whale_skull,
+  sheared, small_skull, swapped, twisted, whale_bone, whale_skull,
 }
 
 // A viewer's lists, as it passes them to `restore`.
@@ -295,6 +295,22 @@ test "a lost landmark is put where it was in life" (seed: u32) {
   expect scan.landmarks[0] is :pair(Pair { left: :mirrored(left), right: :observed(right) })
     and is_near(left, flipped(bone))
     and is_near(right, bone)
+}
+
+test "a surviving half that's just across the plane is mirrored, and one further over is refused" {
+  var scan =
+    Scan.new([], marked(small_skull()) + [pair_of(:lost, :observed(vec3(-3.0, 400.0, 0.0)))])
+  expect scan.restore().evidence == Counts { pairs: 3, midline: 2 }
+  expect scan.landmarks[5] is :pair(Pair { left: :mirrored(left), right: :observed(_) })
+    and is_near(left, vec3(3.0, 400.0, 0.0))
+
+  before = Scan.new(
+    bones(1, 9),
+    marked(small_skull()) + [pair_of(:lost, :observed(vec3(-5.0, 400.0, 0.0)))],
+  )
+  scan = copy before
+  expect scan.restore() fails :wrong_side(5)
+  expect scan == before
 }
 
 test "estimates and their partners don't affect the mesh or the fit" (seed: u32, estimate: Point) {

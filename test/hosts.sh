@@ -95,6 +95,8 @@ echo 'single nasion lost' > "$work/bad.txt"
 fails_with 'bad.txt:1: expected pair or midline'
 sed -E 's/^(pair maxilla) (observed .*) (observed .*)/\1 \3 \2/' sample/landmarks.txt > "$work/bad.txt"
 fails_with '^restore_obj: landmark 6 seems to have its left and right swapped$'
+sed -E 's/^(pair orbit) lost (.*)/\1 \2 lost/' sample/landmarks.txt > "$work/bad.txt"
+fails_with 'landmark 5 would end up on the wrong side'
 
 # So does a number that's only partly one. This is how Microsoft's C library printed a NaN.
 echo 'v 1 2 -1.#IND' > "$work/bad.obj"

@@ -128,6 +128,11 @@ static void a_refusal_changes_nothing() {
   refused = wrung.refusal();
   CHECK(refused.reason.kind == unsquash_Refusal_flat_once_restored && refused.reason.flat_once_restored < 0.02);
 
+  Scan mislabeled(bent, 100, 8);
+  mislabeled.landmarks[6].pair = {.left = mislabeled.landmarks[6].pair.right, .right = lost()};
+  refused = mislabeled.refusal();
+  CHECK(refused.reason.kind == unsquash_Refusal_wrong_side && refused.reason.wrong_side == 6);
+
   Scan holed(bent, 100, 8);
   holed.vertices[99].y = NAN;
   unsquash_Refusal reason = holed.refusal().reason;
