@@ -94,6 +94,13 @@ pub fn swapped(take skull: Evidence, positions: [Int]) -> Evidence {
   skull
 }
 
+// The skull with the right sides of two of its pairs exchanged.
+pub fn mismatched(take skull: Evidence, one: Int, other: Int) -> Evidence {
+  (skull.pairs[one].right, skull.pairs[other].right) =
+    (skull.pairs[other].right, skull.pairs[one].right)
+  skull
+}
+
 // Slides the right side forward and up, by an angle whose tangent is 0.5.
 pub fn sheared(point: Point) -> Point { point + vec3(0.0, 0.4, 0.3) * point.x }
 

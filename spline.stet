@@ -86,6 +86,42 @@ pub fn Spline.volume_ratio(self) -> F64 {
   determinant(@x + vec3(1.0, 0.0, 0.0), @y + vec3(0.0, 1.0, 0.0), @z + vec3(0.0, 0.0, 1.0))
 }
 
+// How fast the knots' pull on a point changes as it moves along each axis.
+pub data Slopes { x: Point, y: Point, z: Point }
+
+// What it multiplies volumes by right at this point, which is the determinant of its derivative.
+pub fn Spline.volume_ratio_at(self, point: Point) -> F64 {
+  @volume_ratio_with(slopes_at(point, @knots))
+}
+
+pub fn slopes_at(point: Point, knots: [Knot]) -> Slopes {
+  var x = Point.zero(), y = Point.zero(), z = Point.zero()
+  for knot in knots {
+    away = knot.direction_to(point)
+    x += knot.weight * away.x
+    y += knot.weight * away.y
+    z += knot.weight * away.z
+  }
+
+  Slopes { x, y, z }
+}
+
+// It has length 1, or is zero right on the knot. There the pull grows alike in every direction, so
+// the volume that it adds on one side is what it takes from the other.
+pub inline fn Knot.direction_to(self, point: Point) -> Point {
+  distance = (point - @at).length()
+  (point - @at) * (if distance > 0.0 { 1.0 / distance } else { 0.0 })
+}
+
+// The volume ratio at a point whose slopes have been worked out already.
+pub fn Spline.volume_ratio_with(self, slopes: Slopes) -> F64 {
+  determinant(
+    @x + slopes.x + vec3(1.0, 0.0, 0.0),
+    @y + slopes.y + vec3(0.0, 1.0, 0.0),
+    @z + slopes.z + vec3(0.0, 0.0, 1.0),
+  )
+}
+
 // These are far beyond any sound fit, and low enough that nothing overflows. The first is for
 // lengths, and the second for numbers that a length is multiplied by.
 const max_length = 1e27

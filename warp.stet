@@ -42,6 +42,11 @@ pub fn Warp.apply(self, point: Point) -> Point {
   @spline.apply(@shear.undo(point))
 }
 
+// What it multiplies volumes by right at this point. Undoing the shear keeps them as they are.
+pub fn Warp.volume_ratio_at(self, point: Point) -> F64 {
+  @spline.volume_ratio_at(@shear.undo(point))
+}
+
 // A warp that passes this takes every usable point to a finite one.
 pub fn Warp.is_bounded(self) -> Bool { @shear.is_bounded() and @spline.is_bounded() }
 
