@@ -1,5 +1,5 @@
 import random
-import ./samples { any_bone, bent, distorted, living_skull, sheared }
+import ./samples { any_bone, bent, distorted, living_skull, mismatched, sheared }
 
 fn plain_warp_mesh(warp: Warp, edit vertices: [Point], edit moved: [F64]) {
   for i in 0..vertices.size {
@@ -25,4 +25,57 @@ test "it gives exactly the plain loop's answers" (seed: u32, count: u8) {
 
 test "it does so where one run ends and the next begins" {
   expect matches_plain(1, each(run_size - 1, run_size, run_size + 1, 2 * run_size + lanes + 3))
+}
+
+fn folding_warp() -> Warp {
+  Warp.of(mismatched(distorted(living_skull(1), sheared), 1, 3))
+}
+
+test "it finds the fold that a plain search does" (seed: u32, count: u8) {
+  var rng = random.new(seed)
+  warp = Warp.of(mismatched(distorted(living_skull(seed), sheared), 1, 3))
+  vertices = List.filled_by(count, _ => any_bone(edit rng))
+  expect find_fold(warp, vertices)
+    == vertices.find_where(vertex => warp.volume_ratio_at(vertex) <= 0.0)
+}
+
+// Two points that are all but the same, of which only the second is folded.
+fn edge_of_fold(warp: Warp) -> (Point, Point) {
+  var rng = random.new(1)
+  bones = List.filled_by(1000, _ => any_bone(edit rng))
+  var sound = bones.first_where(bone => warp.volume_ratio_at(bone) > 0.0) else panic("all folded")
+  var folded = bones.first_where(bone => warp.volume_ratio_at(bone) < 0.0) else panic("no fold")
+  for _ in 0..60 {
+    middle = (sound + folded) / 2.0
+    if warp.volume_ratio_at(middle) > 0.0 { sound = middle } else { folded = middle }
+  }
+
+  (sound, folded)
+}
+
+test "it names the first vertex that's just folded, wherever that is in the mesh" {
+  warp = folding_warp()
+  (sound, folded) = edge_of_fold(warp)
+  count = each(1, lanes, 2 * lanes + 3, run_size + 1, 2 * run_size + lanes + 3)
+  var vertices = List.filled(count, sound)
+  expect find_fold(warp, vertices) is none
+
+  for at in reverse 0..count {
+    if at < 2 * lanes or at >= count - 2 * lanes or (at - run_size).abs() <= 1 {
+      vertices[at] = folded
+      expect find_fold(warp, vertices) == at
+    }
+  }
+}
+
+test "a vertex that's left with exactly no volume is folded" {
+  var warp = Warp.of(living_skull(1))
+  warp.spline.knots = []
+  (warp.spline.y, warp.spline.z) = (Point.zero(), Point.zero())
+  vertices = List.filled(each(1, lanes), Point.zero())
+
+  warp.spline.x = vec3(-1.0, 0.0, 0.0)
+  expect find_fold(warp, vertices) == 0
+  warp.spline.x.x += F64.epsilon()
+  expect find_fold(warp, vertices) is none
 }

@@ -4,6 +4,7 @@
 
 import ./estimates { restored_landmark }
 import ./landmarks { Evidence, Landmark, Mark, Pair, Point }
+import ./mesh { is_first_fold }
 import ./refusals { Refusal }
 import ./rules {
   evidence_points, has_enough, is_on_wrong_side, is_seen_midline, is_symmetric, is_whole_pair,
@@ -20,7 +21,11 @@ pub spec fn is_true_of(
   moved: [F64],
   landmarks: [Landmark],
 ) -> Bool {
-  is_true_of_mesh(refusal, vertices, moved) or is_true_of_landmarks(refusal, landmarks)
+  if refusal is :fold(at) {
+    has_plane(landmarks) and is_first_fold(Warp.of(Evidence.of(landmarks)), vertices, at)
+  } else {
+    is_true_of_mesh(refusal, vertices, moved) or is_true_of_landmarks(refusal, landmarks)
+  }
 }
 
 pub spec fn is_true_of_mesh(refusal: Refusal, vertices: [Point], moved: [F64]) -> Bool {
@@ -33,7 +38,7 @@ pub spec fn is_true_of_mesh(refusal: Refusal, vertices: [Point], moved: [F64]) -
 
 pub spec fn is_true_of_landmarks(refusal: Refusal, landmarks: [Landmark]) -> Bool {
   match refusal {
-    :sizes_differ | :bad_vertex(_) => false
+    :sizes_differ | :bad_vertex(_) | :fold(_) => false
     :bad_landmark(at) => at < landmarks.size and not is_usable_landmark(landmarks[at])
     :too_few(counts) => not has_enough(landmarks)
       and counts.pairs == landmarks.count(is_whole_pair)

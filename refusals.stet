@@ -41,6 +41,8 @@ pub type Refusal =
   | flat_once_restored(F64)
   // The pair at this position is the first whose only observed side would end up across the plane.
   | wrong_side(Size)
+  // The vertex at this position is the first at which the bone would be turned inside out.
+  | fold(Size)
 
 // This is far beyond any scan in any unit, and low enough that nothing overflows.
 export const max_coordinate = 1e18
@@ -266,6 +268,7 @@ Refusal is Shown {
       :wrong_side(index) =>
         "the only observed side of landmark {index} would end up on the wrong side of the skull: "
           + "check its label, or add a midline point near it"
+      :fold(index) => "the restoration would fold the bone inside out at vertex {index}: look for mismatched pairs"
     }
   }
 }

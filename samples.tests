@@ -4,6 +4,7 @@ import math { pi }
 import random
 import vectors { vec3 }
 import ./landmarks { Evidence, Landmark, Mark, Match, Pair, Point }
+import ./warp { Warp }
 
 pub fn is_near(a: Point, b: Point, tolerance: F64 = 1e-9) -> Bool { (a - b).length() <= tolerance }
 
@@ -148,4 +149,12 @@ pub fn plain_thickness(points: [Point]) -> F64 {
   y = lines.sum(line => line.y * line.y)
   z = lines.sum(line => line.z * line.z)
   (min(x, min(y, z)) / max(x, max(y, z))).sqrt()
+}
+
+// What becomes of the volume of a tiny octahedron around the point. It only calls `apply`.
+pub fn measured_volume_ratio(warp: Warp, point: Point) -> F64 {
+  axes: List<Point> = [vec3(1.0, 0.0, 0.0), vec3(0.0, 1.0, 0.0), vec3(0.0, 0.0, 1.0)]
+  edges =
+    axes.map(axis => (warp.apply(point + axis * 1e-3) - warp.apply(point - axis * 1e-3)) / 2e-3)
+  edges[0].cross(edges[1]).dot(edges[2])
 }

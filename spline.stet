@@ -97,7 +97,7 @@ pub fn Spline.volume_ratio_at(self, point: Point) -> F64 {
 pub fn slopes_at(point: Point, knots: [Knot]) -> Slopes {
   var x = Point.zero(), y = Point.zero(), z = Point.zero()
   for knot in knots {
-    away = knot.direction_to(point)
+    away = (point - knot.at) * knot.nearness(point)
     x += knot.weight * away.x
     y += knot.weight * away.y
     z += knot.weight * away.z
@@ -106,11 +106,13 @@ pub fn slopes_at(point: Point, knots: [Knot]) -> Slopes {
   Slopes { x, y, z }
 }
 
-// It has length 1, or is zero right on the knot. There the pull grows alike in every direction, so
-// the volume that it adds on one side is what it takes from the other.
-pub inline fn Knot.direction_to(self, point: Point) -> Point {
-  distance = (point - @at).length()
-  (point - @at) * (if distance > 0.0 { 1.0 / distance } else { 0.0 })
+// This is 1 / distance, written so that the root and the division needn't wait for each other.
+//
+// Right on the knot it's 0. There the pull grows alike in every direction, so the volume that it
+// adds on one side is what it takes from the other. The 1e-300 is lost in rounding anywhere else.
+pub inline fn Knot.nearness(self, point: Point) -> F64 {
+  square = (point - @at).length_squared()
+  square.sqrt() * (1.0 / (square + 1e-300))
 }
 
 // The volume ratio at a point whose slopes have been worked out already.

@@ -2,7 +2,7 @@
 
 import ./estimates { is_carried, restored_landmark }
 import ./landmarks { Counts, Evidence, Landmark, Point }
-import ./mesh { is_warped, warp_mesh }
+import ./mesh { find_fold, is_warped, warp_mesh }
 import ./reasons { has_swapped, is_true_of }
 import ./refusals { Refusal, check_mesh, trusted_warp }
 import ./rules {
@@ -80,6 +80,12 @@ export fn restore(edit vertices: [Point], edit moved: [F64], edit landmarks: [La
     }
   }
 
+  // That warp turns the bone inside out at none of the vertices.
+  claim if succeeds {
+    warp = Warp.of(Evidence.of(old landmarks))
+    every vertex in old vertices { warp.volume_ratio_at(vertex) > 0.0 }
+  }
+
   // The figures that it reports are that warp's.
   claim if succeeds {
     is_report_of(result, Warp.of(Evidence.of(old landmarks)), old landmarks)
@@ -121,6 +127,7 @@ export fn restore(edit vertices: [Point], edit moved: [F64], edit landmarks: [La
 
   check_mesh(vertices, moved)
   warp = trusted_warp(landmarks)
+  if find_fold(warp, vertices) is some(index) { fail :fold(index) }
   fit = Fit.of(warp, Evidence.of(landmarks))
 
   warp_mesh(warp, edit vertices, edit moved)

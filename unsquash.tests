@@ -2,8 +2,9 @@ import random
 import vectors { vec3 }
 import ./landmarks { Match, Pair }
 import ./samples {
-  Pose, any_bone, any_point, bent, distorted, flipped, is_near, living_skull, marked, pair_of,
-  sheared, small_skull, swapped, twisted, whale_bone, whale_skull,
+  Pose, any_bone, any_point, bent, distorted, flipped, is_near, living_skull, marked,
+  measured_volume_ratio, mismatched, pair_of, sheared, small_skull, swapped, twisted, whale_bone,
+  whale_skull,
 }
 
 // A viewer's lists, as it passes them to `restore`.
@@ -227,6 +228,29 @@ test "a wrongly matched pair shows in the bend and in the volume ratio" {
   expect fit.bend > 50.0 and fit.volume_ratio < 0.9
 }
 
+test "a mesh is refused, and left alone, just if a speck at some vertex is turned inside out" (
+  seed: u16,
+) {
+  fossil = mismatched(bent_fossil(seed), 1, 3)
+  warp = trusted_warp(marked(fossil)) catch _ { return }
+  before = Scan.new(bones(seed, 20) + fossil.points(), marked(fossil))
+  var scan = copy before
+  if before.vertices.find_where(vertex => measured_volume_ratio(warp, vertex) <= 0.0)
+      is some(first) {
+    expect scan.restore() fails :fold(named) and named == first
+    expect scan == before
+  } else {
+    _ = scan.restore()
+  }
+}
+
+test "a fold is the last fault to be found" {
+  var scan = Scan.new(bones(1, 200), marked(mismatched(living_skull(1), 1, 3)))
+  expect scan.restore() fails :fold(_)
+  scan.landmarks.insert(0, pair_of(:observed(vec3(300.0, 0.0, 0.0)), :lost))
+  expect scan.restore() fails :wrong_side(0)
+}
+
 test "a bad last vertex leaves the earlier ones alone" {
   bad = each(F64.nan(), F64.infinity(), 1.1e18)
   before =
@@ -334,3 +358,6 @@ test "restoring twice moves nothing more, and an estimate stays an estimate" (se
 }
 
 expect explain(:bad_vertex(7)) == "vertex 7 has a coordinate that's too large, or isn't a number"
+
+expect explain(:fold(135))
+  == "the restoration would fold the bone inside out at vertex 135: look for mismatched pairs"

@@ -1,8 +1,8 @@
 import random
 import vectors { vec3 }
-import ./spread { determinant }
 import ./samples {
-  Pose, any_bone, bent, distorted, flipped, is_near, living_skull, marked, mismatched, sheared,
+  Pose, any_bone, bent, distorted, flipped, is_near, living_skull, marked, measured_volume_ratio,
+  mismatched, sheared,
 }
 
 test "a sheared and bent skull's landmarks end up symmetric" (seed: u32) {
@@ -78,14 +78,6 @@ test "one landmark that's left out of place is noticed" {
 
   expect warp.makes_symmetric(marked(other), 0.501)
     and not warp.makes_symmetric(marked(other), 0.499)
-}
-
-// What becomes of the volume of a tiny octahedron around the point. It only calls `apply`.
-fn measured_volume_ratio(warp: Warp, point: Point) -> F64 {
-  axes: List<Point> = [vec3(1.0, 0.0, 0.0), vec3(0.0, 1.0, 0.0), vec3(0.0, 0.0, 1.0)]
-  edges =
-    axes.map(axis => (warp.apply(point + axis * 1e-3) - warp.apply(point - axis * 1e-3)) / 2e-3)
-  determinant(edges[0], edges[1], edges[2])
 }
 
 test "the volume ratio at a point is what becomes of a speck there, even on a landmark" (

@@ -29,6 +29,15 @@ grep -q '^midline rhinion lost$' "$work/once.landmarks.txt"
 test "$(cat "$work/report")" = \
   'Fitted 8 pairs and 5 midline points: shear 26.7 degrees, bend 16.2, volume 98%'
 
+# Its results are the same to the last digit from one version to the next.
+test "$(cat "$work/once.obj" "$work/once.landmarks.txt" "$work/once.moved.txt" | cksum)" = '2974644381 18507'
+
+# A vertex that's exactly on a landmark isn't taken for a fold.
+grep -oE 'observed( [-0-9.]+){3}' sample/landmarks.txt | sed 's/observed/v/' |
+  cat sample/skull.obj - > "$work/pinned.obj"
+dist/restore_obj "$work/pinned.obj" sample/landmarks.txt "$work/pinned" | cmp - "$work/report"
+test "$(wc -l < "$work/pinned.moved.txt")" -eq "$(($(wc -l < "$work/once.moved.txt") + 22))"
+
 # Each distance is the one between that vertex's old position and its new one.
 grep '^v ' sample/skull.obj > "$work/before"
 grep '^v ' "$work/once.obj" > "$work/after"
@@ -98,7 +107,18 @@ fails_with '^restore_obj: landmark 6 seems to have its left and right swapped$'
 sed -E 's/^(pair orbit) lost (.*)/\1 \2 lost/' sample/landmarks.txt > "$work/bad.txt"
 fails_with 'landmark 5 would end up on the wrong side'
 
-# So does a number that's only partly one. This is how Microsoft's C library printed a NaN.
+# With the right sides of two teeth exchanged, the sample folds, but not before vertex 135.
+awk 'NR == FNR { right[$2] = $8 " " $9 " " $10; next }
+  $2 == "premolar" { print $1, $2, $3, $4, $5, $6, $7, right["canine"]; next }
+  $2 == "canine" { print $1, $2, $3, $4, $5, $6, $7, right["premolar"]; next }
+  { print }' sample/landmarks.txt sample/landmarks.txt > "$work/bad.txt"
+fails_with 'inside out at vertex 135: look for mismatched pairs'
+head -n 136 "$work/before" > "$work/cut.obj"
+refuses "$work/cut.obj" "$work/bad.txt" 'inside out at vertex 135:'
+head -n 135 "$work/before" > "$work/cut.obj"
+dist/restore_obj "$work/cut.obj" "$work/bad.txt" "$work/cut" > "$work/report"
+
+# A number that's only partly one is refused. This is how Microsoft's C library printed a NaN.
 echo 'v 1 2 -1.#IND' > "$work/bad.obj"
 mesh_fails_with 'bad.obj:1: expected three numbers'
 

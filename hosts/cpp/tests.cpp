@@ -154,6 +154,22 @@ static void a_refusal_changes_nothing() {
   CHECK(reason.either_swapped.first == 0 && reason.either_swapped.second == 2);
 }
 
+static void a_fold_is_found_at_either_end_of_a_large_mesh() {
+  Scan scan(bent, 1000, 20);
+  std::swap(scan.landmarks[8].pair.right, scan.landmarks[11].pair.right);
+  unsquash_Refusal reason = scan.refusal().reason;
+  CHECK(reason.kind == unsquash_Refusal_fold && reason.fold > 0);
+
+  Point sound = scan.vertices[0], folded = scan.vertices[reason.fold];
+  scan.vertices.assign(2'000'003, sound);
+  scan.moved.assign(2'000'003, -1);
+  for (int64_t at : {2'000'002, 1'000'000, 0}) {
+    scan.vertices[at] = folded;
+    reason = scan.refusal().reason;
+    CHECK(reason.kind == unsquash_Refusal_fold && reason.fold == at);
+  }
+}
+
 static void a_corrupt_landmark_throws_and_does_not_abort() {
   Scan scan(bent, 100, 8);
   scan.landmarks[2].pair.left.kind = 77;
@@ -179,10 +195,17 @@ static void overlapping_spans_throw_and_change_nothing() {
 // The library's memory runs out once it has been given this many blocks.
 static std::atomic<int64_t> blocks_left = INT64_MAX;
 
+static std::atomic<size_t> bytes_asked_for = 0;
+
+static bool has_room(size_t size) {
+  bytes_asked_for += size;
+  return blocks_left-- > 0;
+}
+
 static const unsquash_Allocator rationed = {
-    .allocate = [](size_t size) { return blocks_left-- > 0 ? std::malloc(size) : nullptr; },
-    .allocate_zeros = [](size_t size) { return blocks_left-- > 0 ? std::calloc(1, size) : nullptr; },
-    .resize = [](void *block, size_t size) { return blocks_left-- > 0 ? std::realloc(block, size) : nullptr; },
+    .allocate = [](size_t size) { return has_room(size) ? std::malloc(size) : nullptr; },
+    .allocate_zeros = [](size_t size) { return has_room(size) ? std::calloc(1, size) : nullptr; },
+    .resize = [](void *block, size_t size) { return has_room(size) ? std::realloc(block, size) : nullptr; },
     .release = std::free,
 };
 
@@ -208,6 +231,17 @@ static void a_lack_of_memory_throws_and_changes_nothing(const Scan &before) {
     }
   }
   blocks_left = INT64_MAX;
+}
+
+static void memory_does_not_grow_with_the_mesh() {
+  auto bytes_for = [](size_t vertex_count) {
+    Scan scan(bent, vertex_count, 8);
+    bytes_asked_for = 0;
+    scan.restore();
+    return bytes_asked_for.load();
+  };
+  size_t smaller = bytes_for(2'000'000);
+  CHECK(bytes_for(8'000'000) <= smaller);
 }
 
 static void several_threads_get_the_same_answer() {
@@ -249,10 +283,12 @@ int main() {
   a_shear_is_undone_in_order();
   a_lost_side_is_labeled_and_is_never_evidence();
   a_refusal_changes_nothing();
+  a_fold_is_found_at_either_end_of_a_large_mesh();
   a_corrupt_landmark_throws_and_does_not_abort();
   overlapping_spans_throw_and_change_nothing();
   a_lack_of_memory_throws_and_changes_nothing(Scan(bent, 20'000, 40));
   a_lack_of_memory_throws_and_changes_nothing(Scan(bent, 100, 3));
+  memory_does_not_grow_with_the_mesh();
   several_threads_get_the_same_answer();
   a_large_scan_is_restored(10'000'003, 100);
   a_large_scan_is_restored(100'000, 1'500);
