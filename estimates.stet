@@ -4,6 +4,7 @@ import ./landmarks { Landmark, Mark, Pair }
 import ./reasons { is_usable_landmark, is_usable_mark }
 import ./rules {
   is_estimated_by_mirroring, is_finite_landmark, is_finite_mark, is_labeled_honestly,
+  is_seen_midline, is_whole_pair,
 }
 import ./warp { Warp }
 
@@ -34,6 +35,17 @@ pub fn restored_landmark(landmark: Landmark, warp: Warp) -> Landmark {
       right: restored_mark(right, left, warp),
     })
     :midline(mark) => :midline(restored_mark(mark, :lost, warp))
+  }
+}
+
+pub proof fn restoring_keeps_counts(landmarks: [Landmark], warp: Warp) {
+  spec restored = landmarks.map(landmark => restored_landmark(landmark, warp))
+
+  claim restored.count(is_whole_pair) == landmarks.count(is_whole_pair)
+  claim restored.count(is_seen_midline) == landmarks.count(is_seen_midline)
+
+  if landmarks.size > 0 {
+    restoring_keeps_counts(landmarks[..landmarks.size - 1], warp)
   }
 }
 

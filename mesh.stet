@@ -115,7 +115,9 @@ pub fn find_fold(warp: Warp, vertices: [Point]) -> Size? {
     find_fold_between(warp, vertices, part * size, min((part + 1) * size, vertices.size))
   })
 
-  for fold in folds {
+  for part, fold in folds {
+    invariant every i in 0..min(part * size, vertices.size) { not is_folded(warp, vertices[i]) }
+
     if fold is some(at) { return at }
   }
 
@@ -165,6 +167,16 @@ simd fn slopes_at_each(points: [Point; lanes], knots: [Knot]) -> [Slopes; lanes]
   // Each has a row for each coordinate of the slope along its axis.
   var x = [[0.0; lanes]; 3], y = [[0.0; lanes]; 3], z = [[0.0; lanes]; 3]
   for done, knot in knots {
+    invariant every k in 0..lanes {
+      identical(lane(x, k), slopes_at.given(points[k], knots).after(done).x)
+        and identical(lane(y, k), slopes_at.given(points[k], knots).after(done).y)
+        and identical(lane(z, k), slopes_at.given(points[k], knots).after(done).z)
+    }
+
+    invariant if done < knots.size {
+      every k in 0..lanes { identical(nearness[k], knots[done].nearness(points[k])) }
+    }
+
     next = knots[min(done + 1, knots.size - 1)]
     for k in 0..lanes {
       point = vec3(xs[k], ys[k], zs[k])

@@ -56,16 +56,29 @@ pub spec fn is_true_of_landmarks(refusal: Refusal, landmarks: [Landmark]) -> Boo
       and identical(ratio, Warp.of(Evidence.of(landmarks)).spline.volume_ratio())
       and not (ratio >= 0.5)
     :imprecise => has_plane(landmarks) and not is_sound(Warp.of(Evidence.of(landmarks)), landmarks)
-    :flat_once_restored(thickness) => has_plane(landmarks)
-      and is_thickness_after(Warp.of(Evidence.of(landmarks)), landmarks, thickness)
-      and not (thickness >= 0.02)
-    :wrong_side(at) => has_plane(landmarks)
-      and is_first_across(
+    :flat_once_restored(_) | :wrong_side(_) => has_plane(landmarks)
+      and is_true_once_restored(
+        refusal,
         Warp.of(Evidence.of(landmarks)),
         landmarks,
-        at,
         radius_of(landmarks) * 0.01,
       )
+  }
+}
+
+pub spec fn is_true_once_restored(
+  refusal: Refusal,
+  warp: Warp,
+  landmarks: [Landmark],
+  margin: F64,
+) -> Bool {
+  opaque
+
+  match refusal {
+    :flat_once_restored(thickness) =>
+      is_thickness_after(warp, landmarks, thickness) and not (thickness >= 0.02)
+    :wrong_side(at) => is_first_across(warp, landmarks, at, margin)
+    else => false
   }
 }
 
@@ -86,17 +99,17 @@ pub spec fn is_usable_mark(mark: Mark) -> Bool {
 }
 
 // There are enough points to measure, and they fit in a list.
-spec fn is_measurable(landmarks: [Landmark]) -> Bool {
+pub spec fn is_measurable(landmarks: [Landmark]) -> Bool {
   has_enough(landmarks) and 0 < evidence_points(landmarks).size <= Size.max_items()
 }
 
-spec fn radius_of(landmarks: [Landmark]) -> F64 {
+pub spec fn radius_of(landmarks: [Landmark]) -> F64 {
   require is_measurable(landmarks)
 
   Spread.of(evidence_points(landmarks)).radius()
 }
 
-spec fn gap_of(landmarks: [Landmark]) -> F64 {
+pub spec fn gap_of(landmarks: [Landmark]) -> F64 {
   require is_measurable(landmarks)
 
   max(radius_of(landmarks) * 1e-6, 1e-18)
@@ -150,11 +163,12 @@ spec fn votes(landmarks: [Landmark], plane: Plane, gap: F64) -> Int {
   landmarks.count(landmark => votes_for(landmark, plane, gap))
 }
 
-// Some pair has a vote, and neither way has them all.
+// The vote is a tie, or else some pair isn't with the winners.
 pub spec fn is_disputed(landmarks: [Landmark], plane: Plane, gap: F64) -> Bool {
-  votes(landmarks, plane, gap) + votes(landmarks, plane.reversed(), gap) > 0
-    and landmarks.any(landmark => is_swapped(landmark, plane, gap))
-    and landmarks.any(landmark => is_swapped(landmark, plane.reversed(), gap))
+  lead = votes(landmarks, plane, gap) - votes(landmarks, plane.reversed(), gap)
+  if lead == 0 { return votes(landmarks, plane, gap) > 0 }
+  winner = if lead > 0 { plane } else { plane.reversed() }
+  any landmark in landmarks { is_swapped(landmark, winner, gap) }
 }
 
 pub spec fn is_outvoted(landmarks: [Landmark], at: Int, plane: Plane, gap: F64) -> Bool {
@@ -180,13 +194,13 @@ pub spec fn is_tie_between(
         and is_first_vote(landmarks, second, plane, gap)))
 }
 
-spec fn is_first_vote(landmarks: [Landmark], at: Int, plane: Plane, gap: F64) -> Bool {
+pub spec fn is_first_vote(landmarks: [Landmark], at: Int, plane: Plane, gap: F64) -> Bool {
   0 <= at < landmarks.size
     and votes_for(landmarks[at], plane, gap)
     and every before in 0..at { not votes_for(landmarks[before], plane, gap) }
 }
 
-spec fn has_plane(landmarks: [Landmark]) -> Bool {
+pub spec fn has_plane(landmarks: [Landmark]) -> Bool {
   is_measurable(landmarks) and Plane.of(Evidence.of(landmarks)) is not none
 }
 
@@ -198,12 +212,20 @@ pub spec fn is_sound(warp: Warp, landmarks: [Landmark]) -> Bool {
   }
 }
 
+pub spec fn is_thick_enough(landmarks: [Landmark]) -> Bool {
+  is_measurable(landmarks) and Spread.of(evidence_points(landmarks)).thickness() >= 0.02
+}
+
+pub spec fn all_restored(warp: Warp, landmarks: [Landmark]) -> [Landmark] {
+  landmarks.map(landmark => restored_landmark(landmark, warp))
+}
+
 pub spec fn is_thickness_after(warp: Warp, landmarks: [Landmark], thickness: F64) -> Bool {
-  restored = landmarks.map(landmark => restored_landmark(landmark, warp))
+  restored = all_restored(warp, landmarks)
   is_measurable(restored) and identical(thickness, Spread.of(evidence_points(restored)).thickness())
 }
 
-pub spec fn is_first_across(warp: Warp, landmarks: [Landmark], at: Int, margin: F64) -> Bool {
+spec fn is_first_across(warp: Warp, landmarks: [Landmark], at: Int, margin: F64) -> Bool {
   0 <= at < landmarks.size
     and ends_across(warp, landmarks[at], margin)
     and every before in 0..at { not ends_across(warp, landmarks[before], margin) }

@@ -1,12 +1,14 @@
 // Decides whether a mesh and its landmarks can support a restoration, and says why if they can't.
 
-import ./estimates { restored_landmark }
-import ./landmarks { Counts, Evidence, Landmark, Pair, Point, is_within, min_landmarks, min_pairs }
+import ./estimates { restored_landmark, restoring_keeps_counts }
+import ./landmarks { Counts, Evidence, Landmark, Point, is_within, min_landmarks, min_pairs }
 import ./reasons {
-  coincide, is_sound, is_swapped, is_true_of_landmarks, is_true_of_mesh, is_usable,
-  is_usable_landmark,
+  all_restored, coincide, ends_across, is_thick_enough, gap_of, has_plane, is_measurable, radius_of,
+  is_first_vote, is_thickness_after, has_swapped, is_disputed, is_first_swapped, is_outvoted,
+  is_sound, is_swapped, is_tie_between, is_true_once_restored, is_true_of_landmarks,
+  is_true_of_mesh, is_usable, is_usable_landmark,
 }
-import ./rules { evidence_points, has_enough, is_symmetric, points_of }
+import ./rules { evidence_points, has_enough, is_on_wrong_side, is_symmetric, points_of }
 import ./spread { Spread }
 import ./symmetry { Plane }
 import ./warp { Warp }
@@ -81,7 +83,7 @@ pub fn check_mesh(vertices: [Point], moved: [F64]) fails Refusal {
 
 // Returns the warp that these landmarks call for, unless it couldn't be trusted.
 pub fn trusted_warp(landmarks: [Landmark]) -> Warp fails Refusal {
-  claim if not has_enough(landmarks) { fails }
+  claim if not has_enough(landmarks) or has_swapped(landmarks) { fails }
   claim if fails Refusal(refusal) { is_true_of_landmarks(refusal, landmarks) }
   claim if succeeds {
     every refusal: Refusal { not is_true_of_landmarks(refusal, landmarks) }
@@ -102,52 +104,92 @@ pub fn trusted_warp(landmarks: [Landmark]) -> Warp fails Refusal {
     every landmark in landmarks { is_usable_landmark(landmark) }
   }
 
+  claim if succeeds {
+    has_plane(landmarks) and is_thick_enough(all_restored(result, landmarks))
+  }
+
+  claim if succeeds {
+    every landmark in landmarks {
+      not ends_across(result, landmark, radius_of(landmarks) * 0.01)
+    }
+  }
+
+  // Each check rules out its refusal. The prover is much quicker if it takes them one at a time.
   bad = landmarks.find_where(landmark => not landmark.observed_points().all(is_in_range))
   if bad is some(index) { fail :bad_landmark(index) }
+  prove every at: Size { not is_true_of_landmarks(:bad_landmark(at), landmarks) }
 
   evidence = Evidence.of(landmarks)
   if not evidence.is_enough() { fail :too_few(evidence.counts()) }
+  prove every counts: Counts { not is_true_of_landmarks(:too_few(counts), landmarks) }
 
   spread = Spread.of(evidence.points())
   gap = max(spread.radius() * min_relative_gap, min_absolute_gap)
+  prove is_measurable(landmarks) and identical(spread, Spread.of(evidence_points(landmarks)))
+  prove identical(spread.radius(), radius_of(landmarks))
+  prove identical(gap, gap_of(landmarks))
   if find_clash(landmarks, gap) is some(clash) { fail :coincident(clash) }
+  prove every clash: Clash { not is_true_of_landmarks(:coincident(clash), landmarks) }
 
   thickness = spread.thickness()
   if not (thickness >= min_thickness) { fail :nearly_coplanar(thickness) }
+  prove every found: F64 { not is_true_of_landmarks(:nearly_coplanar(found), landmarks) }
 
   // A wide pair that's swapped can turn this plane around, so the pairs vote on which to name.
   if find_swapped(landmarks, Plane.of(evidence), gap) is some(index) {
+    prove has_swapped(landmarks)
     fail outvoted(landmarks, Plane.of_aligned(evidence), gap) else :sides_swapped(index)
   }
+
+  prove not has_swapped(landmarks)
+  prove has_plane(landmarks)
 
   warp = Warp.of(evidence)
   if not warp.is_bounded() { fail :imprecise }
   if not warp.makes_symmetric(landmarks, spread.radius() * max_asymmetry) { fail :imprecise }
+  prove is_sound(warp, landmarks)
+  prove not is_true_of_landmarks(:imprecise, landmarks)
 
   volume_ratio = warp.spline.volume_ratio()
   if not (volume_ratio >= min_volume_ratio) { fail :would_flatten(volume_ratio) }
-
-  restored = landmarks.map(landmark => restored_landmark(landmark, warp))
-  thickness_left = Spread.of(Evidence.of(restored).points()).thickness()
-  if not (thickness_left >= min_thickness) { fail :flat_once_restored(thickness_left) }
-
-  margin = spread.radius() * max_crossing
-  crossed = restored.find_where(landmark => has_crossed(landmark, warp.shear.plane, margin))
-  if crossed is some(index) { fail :wrong_side(index) }
-
-  // No refusal applies. The prover is much quicker if it takes them one at a time.
-  prove every at: Size { not is_true_of_landmarks(:bad_landmark(at), landmarks) }
-  prove every counts: Counts { not is_true_of_landmarks(:too_few(counts), landmarks) }
-  prove every clash: Clash { not is_true_of_landmarks(:coincident(clash), landmarks) }
-  prove every found: F64 { not is_true_of_landmarks(:nearly_coplanar(found), landmarks) }
-  prove every at: Size { not is_true_of_landmarks(:sides_swapped(at), landmarks) }
   prove every found: F64 { not is_true_of_landmarks(:would_flatten(found), landmarks) }
-  prove not is_true_of_landmarks(:imprecise, landmarks) by {
-    prove identical(spread, Spread.of(evidence_points(landmarks)))
-    prove is_sound(warp, landmarks)
+
+  check_restored(warp, landmarks, spread.radius() * max_crossing)
+  prove every found: F64 {
+    not is_true_of_landmarks(:flat_once_restored(found), landmarks)
   }
 
+  prove every at: Size { not is_true_of_landmarks(:wrong_side(at), landmarks) }
   warp
+}
+
+// Refuses landmarks that would end up flat, or with a surviving half over `margin` across the
+// plane.
+fn check_restored(warp: Warp, landmarks: [Landmark], margin: F64) fails Refusal {
+  proved require has_enough(landmarks)
+
+  claim if fails Refusal(refusal) { is_true_once_restored(refusal, warp, landmarks, margin) }
+  claim if succeeds {
+    every refusal: Refusal { not is_true_once_restored(refusal, warp, landmarks, margin) }
+  }
+
+  claim if succeeds { is_thick_enough(all_restored(warp, landmarks)) }
+  claim if succeeds {
+    every landmark in landmarks { not ends_across(warp, landmark, margin) }
+  }
+
+  restored = landmarks.map(landmark => restored_landmark(landmark, warp))
+  proof restoring_keeps_counts(landmarks, warp)
+  thickness = Spread.of(Evidence.of(restored).points()).thickness()
+  prove is_thickness_after(warp, landmarks, thickness)
+  if not (thickness >= min_thickness) { fail :flat_once_restored(thickness) }
+
+  prove every i in 0..landmarks.size {
+    has_crossed(restored[i], warp.shear.plane, margin) == ends_across(warp, landmarks[i], margin)
+  }
+
+  crossed = restored.find_where(landmark => has_crossed(landmark, warp.shear.plane, margin))
+  if crossed is some(index) { fail :wrong_side(index) }
 }
 
 fn is_in_range(point: Point) -> Bool { is_within(point, max_coordinate) }
@@ -193,10 +235,7 @@ fn find_clash(landmarks: [Landmark], gap: F64) -> Clash? {
 
 // Finds a pair that doesn't run from left to right. If there's no plane, none of them does.
 fn find_swapped(landmarks: [Landmark], plane: Plane?, gap: F64) -> Size? {
-  claim if result is some(at) {
-    at < landmarks.size and is_swapped(landmarks[at], plane, gap)
-  }
-
+  claim if result is some(at) { is_first_swapped(landmarks, at, plane, gap) }
   claim if result is none {
     every landmark in landmarks { not is_swapped(landmark, plane, gap) }
   }
@@ -210,6 +249,15 @@ fn find_swapped(landmarks: [Landmark], plane: Plane?, gap: F64) -> Size? {
 // Gives each pair one vote on which side of the plane is the right, and names the first that isn't
 // with the winners, or the first of each side if it's a tie. It's none if they all agree.
 fn outvoted(landmarks: [Landmark], plane: Plane?, gap: F64) -> Refusal? {
+  claim (result is not none) == (plane is some(found) and is_disputed(landmarks, found, gap))
+  claim if result is some(refusal) and plane is some(found) {
+    match refusal {
+      :sides_swapped(at) => is_outvoted(landmarks, at, found, gap)
+      :either_swapped(clash) => is_tie_between(landmarks, clash.first, clash.second, found, gap)
+      else => false
+    }
+  }
+
   one_way = try plane
   other_way = one_way.reversed()
   ayes = landmarks.count(landmark => runs_right(landmark, one_way, gap))
@@ -221,6 +269,7 @@ fn outvoted(landmarks: [Landmark], plane: Plane?, gap: F64) -> Refusal? {
 
   aye = try landmarks.find_where(landmark => runs_right(landmark, one_way, gap))
   no = try landmarks.find_where(landmark => runs_right(landmark, other_way, gap))
+  prove is_first_vote(landmarks, aye, one_way, gap) and is_first_vote(landmarks, no, other_way, gap)
   :either_swapped(Clash { first: min(aye, no), second: max(aye, no) })
 }
 
@@ -230,9 +279,13 @@ fn runs_right(landmark: Landmark, plane: Plane, gap: F64) -> Bool {
 
 // Whether a restored pair's only observed side is across the plane by more than `margin`.
 fn has_crossed(landmark: Landmark, plane: Plane, margin: F64) -> Bool {
-  match landmark {
-    :pair(Pair { left: :observed(left), right: :mirrored(_) }) => plane.offset(left) > margin
-    :pair(Pair { left: :mirrored(_), right: :observed(right) }) => plane.offset(right) < -margin
+  claim result == is_on_wrong_side(landmark, plane, margin)
+
+  :pair(pair) = landmark else return false
+  match (pair.left, pair.right) {
+    (:observed(_), :observed(_)) => false
+    (:observed(left), _) => plane.offset(left) > margin
+    (_, :observed(right)) => plane.offset(right) < -margin
     else => false
   }
 }

@@ -3,7 +3,7 @@
 import ./estimates { is_carried, restored_landmark }
 import ./landmarks { Counts, Evidence, Landmark, Point }
 import ./mesh { find_fold, is_warped, warp_mesh }
-import ./reasons { has_swapped, is_true_of }
+import ./reasons { all_restored, has_swapped, is_thick_enough, is_true_of }
 import ./refusals { Refusal, check_mesh, trusted_warp }
 import ./rules {
   evidence_points, has_enough, is_estimated_by_mirroring, is_finite, is_finite_landmark,
@@ -53,7 +53,7 @@ export fn restore(edit vertices: [Point], edit moved: [F64], edit landmarks: [La
   }
 
   // And they aren't nearly coplanar afterward.
-  claim if succeeds { Spread.of(evidence_points(landmarks)).thickness() >= 0.02 }
+  claim if succeeds { is_thick_enough(landmarks) }
 
   // A swapped pair is refused, however the vote on which to name comes out.
   claim if has_swapped(old landmarks) { fails }
@@ -137,6 +137,7 @@ export fn restore(edit vertices: [Point], edit moved: [F64], edit landmarks: [La
   }
 
   for edit landmark in landmarks { landmark = restored_landmark(landmark, warp) }
+  prove identical(landmarks, all_restored(warp, old landmarks))
   fit
 }
 
