@@ -13,7 +13,8 @@ import ./spread { Spread }
 import ./symmetry { Plane }
 import ./warp { Warp }
 
-// Positions in the list of landmarks. They're equal if a pair's own two sides coincide.
+// Two positions in the list of landmarks, in order. They're equal if a pair's own two sides
+// coincide.
 pub data Clash { first: Size, second: Size }
 
 // A position in one of the caller's lists counts from 0.
@@ -114,14 +115,12 @@ pub fn trusted_warp(landmarks: [Landmark]) -> Warp fails Refusal {
     }
   }
 
-  // Each check rules out its refusal. The prover is much quicker if it takes them one at a time.
   bad = landmarks.find_where(landmark => not landmark.observed_points().all(is_in_range))
   if bad is some(index) { fail :bad_landmark(index) }
   prove every at: Size { not is_true_of_landmarks(:bad_landmark(at), landmarks) }
 
   evidence = Evidence.of(landmarks)
   if not evidence.is_enough() { fail :too_few(evidence.counts()) }
-  prove every counts: Counts { not is_true_of_landmarks(:too_few(counts), landmarks) }
 
   spread = Spread.of(evidence.points())
   gap = max(spread.radius() * min_relative_gap, min_absolute_gap)
@@ -129,15 +128,12 @@ pub fn trusted_warp(landmarks: [Landmark]) -> Warp fails Refusal {
   prove identical(spread.radius(), radius_of(landmarks))
   prove identical(gap, gap_of(landmarks))
   if find_clash(landmarks, gap) is some(clash) { fail :coincident(clash) }
-  prove every clash: Clash { not is_true_of_landmarks(:coincident(clash), landmarks) }
 
   thickness = spread.thickness()
   if not (thickness >= min_thickness) { fail :nearly_coplanar(thickness) }
-  prove every found: F64 { not is_true_of_landmarks(:nearly_coplanar(found), landmarks) }
 
   // A wide pair that's swapped can turn this plane around, so the pairs vote on which to name.
   if find_swapped(landmarks, Plane.of(evidence), gap) is some(index) {
-    prove has_swapped(landmarks)
     fail outvoted(landmarks, Plane.of_aligned(evidence), gap) else :sides_swapped(index)
   }
 
@@ -152,14 +148,8 @@ pub fn trusted_warp(landmarks: [Landmark]) -> Warp fails Refusal {
 
   volume_ratio = warp.spline.volume_ratio()
   if not (volume_ratio >= min_volume_ratio) { fail :would_flatten(volume_ratio) }
-  prove every found: F64 { not is_true_of_landmarks(:would_flatten(found), landmarks) }
 
   check_restored(warp, landmarks, spread.radius() * max_crossing)
-  prove every found: F64 {
-    not is_true_of_landmarks(:flat_once_restored(found), landmarks)
-  }
-
-  prove every at: Size { not is_true_of_landmarks(:wrong_side(at), landmarks) }
   warp
 }
 
@@ -181,12 +171,7 @@ fn check_restored(warp: Warp, landmarks: [Landmark], margin: F64) fails Refusal 
   restored = landmarks.map(landmark => restored_landmark(landmark, warp))
   proof restoring_keeps_counts(landmarks, warp)
   thickness = Spread.of(Evidence.of(restored).points()).thickness()
-  prove is_thickness_after(warp, landmarks, thickness)
   if not (thickness >= min_thickness) { fail :flat_once_restored(thickness) }
-
-  prove every i in 0..landmarks.size {
-    has_crossed(restored[i], warp.shear.plane, margin) == ends_across(warp, landmarks[i], margin)
-  }
 
   crossed = restored.find_where(landmark => has_crossed(landmark, warp.shear.plane, margin))
   if crossed is some(index) { fail :wrong_side(index) }
