@@ -253,10 +253,24 @@ test "points that rounding merges as the shear is undone are refused" {
 
 test "a skull is refused once it's too far from the origin to be made symmetric" (seed: u32) {
   // A ten-thousandth of its radius is about 0.035. Coordinates go in steps of 0.002, and then 0.5.
+  _ = trusted_warp(marked(shifted_skull(seed, 1e13)))
+
+  // Very seldom, those steps make two of the drawn points the same, and that's refused first.
+  skull = shifted_skull(seed, 4e15)
+  points = skull.points()
+  is_apart = points.all(point => points.count(other => other == point) == 1)
+  expect trusted_warp(marked(skull)) fails refusal
+    and (if is_apart { refusal is :imprecise } else { refusal is :coincident(_) })
+}
+
+expect trusted_warp(marked(shifted_skull(77039024, 4e15))) fails :coincident(Clash {
+  first: 15,
+  second: 17,
+})
+
+fn shifted_skull(seed: u32, far: F64) -> Evidence {
   pose = Pose.new(seed)
-  skull = distorted(living_skull(seed), point => pose.turn(sheared(bent(point))))
-  _ = trusted_warp(marked(distorted(skull, point => point + 1e13)))
-  expect trusted_warp(marked(distorted(skull, point => point + 4e15))) fails :imprecise
+  distorted(living_skull(seed), point => pose.turn(sheared(bent(point))) + vec3(far, far, far))
 }
 
 test "a pair that's the wrong way around is named" {
