@@ -164,7 +164,7 @@ simd fn slopes_at_each(points: [Point; lanes], knots: [Knot]) -> [Slopes; lanes]
     for k in 0..lanes { nearness[k] = knots[0].nearness(vec3(xs[k], ys[k], zs[k])) }
   }
 
-  // Each has a row for each coordinate of the slope along its axis.
+  // These are the slopes along each axis, with a row for each coordinate.
   var x = [[0.0; lanes]; 3], y = [[0.0; lanes]; 3], z = [[0.0; lanes]; 3]
   for done, knot in knots {
     invariant every k in 0..lanes {

@@ -220,7 +220,7 @@ pub spec fn all_restored(warp: Warp, landmarks: [Landmark]) -> [Landmark] {
   landmarks.map(landmark => restored_landmark(landmark, warp))
 }
 
-pub spec fn is_thickness_after(warp: Warp, landmarks: [Landmark], thickness: F64) -> Bool {
+spec fn is_thickness_after(warp: Warp, landmarks: [Landmark], thickness: F64) -> Bool {
   restored = all_restored(warp, landmarks)
   is_measurable(restored) and identical(thickness, Spread.of(evidence_points(restored)).thickness())
 }

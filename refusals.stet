@@ -3,10 +3,10 @@
 import ./estimates { restored_landmark, restoring_keeps_counts }
 import ./landmarks { Counts, Evidence, Landmark, Point, is_within, min_landmarks, min_pairs }
 import ./reasons {
-  all_restored, coincide, ends_across, is_thick_enough, gap_of, has_plane, is_measurable, radius_of,
-  is_first_vote, is_thickness_after, has_swapped, is_disputed, is_first_swapped, is_outvoted,
-  is_sound, is_swapped, is_tie_between, is_true_once_restored, is_true_of_landmarks,
-  is_true_of_mesh, is_usable, is_usable_landmark,
+  all_restored, coincide, ends_across, gap_of, has_plane, has_swapped, is_disputed,
+  is_first_swapped, is_first_vote, is_measurable, is_outvoted, is_sound, is_swapped,
+  is_thick_enough, is_tie_between, is_true_of_landmarks, is_true_of_mesh, is_true_once_restored,
+  is_usable, is_usable_landmark, radius_of,
 }
 import ./rules { evidence_points, has_enough, is_on_wrong_side, is_symmetric, points_of }
 import ./spread { Spread }
