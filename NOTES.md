@@ -4,18 +4,19 @@
 1. If the library refuses, my mesh, my distances and my landmarks are exactly as I passed them.
 2. Too few landmarks are refused, and so are ones that are nearly coplanar, either as I gave them or once they're restored.
 3. A landmark that was estimated by mirroring is always labeled so, even after I pass it back in.
-4. An estimated landmark never affects the fit.
+4. An estimated landmark never affects the fit, whether it's the fossil's or the reference's.
 5. Every vertex keeps its place in my list, so my triangles still fit, and the distance beside it is how far it moved.
-6. After a restoration my pairs are mirror images and my midline points are on the plane. A skull that was already symmetric doesn't move.
+6. After a restoration my pairs are mirror images and my midline points are on the plane. A skull that was already symmetric doesn't move, unless I give a reference whose proportions differ from its own.
 7. The library never writes a NaN or an infinity into my mesh.
 8. An accepted restoration is inside out at none of my vertices.
 9. An accepted restoration has no estimate on the wrong side of the plane by more than 1% of the landmarks' radius.
+10. A reference lends only its proportions, and is never changed. The result differs from the one without it by one uniform stretch that keeps the plane, whatever the reference's place, direction or unit. The rules above hold for that final result.
 
 ## Other rules
 - The evidence is the pairs with both sides observed, and the observed midline points. The landmarks' radius is the root mean square distance of those points from their center, as they were given.
 - Landmarks are too few if there are under two whole pairs, or under four whole pairs and observed midline points in all. There's no cap, and a call can't be canceled. 20,000 pairs would need about 13 GB, and where memory is overcommitted the system may kill the viewer before an allocation fails.
 - Landmarks are nearly coplanar if the evidence's spread in its thinnest direction is under 2% of that in its longest, before or after restoration. They're also refused if restoring them would take away more than half of the skull's volume.
-- The shear that's undone is the simple one that leaves the plane of symmetry where it is and keeps the volume. A skull that was only flattened from above stays flattened.
+- The shear that's undone is the simple one that leaves the plane of symmetry where it is and keeps the volume. Without a reference, a skull that was only flattened from above stays flattened.
 - The more asymmetry there is that no shear explains, the nearer to square with the pairs the plane is kept. So the shear of a low skull that's also bent or twisted is understated, and the spline does the rest.
 - The surviving half of a pair isn't evidence, and is carried along by the warp like a vertex. It's refused if it would end up across the plane by more than 1% of the landmarks' radius, and otherwise it's mirrored wherever it lies.
 - A fold is refused if the warp multiplies the volume right at a vertex by zero or less. The warp comes to a point at each landmark, so for a vertex that's exactly on one, the figure is the mean over all directions from it.
@@ -23,6 +24,13 @@
 - A pair is refused as swapped unless its right side is further right than its left, by that same margin. Which pair is named goes by a vote, across the plane that they'd have if they all ran the same way. A pair that's within that margin of having no width has no vote, and counts as running against the majority. If the vote finds no fault, the pair that's named is the first that runs backward across the plane of the landmarks as they were given.
 - A fit is refused as `imprecise` unless it leaves each pair within a ten-thousandth of the landmarks' radius of being mirror images, and each midline point within that of the plane. So is one whose numbers are large enough to risk an overflow.
 - If several refusals apply, the first of these is given: lists of different sizes, a bad vertex, a bad landmark, too few, coincident, nearly coplanar, swapped, imprecise, too little volume, flat once restored, the wrong side, a fold.
+- With a reference, each skull is first made symmetric as if it were alone. The stretch is the least squares map from the fossil's shared points to the reference's, without its shift, turning and mirroring, and it's applied about the center of all the fossil's evidence. The plane, shear, bend, volume ratio and counts that are reported leave it out.
+- Each of the stretch's two directions in the plane is given with its largest coordinate positive. If their factors are equal, they're any two that are perpendicular.
+- With a reference, all that's refused without one comes first, even a fold. Then come, in order: lists that don't match, a reference that would be refused alone, shared landmarks that are too few or nearly coplanar in either symmetric skull, a difference over 15%, a least factor under 30% of the greatest, and a stretched result that's imprecise, flat or on the wrong side. That last goes by the radius of the fossil's landmarks as they were given.
+- Lists of different lengths are refused as that, even if they also have a pair against a midline point. Either refusal names the first position at which the kinds differ or one list has ended.
+- A reference has no mesh, so it's never refused for a fold. If the shared landmarks are nearly coplanar in both skulls, the figure that's given is the fossil's.
+- A pair's miss is that of one of its sides. Misses within a millionth of the largest are tied with it, so that rounding doesn't decide which landmark is named.
 - A refusal counts vertices and landmarks from 0, even in the small caller, and rounds its percentages down.
 - The small caller writes each file beside its place with `.partial` after its name, and renames them once all three are written, so a failed write changes nothing. A kill between the renames can leave some new and some old, and nothing is synced against a power cut.
 - The small caller refuses a mesh with no vertices, a line of either file that ends in a bare carriage return, and a coordinate that isn't followed by white space or the end of its line.
+- The small caller matches names exactly, and drops those that only the reference has before the reference is checked or made symmetric. It refuses a repeated name, even one that it would drop, as it does a bad line: before any of the library's refusals. It also refuses to write over the reference.
