@@ -44,7 +44,8 @@ fn warp_run(warp: Warp, edit vertices: [Point], edit moved: [F64]) {
 
     pulls = pulls_on(points, warp.spline.knots)
     for k in 0..lanes {
-      move(edit vertices[at + k], edit moved[at + k], warp.spline.apply_with(points[k], pulls[k]))
+      symmetric = warp.spline.apply_with(points[k], pulls[k])
+      move(edit vertices[at + k], edit moved[at + k], warp.finish(symmetric))
     }
 
     at += lanes

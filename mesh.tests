@@ -1,5 +1,8 @@
 import random
-import ./samples { any_bone, bent, distorted, living_skull, mismatched, sheared }
+import vectors { vec3 }
+import ./samples {
+  Pose, any_bone, bent, distorted, living_skull, mismatched, posed_stretch, sheared,
+}
 
 fn plain_warp_mesh(warp: Warp, edit vertices: [Point], edit moved: [F64]) {
   for i in 0..vertices.size {
@@ -9,9 +12,13 @@ fn plain_warp_mesh(warp: Warp, edit vertices: [Point], edit moved: [F64]) {
   }
 }
 
-fn matches_plain(seed: u32, count: Size) -> Bool {
+fn matches_plain(seed: u32, count: Size, is_stretched: Bool = false) -> Bool {
   var rng = random.new(seed)
-  warp = Warp.of(distorted(living_skull(seed), point => sheared(bent(point))))
+  var warp = Warp.of(distorted(living_skull(seed), point => sheared(bent(point))))
+  if is_stretched {
+    warp.stretch = posed_stretch(Pose.new(seed), vec3(1.2, 1.7, 1.0))
+  }
+
   var vertices = List.filled_by(count, _ => any_bone(edit rng)), moved = List.filled(count, -1.0)
   var plain_vertices = copy vertices, plain_moved = copy moved
   warp_mesh(warp, edit vertices, edit moved)
@@ -22,6 +29,8 @@ fn matches_plain(seed: u32, count: Size) -> Bool {
 test "it gives exactly the plain loop's answers" (seed: u32, count: u8) {
   expect matches_plain(seed, count)
 }
+
+test "it does so with a stretch" (seed: u32, count: u8) { expect matches_plain(seed, count, true) }
 
 test "it does so where one run ends and the next begins" {
   expect matches_plain(1, each(run_size - 1, run_size, run_size + 1, 2 * run_size + lanes + 3))

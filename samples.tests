@@ -4,6 +4,7 @@ import math { pi }
 import random
 import vectors { vec3 }
 import ./landmarks { Evidence, Landmark, Mark, Match, Pair, Point }
+import ./stretch { Scaling, Stretch }
 import ./warp { Warp }
 
 pub fn is_near(a: Point, b: Point, tolerance: F64 = 1e-9) -> Bool { (a - b).length() <= tolerance }
@@ -26,6 +27,16 @@ pub fn Pose.new(seed: u32) -> Pose {
 pub fn Pose.turn(self, vector: Point) -> Point { @x * vector.x + @y * vector.y + @z * vector.z }
 
 pub fn Pose.place(self, point: Point) -> Point { @origin + @turn(point) }
+
+// Multiplies lengths along the pose's axes by these factors.
+pub fn posed_stretch(pose: Pose, factors: Point) -> Stretch {
+  Stretch {
+    center: pose.origin,
+    across: Scaling { factor: factors.x, direction: pose.x },
+    greater: Scaling { factor: factors.y, direction: pose.y },
+    lesser: Scaling { factor: factors.z, direction: pose.z },
+  }
+}
 
 // The landmarks of a skull as it was in life, in millimeters. It's symmetric about x = 0, long in y
 // and low in z. The first few are fixed, so that no seed gives a flat one.

@@ -1,12 +1,14 @@
-// The map from a fossil to its restored shape: undo the shear, and then bend what's left.
+// The map from a fossil to its restored shape: undo the shear, bend what's left, and then stretch
+// it if there's a reference.
 
 import ./estimates { restored_landmark }
 import ./landmarks { Evidence, Landmark, Match, Pair, Point, is_within }
 import ./rules { is_finite, is_symmetric }
 import ./spline { Pin, Spline }
+import ./stretch { Stretch }
 import ./symmetry { Plane, Shear }
 
-pub data Warp { shear: Shear, spline: Spline }
+pub data Warp { shear: Shear, spline: Spline, stretch: Stretch? = none }
 
 // The evidence has to be fit for it: enough points, apart, not coplanar, and with a left and a
 // right.
@@ -39,16 +41,26 @@ pub fn Warp.apply(self, point: Point) -> Point {
     is_within(result, 1e58) and is_finite(result)
   }
 
-  @spline.apply(@shear.undo(point))
+  @finish(@spline.apply(@shear.undo(point)))
 }
 
-// What it multiplies volumes by right at this point. Undoing the shear keeps them as they are.
+// Takes a point of the symmetric skull to where it ends up.
+pub inline fn Warp.finish(self, point: Point) -> Point {
+  if @stretch is some(stretch) { stretch.apply(point) } else { point }
+}
+
+pub fn Warp.with_stretch(self, stretch: Stretch) -> Warp { Warp { ..self, stretch } }
+
+// What it multiplies volumes by right at this point, apart from any stretch, which can't change the
+// sign. Undoing the shear keeps them as they are.
 pub fn Warp.volume_ratio_at(self, point: Point) -> F64 {
   @spline.volume_ratio_at(@shear.undo(point))
 }
 
 // A warp that passes this takes every usable point to a finite one.
-pub fn Warp.is_bounded(self) -> Bool { @shear.is_bounded() and @spline.is_bounded() }
+pub fn Warp.is_bounded(self) -> Bool {
+  @shear.is_bounded() and @spline.is_bounded() and (@stretch?.is_bounded() else true)
+}
 
 // Whether it leaves each whole pair within `tolerance` of being mirror images, and each midline
 // point within that of the plane. A NaN is within nothing.

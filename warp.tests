@@ -2,7 +2,7 @@ import random
 import vectors { vec3 }
 import ./samples {
   Pose, any_bone, bent, distorted, flipped, is_near, living_skull, marked, measured_volume_ratio,
-  mismatched, sheared,
+  mismatched, posed_stretch, sheared,
 }
 
 test "a sheared and bent skull's landmarks end up symmetric" (seed: u32) {
@@ -31,6 +31,16 @@ test "a symmetric skull doesn't move" (seed: u32) {
   var rng = random.new(seed)
   bone = any_bone(edit rng)
   expect is_near(Warp.of(living_skull(seed)).apply(bone), bone)
+}
+
+test "a stretch comes after the shear is undone and the rest is bent" (seed: u32) {
+  var rng = random.new(seed)
+  bone = any_bone(edit rng)
+  warp = Warp.of(distorted(living_skull(seed), point => sheared(bent(point))))
+  stretch = posed_stretch(Pose.new(seed), vec3(1.2, 1.7, 1.0))
+  expect warp.with_stretch(stretch).apply(bone) == stretch.apply(warp.apply(bone))
+  expect warp.with_stretch(stretch).is_bounded()
+  expect not warp.with_stretch(posed_stretch(Pose.new(seed), Point.zero())).is_bounded()
 }
 
 test "bone between the landmarks loses most of its asymmetry too" (seed: u16) {

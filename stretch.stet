@@ -1,0 +1,30 @@
+// A uniform stretch that keeps a skull's plane of symmetry.
+
+import ./landmarks { Point, is_within }
+
+// Lengths along `direction`, which has length 1, are multiplied by `factor`.
+pub data Scaling { factor: F64, direction: Point }
+
+// Three scalings at right angles to each other, which leave `center` where it is. The first is
+// across the plane of symmetry, and the other two are along it.
+pub data Stretch { center: Point, across: Scaling, greater: Scaling, lesser: Scaling }
+
+pub fn Stretch.apply(self, point: Point) -> Point {
+  offset = point - @center
+  point + (@across.shift(offset) + @greater.shift(offset) + @lesser.shift(offset))
+}
+
+fn Scaling.shift(self, offset: Point) -> Point {
+  @direction * ((@factor - 1.0) * offset.dot(@direction))
+}
+
+// Whether its factors are above zero, and its numbers are too small for `apply` to overflow.
+// A stretch that's accepted has no factor over about 3.3.
+pub fn Stretch.is_bounded(self) -> Bool {
+  is_within(@center, 1e19)
+    and @across.is_bounded()
+    and @greater.is_bounded()
+    and @lesser.is_bounded()
+}
+
+fn Scaling.is_bounded(self) -> Bool { 0.0 < @factor <= 10.0 and is_within(@direction, 2.0) }
