@@ -57,6 +57,19 @@ pub fn living_skull(seed: u32) -> Evidence {
   Evidence { pairs: rights.map(right => Match { left: flipped(right), right }), midline }
 }
 
+// Another species, which is as symmetric as this skull. It's wider or narrower, it's stretched at a
+// slant along the plane, and each landmark is up to 15 off along each axis besides.
+pub fn relative(skull: Evidence, edit rng: random.Rng) -> Evidence {
+  (scale, slant) = (any_point(edit rng) * 0.25 + 1.0, any_point(edit rng) * 0.2)
+  stretched =
+    distorted(skull, point => point * scale + vec3(0.0, slant.y * point.z, slant.z * point.y))
+  rights = stretched.pairs.map(pair => pair.right + any_point(edit rng) * 15.0)
+  Evidence {
+    pairs: rights.map(right => Match { left: flipped(right), right }),
+    midline: stretched.midline.map(point => point + any_point(edit rng) * vec3(0.0, 15.0, 15.0)),
+  }
+}
+
 // Three pairs, of which the second is wider than the others together. Its radius is 384.3.
 pub fn small_skull() -> Evidence {
   rights = [vec3(60.0, -400.0, 100.0), vec3(200.0, -300.0, -60.0), vec3(50.0, 300.0, 0.0)]
