@@ -123,9 +123,9 @@ pub fn Evidence.counts(self) -> Counts { Counts { pairs: @pairs.size, midline: @
 pub const min_pairs = 2
 pub const min_landmarks = 4
 
-pub fn Evidence.is_enough(self) -> Bool {
-  @pairs.size >= min_pairs and @pairs.size + @midline.size >= min_landmarks
-}
+pub fn Counts.is_enough(self) -> Bool { @pairs >= min_pairs and @pairs + @midline >= min_landmarks }
+
+pub fn Evidence.is_enough(self) -> Bool { @counts().is_enough() }
 
 // Both sides of each pair, and then the midline points.
 pub fn Evidence.points(self) -> List<Point> {

@@ -39,6 +39,7 @@ pub spec fn is_true_of_mesh(refusal: Refusal, vertices: [Point], moved: [F64]) -
 pub spec fn is_true_of_landmarks(refusal: Refusal, landmarks: [Landmark]) -> Bool {
   match refusal {
     :sizes_differ | :bad_vertex(_) | :fold(_) => false
+    :lengths_differ(_) | :kinds_differ(_) | :too_different(_) | :too_uneven(_) => false
     :bad_landmark(at) => at < landmarks.size and not is_usable_landmark(landmarks[at])
     :too_few(counts) => not has_enough(landmarks)
       and counts.pairs == landmarks.count(is_whole_pair)

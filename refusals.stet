@@ -17,6 +17,10 @@ import ./warp { Warp }
 // coincide.
 pub data Clash { first: Size, second: Size }
 
+// How far a reference is from any stretch of the fossil, as a fraction of its radius, and the
+// position of the landmark that's missed by the most.
+pub data Difference { fraction: F64, worst: Size }
+
 // A position in one of the caller's lists counts from 0.
 pub type Refusal =
   // The list of distances isn't as long as the list of vertices.
@@ -46,12 +50,22 @@ pub type Refusal =
   | wrong_side(Size)
   // The vertex at this position is the first at which the bone would be turned inside out.
   | fold(Size)
+  // The reference's list isn't as long as the fossil's. They match only up to this position.
+  | lengths_differ(Size)
+  // This is the first position at which one list has a pair and the other a midline point.
+  | kinds_differ(Size)
+  // The two skulls differ by more than their proportions.
+  | too_different(Difference)
+  // The stretch's least factor would be only this fraction of its greatest.
+  | too_uneven(F64)
 
 // This is far beyond any scan in any unit, and low enough that nothing overflows.
 export const max_coordinate = 1e18
 
 pub const min_thickness = 0.02
 pub const min_volume_ratio = 0.5
+pub const max_difference = 0.15
+pub const min_evenness = 0.3
 
 // The spline's equations are nearly singular if two points are closer than this fraction of the
 // landmarks' radius. Below the absolute gap, products of distances would underflow.
@@ -141,8 +155,7 @@ pub fn trusted_warp(landmarks: [Landmark]) -> Warp fails Refusal {
   prove has_plane(landmarks)
 
   warp = Warp.of(evidence)
-  if not warp.is_bounded() { fail :imprecise }
-  if not warp.makes_symmetric(landmarks, spread.radius() * max_asymmetry) { fail :imprecise }
+  if not is_precise(warp, landmarks, spread.radius()) { fail :imprecise }
   prove is_sound(warp, landmarks)
   prove not is_true_of_landmarks(:imprecise, landmarks)
 
@@ -151,6 +164,18 @@ pub fn trusted_warp(landmarks: [Landmark]) -> Warp fails Refusal {
 
   check_restored(warp, landmarks, spread.radius() * max_crossing)
   warp
+}
+
+// Holds a warp with a stretch to the same limits, by the radius of the landmarks as they were
+// given.
+pub fn check_stretched(warp: Warp, landmarks: [Landmark]) fails Refusal {
+  radius = Spread.of(Evidence.of(landmarks).points()).radius()
+  if not is_precise(warp, landmarks, radius) { fail :imprecise }
+  check_restored(warp, landmarks, radius * max_crossing)
+}
+
+fn is_precise(warp: Warp, landmarks: [Landmark], radius: F64) -> Bool {
+  warp.is_bounded() and warp.makes_symmetric(landmarks, radius * max_asymmetry)
 }
 
 // Refuses landmarks that would end up flat, or with a surviving half over `margin` across the
@@ -307,6 +332,18 @@ Refusal is Shown {
         "the only observed side of landmark {index} would end up on the wrong side of the skull: "
           + "check its label, or add a midline point near it"
       :fold(index) => "the restoration would fold the bone inside out at vertex {index}: look for mismatched pairs"
+      :lengths_differ(index) =>
+        "the fossil's and the reference's lists of landmarks differ in length, and stop matching "
+          + "at landmark {index}"
+      :kinds_differ(index) =>
+        "landmark {index} is a pair in one skull and a midline point in the other"
+      :too_different(difference) =>
+        "the skulls differ by too much that no stretch explains: {percent(difference.fraction)} of "
+          + "the reference's radius, which is over {percent(max_difference)}, and most of all at "
+          + "landmark {difference.worst}"
+      :too_uneven(evenness) =>
+        "the stretch would be too uneven: its least factor is {percent(evenness)} of its greatest, "
+          + "and it takes {percent(min_evenness)}"
     }
   }
 }

@@ -79,6 +79,11 @@ pub fn small_skull() -> Evidence {
   }
 }
 
+// A skull with each coordinate multiplied by its own factor.
+pub fn scaled(skull: Evidence, x: F64, y: F64, z: F64) -> Evidence {
+  distorted(skull, point => point * vec3(x, y, z))
+}
+
 // A point somewhere in a living skull.
 pub fn any_bone(edit rng: random.Rng) -> Point { any_point(edit rng) * vec3(200.0, 450.0, 100.0) }
 
@@ -143,6 +148,9 @@ pub fn twisted(point: Point, degrees: F64) -> Point {
 }
 
 pub fn pair_of(left: Mark, right: Mark) -> Landmark { :pair(Pair { left, right }) }
+
+// A pair that's observed on both sides of x = 0.
+pub fn whole_pair(right: Point) -> Landmark { pair_of(:observed(flipped(right)), :observed(right)) }
 
 // The pairs, and then the midline points, all marked as observed.
 pub fn marked(skull: Evidence) -> List<Landmark> {

@@ -18,6 +18,34 @@ fn Scaling.shift(self, offset: Point) -> Point {
   @direction * ((@factor - 1.0) * offset.dot(@direction))
 }
 
+// A relative can't settle a fossil's size, so the caller chooses how the factors are scaled.
+pub type Sizing =
+  // The least factor is 1.
+  | compacted
+  // The factors' product is 1.
+  | volume_kept
+
+pub fn Stretch.sized(self, sizing: Sizing) -> Stretch {
+  unit = match sizing {
+    :compacted => @least()
+    :volume_kept => (@across.factor * @greater.factor * @lesser.factor).cbrt()
+  }
+
+  Stretch {
+    center: @center,
+    across: @across.over(unit),
+    greater: @greater.over(unit),
+    lesser: @lesser.over(unit),
+  }
+}
+
+fn Scaling.over(self, unit: F64) -> Scaling { Scaling { ..self, factor: @factor / unit } }
+
+fn Stretch.least(self) -> F64 { min(@across.factor, @lesser.factor) }
+
+// The least factor, as a fraction of the greatest.
+pub fn Stretch.evenness(self) -> F64 { @least() / max(@across.factor, @greater.factor) }
+
 // Whether its factors are above zero, and its numbers are too small for `apply` to overflow.
 // A stretch that's accepted has no factor over about 3.3.
 pub fn Stretch.is_bounded(self) -> Bool {

@@ -23,3 +23,11 @@ test "a stretch that would flatten, mirror or overflow isn't bounded" {
   factors = each(vec3(bad, 1.0, 1.0), vec3(1.0, bad, 1.0), vec3(1.0, 1.0, bad))
   expect not posed_stretch(Pose.new(1), factors).is_bounded()
 }
+
+test "a stretch is sized and measured by its factors, wherever the one across ranks" {
+  factors = each(vec3(2.0, 8.0, 4.0), vec3(4.0, 8.0, 2.0), vec3(8.0, 4.0, 2.0))
+  stretch = posed_stretch(Pose.new(1), factors)
+  expect stretch.sized(:compacted) == posed_stretch(Pose.new(1), factors / 2.0)
+  expect stretch.sized(:volume_kept) == posed_stretch(Pose.new(1), factors / 4.0)
+  expect stretch.evenness() == 0.25
+}

@@ -1,0 +1,215 @@
+import vectors { vec3 }
+import ./landmarks { Mark }
+import ./refusals { Clash }
+import ./samples {
+  Pose, bent, distorted, living_skull, marked, pair_of, scaled, small_skull, swapped, whole_pair,
+}
+
+fn lent(landmarks: [Landmark], reference: [Landmark], sizing: Sizing = :compacted) -> Proportions {
+  warp = trusted_warp(landmarks) catch _ { panic("the fossil is refused alone") }
+  trusted_proportions(warp, landmarks, reference, sizing)
+}
+
+// The ticket's BASE, with its coordinates multiplied by these factors.
+fn base(x: F64 = 1.0, y: F64 = 1.0, z: F64 = 1.0) -> List<Landmark> {
+  marked(scaled(small_skull(), x, y, z))
+}
+
+fn base_with(at: Size, take landmark: Landmark) -> List<Landmark> {
+  var landmarks = base()
+  landmarks[at] = landmark
+  landmarks
+}
+
+fn on_midline(y: F64, z: F64) -> Landmark { :midline(:observed(vec3(0.0, y, z))) }
+
+const lost_pair = pair_of(:lost, :lost)
+
+test "lists that don't match are refused, at the first position where they don't" {
+  expect lent(base(), []) fails Fault { subject: :both, reason: :lengths_differ(0) }
+  expect lent(base(), base()[..4]) fails Fault { subject: :both, reason: :lengths_differ(4) }
+  expect lent(base(), base() + [lost_pair]) fails Fault { reason: :lengths_differ(5), .. }
+  expect lent(base(), base()[1..]) fails Fault { subject: :both, reason: :lengths_differ(2) }
+
+  expect lent(base(), base().reversed()) fails Fault { subject: :both, reason: :kinds_differ(0) }
+  expect lent(base(), base_with(4, lost_pair)) fails Fault { reason: :kinds_differ(4), .. }
+  expect lent(base() + [lost_pair], base() + [:midline(:lost)]) fails fault
+    and "{fault}" == "landmark 5 is a pair in one skull and a midline point in the other"
+}
+
+test "a reference is refused for whatever it would be alone, even where it isn't shared" {
+  (extra, reason) = each(
+    (pair_of(:lost, :observed(vec3(F64.nan(), 0.0, 0.0))), Refusal.bad_landmark(5)),
+    (base()[1], Refusal.coincident(Clash { first: 1, second: 5 })),
+    (whole_pair(vec3(-40.0, 400.0, 10.0)), Refusal.sides_swapped(5)),
+    (pair_of(:lost, :observed(vec3(-40.0, 400.0, 10.0))), Refusal.wrong_side(5)),
+  )
+  expect lent(base() + [lost_pair], base() + [extra]) fails fault
+    and fault == Fault { subject: :reference, reason }
+}
+
+test "case 6: a reference's swap is the reference's" {
+  expect lent(base(), marked(swapped(small_skull(), [1]))) fails fault
+    and fault == Fault { subject: :reference, reason: :sides_swapped(1) }
+    and "{fault}" == "the reference is refused: landmark 1 seems to have its left and right swapped"
+}
+
+test "case 6: too few may be shared, and an estimate doesn't make up the number" {
+  unseen = Landmark.midline(each(Mark.lost, Mark.mirrored(vec3(0.0, 500.0, 0.0))))
+  expect lent(base_with(3, unseen), base_with(4, unseen)) fails fault
+    and fault == Fault { subject: :shared, reason: :too_few(Counts { pairs: 3, midline: 0 }) }
+    and "{fault}".starts_with("the landmarks that the two skulls share are refused: too few")
+  expect lent(base_with(3, unseen), base_with(3, unseen)).shared == Counts { pairs: 3, midline: 1 }
+}
+
+test "it takes two shared pairs, however many midline points there are" {
+  more = [on_midline(100.0, 90.0), on_midline(-100.0, -80.0)]
+  expect lent(base_with(0, lost_pair) + more, base_with(1, lost_pair) + more) fails Fault {
+    subject: :shared,
+    reason: :too_few(Counts { pairs: 1, midline: 4 }),
+  }
+
+  _ = lent(base_with(0, lost_pair) + more, base() + more)
+}
+
+// The corners of a box that's 400 wide and 1,000 long. Its ends are tilted opposite ways by `tilt`.
+fn slab(height: F64, tilt: F64 = 0.0) -> List<Landmark> {
+  [(500.0, 0.5), (500.0, -0.5), (-500.0, 0.5), (-500.0, -0.5)].map(
+    ((y, z)) => pair_of(
+      :observed(vec3(-200.0, y, z * height - tilt * y / 500.0)),
+      :observed(vec3(200.0, y, z * height + tilt * y / 500.0)),
+    )
+  )
+}
+
+test "shared landmarks under 2% thick in either symmetric skull are refused" {
+  // Each skull has a landmark of its own that makes it thick enough alone.
+  ours = [on_midline(0.0, 200.0), Landmark.midline(:lost)]
+  theirs = ours.reversed()
+  tilt = each(0.0, 6.0)
+  (fossil, reference, thickness) =
+    each((19.9, 30.0, 0.0199), (30.0, 19.9, 0.0199), (19.0, 18.0, 0.019))
+  expect lent(slab(fossil, tilt) + ours, slab(reference, tilt) + theirs) fails Fault {
+    subject: :shared,
+    reason: :nearly_coplanar(found),
+  } and found.is_near(thickness, 1e-9)
+
+  _ = lent(slab(20.1, tilt) + ours, slab(20.1, tilt) + theirs)
+}
+
+test "case 7: a difference over 15% is refused, with the landmark that's missed by the most" {
+  expect lent(base(), base_with(3, on_midline(100.0, 0.0))) fails fault
+    and fault is Fault { subject: :both, reason: :too_different(Difference { worst: 3, .. }) }
+    and "{fault}"
+      == "the skulls differ by too much that no stretch explains: 31.8% of the reference's radius, "
+        + "which is over 15.0%, and most of all at landmark 3"
+  expect lent(base(), base_with(3, on_midline(300.0, 0.0))).difference.is_near(0.148, 0.0005)
+}
+
+test "the limit is 15% exactly" {
+  // This closes in on the place at which the answer changes.
+  var refused = 100.0, accepted = 300.0
+  for _ in 0..40 {
+    y = (refused + accepted) / 2.0
+    is_refused = lent(base(), base_with(3, on_midline(y, 0.0))) fails _
+    if is_refused { refused = y } else { accepted = y }
+  }
+
+  expect 0.149999 < lent(base(), base_with(3, on_midline(accepted, 0.0))).difference <= 0.15
+}
+
+test "the worst landmark's position counts those that aren't shared" {
+  expect lent(
+    [lost_pair] + base(),
+    [lost_pair] + base_with(3, on_midline(100.0, 0.0)),
+  ) fails Fault { reason: :too_different(Difference { worst: 4, .. }), .. }
+}
+
+test "case 7: a least factor under 30% of the greatest is refused" {
+  _ = lent(base(z: 0.31), base())
+  expect lent(base(z: 0.2955), base()) fails fault
+    and fault is Fault { subject: :both, reason: :too_uneven(_) }
+    and "{fault}"
+      == "the stretch would be too uneven: its least factor is 29.5% of its greatest, and it takes "
+        + "30.0%"
+}
+
+test "that's so in any direction, whichever skull is the flat one, and at either size" {
+  axis = each(vec3(1.0, 0.0, 0.0), vec3(0.0, 1.0, 0.0), vec3(0.0, 0.0, 1.0))
+  (sizing, is_fossil) = (each(Sizing.all), each(true, false))
+  for share in [0.29999, 0.30001] {
+    factors = axis * (share - 1.0) + 1.0
+    flat = base(factors.x, factors.y, factors.z)
+    (fossil, reference) = if is_fossil { (flat, base()) } else { (base(), flat) }
+    if share < 0.3 {
+      expect lent(fossil, reference, sizing) fails Fault { reason: :too_uneven(found), .. }
+        and found.is_near(share, 1e-9)
+    } else {
+      _ = lent(fossil, reference, sizing)
+    }
+  }
+}
+
+test "a surviving half may be stretched across the plane by 1% of the radius as given" {
+  // That radius is 373.0, and the stretched skull's is 384.3.
+  for across in [1.864, 1.866] {
+    landmarks = base(x: 0.5) + [pair_of(:lost, :observed(vec3(-across, 400.0, 0.0)))]
+    if across < 1.865 {
+      _ = lent(landmarks, base() + [lost_pair])
+    } else {
+      expect lent(landmarks, base() + [lost_pair]) fails fault
+        and fault == Fault { subject: :stretched, reason: :wrong_side(5) }
+        and "{fault}".starts_with("the stretched result is refused: the only observed side")
+    }
+  }
+}
+
+test "a result that the stretch makes flat is refused" {
+  // Only the fossil has the two landmarks that make it twice as long as what's shared.
+  far = [on_midline(2000.0, 0.0), on_midline(-2000.0, 0.0)]
+  unseen = [Landmark.midline(:lost), Landmark.midline(:lost)]
+  expect lent(slab(60.0) + far, slab(30.0) + unseen) fails Fault {
+    subject: :stretched,
+    reason: :flat_once_restored(found),
+  } and found.is_near((8.0 * 15.0 * 15.0 / 1e7).sqrt(), 1e-9)
+}
+
+test "a result whose rounding the stretch makes too much of is refused" {
+  var refused = 0
+  for seed in 0..200 {
+    pose = Pose.new(u32(seed))
+    skull = living_skull(u32(seed))
+    far = marked(distorted(skull, point => pose.turn(bent(point) * vec3(0.4, 1.0, 0.4)) + 1e14))
+    if trusted_warp(far) fails _ { continue }
+    if lent(far, marked(skull)) fails Fault { subject: :stretched, reason: :imprecise } {
+      refused += 1
+    }
+  }
+
+  expect refused > 0
+}
+
+test "of several faults, the one that the ticket lists first is given" {
+  flat = base(z: 0.2)
+  backward = marked(swapped(small_skull(), [1]))
+  expect lent(flat + [lost_pair], backward + [:midline(:lost)]) fails Fault { subject: :both, .. }
+
+  unseen = Landmark.midline(:lost)
+  fossil = flat[..4] + [unseen]
+  expect lent(fossil, backward[..3] + [unseen, backward[4]]) fails Fault { subject: :reference, .. }
+  expect lent(fossil, base_with(3, unseen)) fails Fault { subject: :shared, .. }
+  expect lent(flat, base_with(3, on_midline(100.0, 0.0))) fails Fault {
+    reason: :too_different(_),
+    ..,
+  }
+
+  half = pair_of(:lost, :observed(vec3(-3.0, 400.0, 0.0)))
+  expect lent(base(x: 0.2) + [half], base() + [lost_pair]) fails Fault {
+    reason: :too_uneven(_),
+    ..,
+  }
+}
+
+expect "{Fault { subject: :both, reason: :lengths_differ(5) }}"
+  == "the fossil's and the reference's lists of landmarks differ in length, and stop matching at "
+    + "landmark 5"
