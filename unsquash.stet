@@ -1,15 +1,18 @@
-// Restores the symmetry of a distorted skull from its landmarks.
+// Restores the symmetry of a distorted skull from its landmarks, and its proportions from a
+// reference's.
 
 import ./estimates { is_carried, restored_landmark }
 import ./landmarks { Counts, Evidence, Landmark, Point }
 import ./mesh { find_fold, is_warped, warp_mesh }
 import ./reasons { all_restored, has_swapped, is_thick_enough, is_true_of }
+import ./reference { Fault, Proportions, trusted_proportions }
 import ./refusals { Refusal, check_mesh, trusted_warp }
 import ./rules {
   evidence_points, has_enough, is_estimated_by_mirroring, is_finite, is_finite_landmark,
   is_labeled_honestly, is_on_wrong_side, is_seen_midline, is_symmetric, is_whole_pair,
 }
 import ./spread { Spread }
+import ./stretch { Sizing }
 import ./symmetry { Plane }
 import ./warp { Warp }
 
@@ -125,11 +128,44 @@ export fn restore(edit vertices: [Point], edit moved: [F64], edit landmarks: [La
     every landmark in landmarks { is_finite_landmark(landmark) }
   }
 
+  warp = checked_warp(vertices, moved, landmarks)
+  fit = Fit.of(warp, Evidence.of(landmarks))
+  warp_skull(warp, edit vertices, edit moved, edit landmarks)
+  fit
+}
+
+// What a restoration with a reference found. `fit` is just what it would be without one.
+pub data ReferenceFit { fit: Fit, proportions: Proportions }
+
+// Restores the skull as `restore` does, and then stretches it to the proportions of `reference`,
+// which has the same anatomical point at each position as `landmarks`. Each distance is from where
+// its vertex began to where it ends. If it refuses, it changes nothing.
+export fn restore_with_reference(
+  edit vertices: [Point],
+  edit moved: [F64],
+  edit landmarks: [Landmark],
+  reference: [Landmark],
+  sizing: Sizing,
+) -> ReferenceFit fails Fault {
+  warp = checked_warp(vertices, moved, landmarks) catch reason {
+    fail Fault { subject: :fossil, reason }
+  }
+
+  proportions = trusted_proportions(warp, landmarks, reference, sizing)
+  fit = Fit.of(warp, Evidence.of(landmarks))
+  warp_skull(warp.with_stretch(proportions.stretch), edit vertices, edit moved, edit landmarks)
+  ReferenceFit { fit, proportions }
+}
+
+// Returns the warp that makes the skull symmetric, unless the mesh or the landmarks are refused.
+fn checked_warp(vertices: [Point], moved: [F64], landmarks: [Landmark]) -> Warp fails Refusal {
   check_mesh(vertices, moved)
   warp = trusted_warp(landmarks)
   if find_fold(warp, vertices) is some(index) { fail :fold(index) }
-  fit = Fit.of(warp, Evidence.of(landmarks))
+  warp
+}
 
+fn warp_skull(warp: Warp, edit vertices: [Point], edit moved: [F64], edit landmarks: [Landmark]) {
   warp_mesh(warp, edit vertices, edit moved)
   prove every i in 0..vertices.size {
     is_finite(warp.apply((old vertices)[i]))
@@ -138,7 +174,6 @@ export fn restore(edit vertices: [Point], edit moved: [F64], edit landmarks: [La
 
   for edit landmark in landmarks { landmark = restored_landmark(landmark, warp) }
   prove identical(landmarks, all_restored(warp, old landmarks))
-  fit
 }
 
 spec fn is_report_of(fit: Fit, warp: Warp, landmarks: [Landmark]) -> Bool {
@@ -152,6 +187,9 @@ spec fn is_report_of(fit: Fit, warp: Warp, landmarks: [Landmark]) -> Bool {
 
 // Explains a refusal in English.
 export fn explain(refusal: Refusal) -> Text { "{refusal}" }
+
+// The same, for a restoration with a reference.
+export fn explain_fault(fault: Fault) -> Text { "{fault}" }
 
 fn Fit.of(warp: Warp, evidence: Evidence) -> Fit {
   Fit {
