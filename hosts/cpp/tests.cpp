@@ -27,6 +27,10 @@ static Point flipped(Point p) { return {-p.x, p.y, p.z}; }
 static Point sheared(Point p) { return {p.x, p.y + 0.4 * p.x, p.z + 0.3 * p.x}; }
 static Point bent(Point p) { return sheared({p.x + p.y * p.y / 6000, p.y, p.z + p.x * p.y / 5000}); }
 
+static Point living(Point p) { return p; }
+static Point tall(Point p) { return {p.x, p.y, 2 * p.z}; }
+static Point flattened(Point p) { return sheared({p.x, p.y, p.z / 2}); }
+
 static Point mirror(unsquash_Plane plane, Point p) {
   Point n = plane.normal, o = plane.point;
   double twice = 2 * ((p.x - o.x) * n.x + (p.y - o.y) * n.y + (p.z - o.z) * n.z);
@@ -59,6 +63,8 @@ struct Scan {
   std::vector<Point> vertices;
   std::vector<double> moved;
   std::vector<Landmark> landmarks;
+  // If this is empty, the scan is restored without one.
+  std::vector<Landmark> reference;
 
   Scan(Point distort(Point), size_t vertex_count, size_t pair_count) : moved(vertex_count, -1) {
     for (size_t i = 0; i < vertex_count; i++) vertices.push_back(distort(bone(i, vertex_count)));
@@ -69,11 +75,23 @@ struct Scan {
     }
   }
 
-  Fit restore() { return unsquash::restore(vertices, moved, landmarks); }
+  // The same scan, with the landmarks of a relative that has this shape.
+  Scan with_reference(Point shape(Point)) const {
+    Scan scan = *this;
+    scan.reference = Scan(shape, 0, landmarks.size()).landmarks;
+    return scan;
+  }
+
+  ReferenceFit restore(Sizing sizing) { return unsquash::restore(vertices, moved, landmarks, reference, sizing); }
+
+  Fit restore() {
+    return reference.empty() ? unsquash::restore(vertices, moved, landmarks) : restore(Sizing::compacted).fit;
+  }
 
   bool is_same_as(const Scan &other) const {
     return same_bytes(vertices, other.vertices) && same_bytes(moved, other.moved) &&
-           std::ranges::equal(landmarks, other.landmarks, same_landmark);
+           std::ranges::equal(landmarks, other.landmarks, same_landmark) &&
+           std::ranges::equal(reference, other.reference, same_landmark);
   }
 
   // Checks that the library refuses this scan without changing it, and returns its reason.
@@ -152,6 +170,88 @@ static void a_refusal_changes_nothing() {
   reason = swapped.refusal().reason;
   CHECK(reason.kind == unsquash_Refusal_either_swapped);
   CHECK(reason.either_swapped.first == 0 && reason.either_swapped.second == 2);
+}
+
+static void flattening_is_undone_at_either_size() {
+  for (auto [sizing, size] : {std::pair{Sizing::compacted, 1.0}, {Sizing::volume_kept, std::cbrt(0.5)}}) {
+    const Scan before = Scan(flattened, 1001, 8).with_reference(living);
+    Scan scan = before;
+    auto [fit, proportions] = scan.restore(sizing);
+    CHECK(std::ranges::equal(scan.reference, before.reference, same_landmark));
+    for (size_t i = 0; i < 1001; i++) {
+      double in_life = distance(bone(i, 1001), bone(0, 1001));
+      CHECK(std::abs(distance(scan.vertices[i], scan.vertices[0]) - size * in_life) < 1e-9);
+      CHECK(std::abs(scan.moved[i] - distance(scan.vertices[i], before.vertices[i])) < 1e-9);
+    }
+
+    unsquash_Stretch stretch = proportions.stretch;
+    Point factors = {stretch.across.factor, stretch.greater.factor, stretch.lesser.factor};
+    CHECK(distance(factors, {size, 2 * size, size}) < 1e-12);
+    CHECK(distance(stretch.greater.direction, {0, 0, 1}) < 1e-12);
+    CHECK(proportions.shared.pairs == 8 && proportions.shared.midline == 0 && proportions.difference < 1e-12);
+    CHECK(std::abs(fit.shear_degrees - 26.565051177) < 1e-6);
+  }
+}
+
+static void a_refusal_says_whose_it_is() {
+  auto is = [](const Refused &refused, unsquash_Subject subject, uint8_t kind) {
+    return refused.subject == subject && refused.reason.kind == kind;
+  };
+  CHECK(is(Scan(bent, 100, 3).refusal(), unsquash_Subject_fossil, unsquash_Refusal_too_few));
+  CHECK(is(Scan(bent, 100, 3).with_reference(living).refusal(), unsquash_Subject_fossil, unsquash_Refusal_too_few));
+
+  const Scan sound = Scan(bent, 100, 8).with_reference(living);
+  Scan scan = sound;
+  scan.reference.pop_back();
+  Refused refused = scan.refusal();
+  CHECK(is(refused, unsquash_Subject_both, unsquash_Refusal_lengths_differ) && refused.reason.lengths_differ == 7);
+  scan.reference.push_back(midline(lost()));
+  refused = scan.refusal();
+  CHECK(is(refused, unsquash_Subject_both, unsquash_Refusal_kinds_differ) && refused.reason.kinds_differ == 7);
+
+  scan = sound;
+  std::swap(scan.reference[5].pair.left, scan.reference[5].pair.right);
+  refused = scan.refusal();
+  CHECK(is(refused, unsquash_Subject_reference, unsquash_Refusal_sides_swapped) && refused.reason.sides_swapped == 5);
+  CHECK(std::string(refused.what()) == "the reference is refused: landmark 5 seems to have its left and right swapped");
+
+  scan = sound;
+  for (size_t i : {0, 2, 4}) scan.landmarks[i] = scan.reference[i + 1] = pair(lost(), lost());
+  refused = scan.refusal();
+  CHECK(is(refused, unsquash_Subject_shared, unsquash_Refusal_too_few) && refused.reason.too_few.pairs == 2);
+
+  scan = sound;
+  scan.reference[3] = pair(observed({-90, 100, 400}), observed({90, 100, 400}));
+  refused = scan.refusal();
+  CHECK(is(refused, unsquash_Subject_both, unsquash_Refusal_too_different));
+  CHECK(refused.reason.too_different.worst == 3 && refused.reason.too_different.fraction > 0.15);
+
+  refused = Scan(flattened, 100, 8).with_reference(tall).refusal();
+  CHECK(is(refused, unsquash_Subject_both, unsquash_Refusal_too_uneven));
+  CHECK(std::abs(refused.reason.too_uneven - 0.25) < 1e-12);
+
+  scan = Scan(living, 100, 8).with_reference([](Point p) { return Point{2 * p.x, p.y, p.z}; });
+  scan.landmarks[6].pair = {.left = lost(), .right = observed({-3, 400, 0})};
+  refused = scan.refusal();
+  CHECK(is(refused, unsquash_Subject_stretched, unsquash_Refusal_wrong_side) && refused.reason.wrong_side == 6);
+}
+
+static void a_bad_reference_or_sizing_throws_and_changes_nothing() {
+  Scan scan = Scan(bent, 100, 8).with_reference(living), before = scan;
+  auto throws = [&](std::span<const Landmark> reference, Sizing sizing) {
+    try {
+      restore(scan.vertices, scan.moved, scan.landmarks, reference, sizing);
+    } catch (const std::logic_error &) {
+      return scan.is_same_as(before);
+    }
+    return false;
+  };
+
+  std::vector<Landmark> corrupt = scan.reference;
+  corrupt[2].pair.left.kind = 77;
+  CHECK(throws(corrupt, Sizing::compacted));
+  CHECK(throws(scan.landmarks, Sizing::compacted));
+  CHECK(throws(scan.reference, Sizing(2)));
 }
 
 static void a_fold_is_found_at_either_end_of_a_large_mesh() {
@@ -233,9 +333,10 @@ static void a_lack_of_memory_throws_and_changes_nothing(const Scan &before) {
   blocks_left = INT64_MAX;
 }
 
-static void memory_does_not_grow_with_the_mesh() {
-  auto bytes_for = [](size_t vertex_count) {
+static void memory_does_not_grow_with_the_mesh(bool has_reference) {
+  auto bytes_for = [&](size_t vertex_count) {
     Scan scan(bent, vertex_count, 8);
+    if (has_reference) scan.reference = Scan(flattened, 0, 8).landmarks;
     bytes_asked_for = 0;
     scan.restore();
     return bytes_asked_for.load();
@@ -244,8 +345,7 @@ static void memory_does_not_grow_with_the_mesh() {
   CHECK(bytes_for(8'000'000) <= smaller);
 }
 
-static void several_threads_get_the_same_answer() {
-  Scan alone(bent, 50'000, 20);
+static void several_threads_get_the_same_answer(Scan alone) {
   std::vector<Scan> scans(4, alone);
   alone.restore();
 
@@ -257,8 +357,8 @@ static void several_threads_get_the_same_answer() {
 
 // The landmarks' right sides are made the last vertices, which shows that the end of the mesh is
 // reached, and that a mesh follows its landmarks exactly.
-static void a_large_scan_is_restored(size_t vertex_count, size_t pair_count) {
-  Scan scan(bent, vertex_count, pair_count);
+static void a_large_scan_is_restored(Scan scan) {
+  size_t vertex_count = scan.vertices.size(), pair_count = scan.landmarks.size();
   std::span last = std::span(scan.vertices).last(pair_count);
   for (size_t i = 0; i < pair_count; i++) last[i] = scan.landmarks[i].pair.right.observed;
   std::vector<Point> before = scan.vertices;
@@ -266,7 +366,8 @@ static void a_large_scan_is_restored(size_t vertex_count, size_t pair_count) {
   auto start = std::chrono::steady_clock::now();
   unsquash_Plane plane = scan.restore().plane;
   std::chrono::duration<double> taken = std::chrono::steady_clock::now() - start;
-  std::printf("%zu vertices and %zu pairs took %.2f s.\n", vertex_count, pair_count, taken.count());
+  std::printf("%zu vertices and %zu pairs took %.2f s%s.\n", vertex_count, pair_count, taken.count(),
+              scan.reference.empty() ? "" : " with a reference");
 
   for (size_t i = 0; i < vertex_count; i++) {
     CHECK(std::abs(scan.moved[i] - distance(scan.vertices[i], before[i])) < 1e-9);
@@ -283,14 +384,22 @@ int main() {
   a_shear_is_undone_in_order();
   a_lost_side_is_labeled_and_is_never_evidence();
   a_refusal_changes_nothing();
+  flattening_is_undone_at_either_size();
+  a_refusal_says_whose_it_is();
+  a_bad_reference_or_sizing_throws_and_changes_nothing();
   a_fold_is_found_at_either_end_of_a_large_mesh();
   a_corrupt_landmark_throws_and_does_not_abort();
   overlapping_spans_throw_and_change_nothing();
   a_lack_of_memory_throws_and_changes_nothing(Scan(bent, 20'000, 40));
   a_lack_of_memory_throws_and_changes_nothing(Scan(bent, 100, 3));
-  memory_does_not_grow_with_the_mesh();
-  several_threads_get_the_same_answer();
-  a_large_scan_is_restored(10'000'003, 100);
-  a_large_scan_is_restored(100'000, 1'500);
+  a_lack_of_memory_throws_and_changes_nothing(Scan(flattened, 20'000, 40).with_reference(living));
+  a_lack_of_memory_throws_and_changes_nothing(Scan(flattened, 100, 8).with_reference(tall));
+  memory_does_not_grow_with_the_mesh(false);
+  memory_does_not_grow_with_the_mesh(true);
+  several_threads_get_the_same_answer(Scan(bent, 50'000, 20));
+  several_threads_get_the_same_answer(Scan(bent, 50'000, 20).with_reference(flattened));
+  a_large_scan_is_restored(Scan(bent, 10'000'003, 100));
+  a_large_scan_is_restored(Scan(bent, 10'000'003, 100).with_reference(flattened));
+  a_large_scan_is_restored(Scan(bent, 100'000, 1'500));
   std::puts("The C++ tests passed.");
 }

@@ -19,6 +19,13 @@ using Point = unsquash_Vec3F64;
 using Mark = unsquash_Mark;
 using Landmark = unsquash_Landmark;
 using Fit = unsquash_Fit;
+using ReferenceFit = unsquash_ReferenceFit;
+
+// How a stretch is sized: so that its least factor is 1, or so that its factors' product is.
+enum class Sizing : unsquash_Sizing {
+  compacted = unsquash_Sizing_compacted,
+  volume_kept = unsquash_Sizing_volume_kept,
+};
 
 inline Mark lost() { return {.kind = unsquash_Mark_lost, .observed = {}}; }
 inline Mark observed(Point at) { return {.kind = unsquash_Mark_observed, .observed = at}; }
@@ -32,8 +39,11 @@ inline Landmark midline(Mark mark) { return {.kind = unsquash_Landmark_midline, 
 
 // The library declined the job, and changed nothing. what() says why in English.
 struct Refused : std::runtime_error {
-  Refused(unsquash_Refusal why, const std::string &message) : runtime_error(message), reason(why) {}
+  Refused(unsquash_Refusal why, const std::string &message, unsquash_Subject whose = unsquash_Subject_fossil)
+      : runtime_error(message), reason(why), subject(whose) {}
   unsquash_Refusal reason;
+  // What the reason is about. Without a reference, it's always the fossil.
+  unsquash_Subject subject;
 };
 
 namespace detail {
@@ -73,6 +83,22 @@ inline Fit restore(std::span<Point> vertices, std::span<double> moved, std::span
 
   unsquash_Text message = heap.attempt([&] { return unsquash_explain(&result.failed); });
   throw Refused(result.failed, {message.data, message.size});
+}
+
+// The same, and then stretches the skull to the proportions of `reference`, which has the same
+// anatomical point at each position as `landmarks`, and mustn't overlap the other spans.
+inline ReferenceFit restore(std::span<Point> vertices, std::span<double> moved, std::span<Landmark> landmarks,
+                            std::span<const Landmark> reference, Sizing sizing) {
+  detail::Heap heap;
+  unsquash_ReferenceFitOrFault result = heap.attempt([&] {
+    return unsquash_restore_with_reference({vertices.data(), vertices.size()}, {moved.data(), moved.size()},
+                                           {landmarks.data(), landmarks.size()},
+                                           {reference.data(), reference.size()}, unsquash_Sizing(sizing));
+  });
+  if (result.kind == unsquash_ReferenceFitOrFault_ok) return result.ok;
+
+  unsquash_Text message = heap.attempt([&] { return unsquash_explain_fault(&result.failed); });
+  throw Refused(result.failed.reason, {message.data, message.size}, result.failed.subject);
 }
 
 }  // namespace unsquash
