@@ -1,6 +1,6 @@
 // A small caller, which restores a Wavefront OBJ mesh.
 //
-//     restore_obj MESH.obj LANDMARKS.txt OUT
+//     restore_obj MESH.obj LANDMARKS.txt OUT [REFERENCE.txt compacted|volume-kept]
 //
 // It writes OUT.obj, OUT.landmarks.txt and OUT.moved.txt, which has a line for each vertex. Only the
 // positions in the OBJ's `v` lines change, so any normals in it have to be recomputed afterward.
@@ -8,11 +8,15 @@
 //
 //     pair NAME MARK MARK     (left, and then right)
 //     midline NAME MARK
+//
+// A reference is in the same format, and its landmarks are matched to the fossil's by name.
 #include <cctype>
 #include <charconv>
 #include <cstdio>
 #include <filesystem>
 #include <fstream>
+#include <map>
+#include <optional>
 #include <sstream>
 #include <string_view>
 #include <vector>
@@ -63,6 +67,18 @@ static void save(std::span<const Output> outputs) try {
 } catch (...) {
   for (const Output &output : outputs) std::remove(output.draft().c_str());
   throw;
+}
+
+// An earlier run's landmarks can serve as a reference, so OUT could name it by mistake.
+static void check_spared(const std::string &reference, std::span<const Output> outputs) {
+  for (const Output &output : outputs) {
+    for (const std::string &path : {output.path, output.draft()}) {
+      std::error_code incomparable;
+      if (std::filesystem::equivalent(path, reference, incomparable)) {
+        throw std::runtime_error("can't write " + path + ", which is the reference");
+      }
+    }
+  }
 }
 
 static std::string read_word(std::istream &in) {
@@ -132,8 +148,9 @@ struct Mesh {
 struct Landmarks {
   std::vector<Landmark> items;
   std::vector<std::string> names;
+  std::string path;
 
-  explicit Landmarks(const std::string &path) {
+  explicit Landmarks(const std::string &file) : path(file) {
     for_each_line(path, [&](const std::string &, const std::string &line) {
       std::istringstream in(line);
       std::string kind = read_word(in);
@@ -159,20 +176,65 @@ struct Landmarks {
   }
 };
 
+static std::map<std::string, Landmark> by_name(const Landmarks &landmarks) {
+  std::map<std::string, Landmark> named;
+  for (size_t i = 0; i < landmarks.items.size(); i++) {
+    if (!named.emplace(landmarks.names[i], landmarks.items[i]).second) {
+      throw std::runtime_error(landmarks.path + " has more than one landmark named " + landmarks.names[i]);
+    }
+  }
+  return named;
+}
+
+// The reference's landmark at each of the fossil's positions, or a lost one if it lacks that name.
+static std::vector<Landmark> matched(const Landmarks &fossil, const Landmarks &reference) {
+  std::map<std::string, Landmark> ours = by_name(fossil), theirs = by_name(reference);
+  std::vector<Landmark> items;
+  for (const std::string &name : fossil.names) {
+    Landmark absent = ours.at(name).kind == unsquash_Landmark_pair ? pair(lost(), lost()) : midline(lost());
+    items.push_back(theirs.contains(name) ? theirs.at(name) : absent);
+  }
+  return items;
+}
+
+static std::optional<Sizing> sizing_named(std::string_view word) {
+  if (word == "compacted") return Sizing::compacted;
+  if (word == "volume-kept") return Sizing::volume_kept;
+  return std::nullopt;
+}
+
+static void report(Fit fit) {
+  std::printf("Fitted %lld pairs and %lld midline points: shear %.1f degrees, bend %.3g, volume %.0f%%\n",
+              (long long)fit.evidence.pairs, (long long)fit.evidence.midline, fit.shear_degrees, fit.bend,
+              100 * fit.volume_ratio);
+}
+
+static void report(ReferenceFit found) {
+  report(found.fit);
+  auto [stretch, shared, difference] = found.proportions;
+  std::printf("Shared %lld pairs and %lld midline points: stretch %.3f across", (long long)shared.pairs,
+              (long long)shared.midline, stretch.across.factor);
+  for (auto [factor, direction] : {stretch.greater, stretch.lesser}) {
+    std::printf(", %.3f along (%.3f, %.3f, %.3f)", factor, direction.x, direction.y, direction.z);
+  }
+  std::printf(", difference %.1f%%\n", 100 * difference);
+}
+
 int main(int argc, char **argv) try {
-  if (argc != 4) {
-    std::fputs("usage: restore_obj MESH.obj LANDMARKS.txt OUT\n", stderr);
+  std::optional<Sizing> sizing = argc == 6 ? sizing_named(argv[5]) : std::nullopt;
+  if (argc != 4 && !sizing) {
+    std::fputs("usage: restore_obj MESH.obj LANDMARKS.txt OUT [REFERENCE.txt compacted|volume-kept]\n", stderr);
     return 2;
   }
 
   Mesh mesh(argv[1]);
   Landmarks landmarks(argv[2]);
   std::vector<double> moved(mesh.vertices.size());
-  Fit fit = restore(mesh.vertices, moved, landmarks.items);
-
-  std::printf("Fitted %lld pairs and %lld midline points: shear %.1f degrees, bend %.3g, volume %.0f%%\n",
-              (long long)fit.evidence.pairs, (long long)fit.evidence.midline, fit.shear_degrees, fit.bend,
-              100 * fit.volume_ratio);
+  if (sizing) {
+    report(restore(mesh.vertices, moved, landmarks.items, matched(landmarks, Landmarks(argv[4])), *sizing));
+  } else {
+    report(restore(mesh.vertices, moved, landmarks.items));
+  }
   if (std::fflush(stdout) != 0 || std::ferror(stdout)) throw std::runtime_error("can't write the report");
 
   std::string out = argv[3], distances;
@@ -182,6 +244,7 @@ int main(int argc, char **argv) try {
       {out + ".landmarks.txt", landmarks.contents()},
       {out + ".moved.txt", std::move(distances)},
   };
+  if (sizing) check_spared(argv[4], outputs);
   save(outputs);
 } catch (const std::exception &problem) {
   std::fprintf(stderr, "restore_obj: %s\n", problem.what());
