@@ -6,6 +6,7 @@ import ./proportions { Comparison }
 import ./refusals {
   Difference, Refusal, check_stretched, max_difference, min_evenness, min_thickness, trusted_warp,
 }
+import ./rules { has_enough }
 import ./spread { Spread }
 import ./stretch { Sizing, Stretch }
 import ./warp { Warp }
@@ -44,6 +45,8 @@ pub fn trusted_proportions(
   reference: [Landmark],
   sizing: Sizing,
 ) -> Proportions fails Fault {
+  proved require has_enough(landmarks)
+
   check_lists(landmarks, reference) catch reason { fail Fault { subject: :both, reason } }
   reference_warp = trusted_warp(reference) catch reason {
     fail Fault { subject: :reference, reason }

@@ -169,6 +169,8 @@ pub fn trusted_warp(landmarks: [Landmark]) -> Warp fails Refusal {
 // Holds a warp with a stretch to the same limits, by the radius of the landmarks as they were
 // given.
 pub fn check_stretched(warp: Warp, landmarks: [Landmark]) fails Refusal {
+  proved require has_enough(landmarks)
+
   radius = Spread.of(Evidence.of(landmarks).points()).radius()
   if not is_precise(warp, landmarks, radius) { fail :imprecise }
   check_restored(warp, landmarks, radius * max_crossing)

@@ -54,7 +54,7 @@ pub fn Spline.through(pins: [Pin]) -> Spline {
 fn affine_terms(place: Point) -> [F64; 4] { [1.0, place.x, place.y, place.z] }
 
 pub fn Spline.apply(self, point: Point) -> Point {
-  claim if @is_bounded() and is_within(point, max_length) { is_within(result, 1e58) }
+  claim if @is_bounded() and is_within(point, max_length) { is_within(result, 1.1e57) }
 
   @apply_with(point, pull_on(point, @knots))
 }

@@ -10,11 +10,15 @@ pub data Scaling { factor: F64, direction: Point }
 pub data Stretch { center: Point, across: Scaling, greater: Scaling, lesser: Scaling }
 
 pub fn Stretch.apply(self, point: Point) -> Point {
+  claim if @is_bounded() and is_within(point, 1.1e57) { is_within(result, 3.5e58) }
+
   offset = point - @center
   point + (@across.shift(offset) + @greater.shift(offset) + @lesser.shift(offset))
 }
 
 fn Scaling.shift(self, offset: Point) -> Point {
+  claim if @is_bounded() and is_within(offset, 1.11e57) { is_within(result, 1.1e58) }
+
   @direction * ((@factor - 1.0) * offset.dot(@direction))
 }
 
@@ -55,4 +59,4 @@ pub fn Stretch.is_bounded(self) -> Bool {
     and @lesser.is_bounded()
 }
 
-fn Scaling.is_bounded(self) -> Bool { 0.0 < @factor <= 10.0 and is_within(@direction, 2.0) }
+fn Scaling.is_bounded(self) -> Bool { 0.0 < @factor <= 4.0 and is_within(@direction, 1.01) }

@@ -91,7 +91,7 @@ pub fn Plane.reversed(self) -> Plane { Plane { point: @point, normal: -@normal }
 pub fn Plane.project(self, point: Point) -> Point { point - @normal * @offset(point) }
 
 pub fn Plane.mirror(self, point: Point) -> Point {
-  claim if is_within(@point, 1e19) and is_within(@normal, 2.0) and is_within(point, 1e58) {
+  claim if is_within(@point, 1e19) and is_within(@normal, 2.0) and is_within(point, 3.5e58) {
     is_finite(result)
   }
 

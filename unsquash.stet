@@ -4,7 +4,7 @@
 import ./estimates { is_carried, restored_landmark }
 import ./landmarks { Counts, Evidence, Landmark, Point }
 import ./mesh { find_fold, is_warped, warp_mesh }
-import ./reasons { all_restored, has_swapped, is_thick_enough, is_true_of }
+import ./reasons { all_restored, has_swapped, is_thick_enough, is_true_of, is_usable }
 import ./reference { Fault, Proportions, trusted_proportions }
 import ./refusals { Refusal, check_mesh, trusted_warp }
 import ./rules {
@@ -166,6 +166,13 @@ fn checked_warp(vertices: [Point], moved: [F64], landmarks: [Landmark]) -> Warp 
 }
 
 fn warp_skull(warp: Warp, edit vertices: [Point], edit moved: [F64], edit landmarks: [Landmark]) {
+  proved require moved.size == vertices.size and warp.is_bounded()
+  proved require every vertex in vertices { is_usable(vertex) }
+
+  claim identical(landmarks, all_restored(warp, old landmarks))
+  claim every i in 0..vertices.size { is_warped(warp, (old vertices)[i], vertices[i], moved[i]) }
+  claim every vertex in vertices { is_finite(vertex) }
+
   warp_mesh(warp, edit vertices, edit moved)
   prove every i in 0..vertices.size {
     is_finite(warp.apply((old vertices)[i]))
@@ -173,7 +180,6 @@ fn warp_skull(warp: Warp, edit vertices: [Point], edit moved: [F64], edit landma
   }
 
   for edit landmark in landmarks { landmark = restored_landmark(landmark, warp) }
-  prove identical(landmarks, all_restored(warp, old landmarks))
 }
 
 spec fn is_report_of(fit: Fit, warp: Warp, landmarks: [Landmark]) -> Bool {

@@ -38,7 +38,7 @@ pub fn Warp.of(evidence: Evidence) -> Warp {
 
 pub fn Warp.apply(self, point: Point) -> Point {
   claim if @is_bounded() and is_within(point, 1e18) {
-    is_within(result, 1e58) and is_finite(result)
+    is_within(result, 3.5e58) and is_finite(result)
   }
 
   @finish(@spline.apply(@shear.undo(point)))
