@@ -34,6 +34,19 @@ pub spec fn has_enough(landmarks: [Landmark]) -> Bool {
   pairs >= 2 and pairs + landmarks.count(is_seen_midline) >= 4
 }
 
+// How many of the first `count` positions have a whole pair in both lists.
+pub spec fn shared_pairs(fossil: [Landmark], reference: [Landmark], count: Int) -> Int {
+  require 0 <= count <= min(fossil.size, reference.size)
+
+  range_list(0, count).count(at => is_whole_pair(fossil[at]) and is_whole_pair(reference[at]))
+}
+
+pub spec fn shared_midline(fossil: [Landmark], reference: [Landmark], count: Int) -> Int {
+  require 0 <= count <= min(fossil.size, reference.size)
+
+  range_list(0, count).count(at => is_seen_midline(fossil[at]) and is_seen_midline(reference[at]))
+}
+
 // A mark is observed afterward exactly if it was before. Otherwise it's mirrored if its partner was
 // observed, and lost if not.
 pub spec fn is_labeled_honestly(before: Landmark, after: Landmark) -> Bool {
