@@ -22,6 +22,8 @@ pub data Comparison {
 pub fn Comparison.of(overlap: Overlap, plane: Plane) -> Comparison {
   proved require not overlap.twins.is_empty()
 
+  claim result.stretch.is_about(plane)
+
   from = Spread.of(overlap.fossil_points())
   to = Spread.of(overlap.reference_points())
   map = least_squares(overlap, from, to)
@@ -73,6 +75,8 @@ fn least_squares(overlap: Overlap, from: Spread, to: Spread) -> Linear {
 // its directions is the normal. The others are sought only in the plane, so rounding can't tilt
 // that.
 fn Linear.stretch(self, plane: Plane) -> Stretch {
+  claim result.is_about(plane)
+
   axis = if plane.normal.x.abs() < 0.5 { vec3(1.0, 0.0, 0.0) } else { vec3(0.0, 1.0, 0.0) }
   u = plane.normal.cross(axis).normalize_or_zero()
   v = plane.normal.cross(u)

@@ -1,12 +1,17 @@
 // Decides whether a reference can lend a fossil its proportions, and says whose fault it is if not.
 
-import ./landmarks { Counts, Landmark, Point }
+import ./faults {
+  comparison_of, is_comparable, is_true_of_comparison, is_true_of_lists, is_true_of_overlap,
+  is_true_with, keeps_limits, match_at, overlap_of, stretch_of,
+}
+import ./landmarks { Counts, Evidence, Landmark, Point }
 import ./overlap { Overlap }
 import ./proportions { Comparison }
+import ./reasons { has_plane }
 import ./refusals {
   Difference, Refusal, check_stretched, max_difference, min_evenness, min_thickness, trusted_warp,
 }
-import ./rules { has_enough }
+import ./rules { shared_midline, shared_pairs }
 import ./spread { Spread }
 import ./stretch { Sizing, Stretch }
 import ./warp { Warp }
@@ -45,7 +50,23 @@ pub fn trusted_proportions(
   reference: [Landmark],
   sizing: Sizing,
 ) -> Proportions fails Fault {
-  proved require has_enough(landmarks)
+  proved require has_plane(landmarks) and identical(warp, Warp.of(Evidence.of(landmarks)))
+
+  claim if fails Fault(fault) { is_true_with(fault, landmarks, reference, sizing) }
+  claim if succeeds {
+    every fault: Fault { not is_true_with(fault, landmarks, reference, sizing) }
+  }
+
+  claim if succeeds {
+    is_comparable(landmarks, reference)
+      and identical(result.stretch, stretch_of(landmarks, reference, sizing))
+      and identical(result.difference, comparison_of(landmarks, reference).difference)
+      and result.shared.pairs == shared_pairs(landmarks, reference, landmarks.size)
+      and result.shared.midline == shared_midline(landmarks, reference, landmarks.size)
+  }
+
+  claim if succeeds { result.stretch.is_about(warp.shear.plane) }
+  claim if succeeds { keeps_limits(warp.with_stretch(result.stretch), landmarks) }
 
   check_lists(landmarks, reference) catch reason { fail Fault { subject: :both, reason } }
   reference_warp = trusted_warp(reference) catch reason {
@@ -53,12 +74,15 @@ pub fn trusted_proportions(
   }
 
   overlap = Overlap.of(landmarks, reference).restored(warp, reference_warp)
+  prove identical(overlap, overlap_of(landmarks, reference))
   check_shared(overlap) catch reason { fail Fault { subject: :shared, reason } }
 
   comparison = Comparison.of(overlap, warp.shear.plane)
+  prove identical(comparison, comparison_of(landmarks, reference))
   check_comparison(comparison) catch reason { fail Fault { subject: :both, reason } }
 
   stretch = comparison.stretch.sized(sizing)
+  prove identical(stretch, stretch_of(landmarks, reference, sizing))
   check_stretched(warp.with_stretch(stretch), landmarks) catch reason {
     fail Fault { subject: :stretched, reason }
   }
@@ -67,9 +91,18 @@ pub fn trusted_proportions(
 }
 
 fn check_lists(landmarks: [Landmark], reference: [Landmark]) fails Refusal {
+  claim if fails Refusal(reason) { is_true_of_lists(reason, landmarks, reference) }
+  claim if succeeds {
+    every reason: Refusal { not is_true_of_lists(reason, landmarks, reference) }
+  }
+
+  claim if succeeds { landmarks.size == reference.size }
+
   var at = 0
   while at < min(landmarks.size, reference.size)
       and (landmarks[at] is :pair(_)) == (reference[at] is :pair(_)) {
+    invariant every before in 0..at { match_at(landmarks, reference, before) }
+
     at += 1
   }
 
@@ -78,6 +111,15 @@ fn check_lists(landmarks: [Landmark], reference: [Landmark]) fails Refusal {
 }
 
 fn check_shared(overlap: Overlap) fails Refusal {
+  proved require overlap.twins.size == 2 * overlap.counts.pairs + overlap.counts.midline
+
+  claim if fails Refusal(reason) { is_true_of_overlap(reason, overlap) }
+  claim if succeeds {
+    every reason: Refusal { not is_true_of_overlap(reason, overlap) }
+  }
+
+  claim if succeeds { overlap.twins.size > 0 }
+
   if not overlap.counts.is_enough() { fail :too_few(overlap.counts) }
   check_thickness(overlap.fossil_points())
   check_thickness(overlap.reference_points())
@@ -89,6 +131,11 @@ fn check_thickness(points: [Point]) fails Refusal {
 }
 
 fn check_comparison(comparison: Comparison) fails Refusal {
+  claim if fails Refusal(reason) { is_true_of_comparison(reason, comparison) }
+  claim if succeeds {
+    every reason: Refusal { not is_true_of_comparison(reason, comparison) }
+  }
+
   if not (comparison.difference <= max_difference) {
     fail :too_different(Difference { fraction: comparison.difference, worst: comparison.worst })
   }

@@ -1,6 +1,7 @@
 // Decides whether a mesh and its landmarks can support a restoration, and says why if they can't.
 
 import ./estimates { restored_landmark, restoring_keeps_counts }
+import ./faults { is_true_of_stretched, keeps_limits }
 import ./landmarks { Counts, Evidence, Landmark, Point, is_within, min_landmarks, min_pairs }
 import ./reasons {
   all_restored, coincide, ends_across, gap_of, has_plane, has_swapped, is_disputed,
@@ -169,9 +170,17 @@ pub fn trusted_warp(landmarks: [Landmark]) -> Warp fails Refusal {
 // Holds a warp with a stretch to the same limits, by the radius of the landmarks as they were
 // given.
 pub fn check_stretched(warp: Warp, landmarks: [Landmark]) fails Refusal {
-  proved require has_enough(landmarks)
+  proved require is_measurable(landmarks)
+
+  claim if fails Refusal(reason) { is_true_of_stretched(reason, warp, landmarks) }
+  claim if succeeds {
+    every reason: Refusal { not is_true_of_stretched(reason, warp, landmarks) }
+  }
+
+  claim if succeeds { keeps_limits(warp, landmarks) }
 
   radius = Spread.of(Evidence.of(landmarks).points()).radius()
+  prove identical(radius, radius_of(landmarks))
   if not is_precise(warp, landmarks, radius) { fail :imprecise }
   check_restored(warp, landmarks, radius * max_crossing)
 }

@@ -1,6 +1,7 @@
 // A uniform stretch that keeps a skull's plane of symmetry.
 
 import ./landmarks { Point, is_within }
+import ./symmetry { Plane }
 
 // Lengths along `direction`, which has length 1, are multiplied by `factor`.
 pub data Scaling { factor: F64, direction: Point }
@@ -8,6 +9,11 @@ pub data Scaling { factor: F64, direction: Point }
 // Three scalings at right angles to each other, which leave `center` where it is. The first is
 // across the plane of symmetry, and the other two are along it.
 pub data Stretch { center: Point, across: Scaling, greater: Scaling, lesser: Scaling }
+
+// It's about the plane's point, and its first direction is the plane's normal.
+pub spec fn Stretch.is_about(self, plane: Plane) -> Bool {
+  identical(@center, plane.point) and identical(@across.direction, plane.normal)
+}
 
 pub fn Stretch.apply(self, point: Point) -> Point {
   claim if @is_bounded() and is_within(point, 1.1e57) { is_within(result, 3.5e58) }

@@ -2,6 +2,7 @@
 // reference's.
 
 import ./estimates { is_carried, restored_landmark }
+import ./faults { comparison_of, is_comparable, is_true_with, stretch_of }
 import ./landmarks { Counts, Evidence, Landmark, Point }
 import ./mesh { find_fold, is_warped, warp_mesh }
 import ./reasons { all_restored, has_swapped, is_thick_enough, is_true_of, is_usable }
@@ -10,11 +11,12 @@ import ./refusals { Refusal, check_mesh, trusted_warp }
 import ./rules {
   evidence_points, has_enough, is_estimated_by_mirroring, is_finite, is_finite_landmark,
   is_labeled_honestly, is_on_wrong_side, is_seen_midline, is_symmetric, is_whole_pair,
+  shared_midline, shared_pairs,
 }
 import ./spread { Spread }
 import ./stretch { Sizing }
 import ./symmetry { Plane }
-import ./warp { Warp }
+import ./warp { Warp, stretch_comes_last }
 
 // What a restoration found. Lengths are in the mesh's own units.
 pub data Fit {
@@ -147,6 +149,108 @@ export fn restore_with_reference(
   reference: [Landmark],
   sizing: Sizing,
 ) -> ReferenceFit fails Fault {
+  claim never panics
+  claim terminates
+
+  // A refusal changes nothing.
+  claim if fails {
+    identical(vertices, old vertices)
+      and identical(moved, old moved)
+      and identical(landmarks, old landmarks)
+  }
+
+  // It refuses only for a reason that's true of its subject, and whenever there is one. The
+  // fossil's own faults come first.
+  claim if fails Fault(fault) {
+    if fault.subject is :fossil {
+      is_true_of(fault.reason, old vertices, old moved, old landmarks)
+    } else {
+      is_true_with(fault, old landmarks, reference, sizing)
+    }
+  }
+
+  claim if not (fails Fault { subject: :fossil, .. }) {
+    every refusal: Refusal {
+      not is_true_of(refusal, old vertices, old moved, old landmarks)
+    }
+  }
+
+  claim if succeeds {
+    every fault: Fault { not is_true_with(fault, old landmarks, reference, sizing) }
+  }
+
+  // `fit` is what `restore` reports, and the rest comes from the shared evidence.
+  claim if succeeds {
+    evidence = Evidence.of(old landmarks)
+    identical(result.fit, Fit.of(Warp.of(evidence), evidence))
+  }
+
+  claim if succeeds {
+    Proportions { stretch, shared, difference } = result.proportions
+    is_comparable(old landmarks, reference)
+      and identical(stretch, stretch_of(old landmarks, reference, sizing))
+      and identical(difference, comparison_of(old landmarks, reference).difference)
+      and shared.pairs == shared_pairs(old landmarks, reference, reference.size)
+      and shared.midline == shared_midline(old landmarks, reference, reference.size)
+  }
+
+  // Each vertex is where the reported stretch takes the point that `restore` would have written,
+  // and its distance is from where it began.
+  claim if succeeds {
+    warp = Warp.of(Evidence.of(old landmarks))
+    every i in 0..vertices.size {
+      identical(vertices[i], result.proportions.stretch.apply(warp.apply((old vertices)[i])))
+        and identical(moved[i], (vertices[i] - (old vertices)[i]).length())
+    }
+  }
+
+  // That stretch is about the plane's point, and one of its directions is the plane's normal.
+  claim if succeeds {
+    result.proportions.stretch.is_about(result.fit.plane)
+      and (result.fit.plane.normal.length_squared() - 1.0).abs() <= 1e-12
+  }
+
+  // Neither the warp nor the stretch turns the bone inside out at a vertex.
+  claim if succeeds {
+    warp = Warp.of(Evidence.of(old landmarks))
+    every vertex in old vertices { warp.volume_ratio_at(vertex) > 0.0 }
+  }
+
+  claim if succeeds {
+    stretch = result.proportions.stretch
+    stretch.across.factor > 0.0 and stretch.greater.factor > 0.0 and stretch.lesser.factor > 0.0
+  }
+
+  // The landmarks move as the mesh does, and each estimate is labeled and mirrors its partner's
+  // final position.
+  claim if succeeds {
+    warp = Warp.of(Evidence.of(old landmarks)).with_stretch(result.proportions.stretch)
+    every i in 0..landmarks.size {
+      is_carried(warp, (old landmarks)[i], landmarks[i])
+        and is_labeled_honestly((old landmarks)[i], landmarks[i])
+        and is_estimated_by_mirroring(landmarks[i], result.fit.plane)
+    }
+  }
+
+  // The final landmarks meet the limits that those of `restore` do, by the same radius.
+  claim if succeeds { is_thick_enough(landmarks) }
+  claim if succeeds {
+    radius = Spread.of(evidence_points(old landmarks)).radius()
+    every landmark in landmarks {
+      is_symmetric(landmark, result.fit.plane, radius * 1e-4)
+        and not is_on_wrong_side(landmark, result.fit.plane, radius * 0.01)
+    }
+  }
+
+  // No position that it writes is a NaN or an infinity.
+  claim if succeeds {
+    every vertex in vertices { is_finite(vertex) }
+  }
+
+  claim if succeeds {
+    every landmark in landmarks { is_finite_landmark(landmark) }
+  }
+
   warp = checked_warp(vertices, moved, landmarks) catch reason {
     fail Fault { subject: :fossil, reason }
   }
@@ -154,6 +258,12 @@ export fn restore_with_reference(
   proportions = trusted_proportions(warp, landmarks, reference, sizing)
   fit = Fit.of(warp, Evidence.of(landmarks))
   warp_skull(warp.with_stretch(proportions.stretch), edit vertices, edit moved, edit landmarks)
+  prove every i in 0..vertices.size {
+    identical(vertices[i], proportions.stretch.apply(warp.apply((old vertices)[i])))
+  } by {
+    stretch_comes_last(warp, proportions.stretch, (old vertices)[i])
+  }
+
   ReferenceFit { fit, proportions }
 }
 

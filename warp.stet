@@ -16,6 +16,7 @@ pub fn Warp.of(evidence: Evidence) -> Warp {
   proved require not evidence.pairs.is_empty() and Plane.of(evidence) is not none
 
   claim never panics
+  claim result.stretch is none
 
   plane = Plane.of(evidence) else panic("evidence with no plane is refused")
   shear = Shear.of(evidence, plane)
@@ -50,6 +51,12 @@ pub inline fn Warp.finish(self, point: Point) -> Point {
 }
 
 pub fn Warp.with_stretch(self, stretch: Stretch) -> Warp { Warp { ..self, stretch } }
+
+pub proof fn stretch_comes_last(warp: Warp, stretch: Stretch, point: Point) {
+  require warp.stretch is none
+
+  claim identical(warp.with_stretch(stretch).apply(point), stretch.apply(warp.apply(point)))
+}
 
 // What it multiplies volumes by right at this point, apart from any stretch, which can't change the
 // sign. Undoing the shear keeps them as they are.
