@@ -86,7 +86,7 @@ spec fn is_first_mismatch(landmarks: [Landmark], reference: [Landmark], at: Int)
 }
 
 // Both lists have a pair at this position, or both have a midline point.
-pub spec fn match_at(landmarks: [Landmark], reference: [Landmark], at: Int) -> Bool {
+spec fn match_at(landmarks: [Landmark], reference: [Landmark], at: Int) -> Bool {
   0 <= at < min(landmarks.size, reference.size)
     and (landmarks[at], reference[at]) is (:pair(_), :pair(_)) | (:midline(_), :midline(_))
 }

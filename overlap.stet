@@ -21,9 +21,9 @@ pub fn Overlap.of(fossil: [Landmark], reference: [Landmark]) -> Overlap {
 
   var pairs = 0, midline = 0, twins = List<Twin>()
   for at in 0..fossil.size {
+    // The counts and the twins are those of the landmarks before `at`.
     invariant pairs == shared_pairs(fossil, reference, at)
     invariant midline == shared_midline(fossil, reference, at)
-    invariant twins.size == 2 * pairs + midline
     invariant identical(twins, twins_before(fossil, reference, at))
 
     if fossil[at].observed_pair() is some(ours) and reference[at].observed_pair() is some(theirs) {

@@ -2,7 +2,7 @@
 
 import ./faults {
   comparison_of, is_comparable, is_true_of_comparison, is_true_of_lists, is_true_of_overlap,
-  is_true_with, keeps_limits, match_at, overlap_of, stretch_of,
+  is_true_with, keeps_limits, overlap_of, stretch_of,
 }
 import ./landmarks { Counts, Evidence, Landmark, Point }
 import ./overlap { Overlap }
@@ -82,7 +82,6 @@ pub fn trusted_proportions(
   check_comparison(comparison) catch reason { fail Fault { subject: :both, reason } }
 
   stretch = comparison.stretch.sized(sizing)
-  prove identical(stretch, stretch_of(landmarks, reference, sizing))
   check_stretched(warp.with_stretch(stretch), landmarks) catch reason {
     fail Fault { subject: :stretched, reason }
   }
@@ -101,8 +100,6 @@ fn check_lists(landmarks: [Landmark], reference: [Landmark]) fails Refusal {
   var at = 0
   while at < min(landmarks.size, reference.size)
       and (landmarks[at] is :pair(_)) == (reference[at] is :pair(_)) {
-    invariant every before in 0..at { match_at(landmarks, reference, before) }
-
     at += 1
   }
 

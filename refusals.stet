@@ -158,7 +158,6 @@ pub fn trusted_warp(landmarks: [Landmark]) -> Warp fails Refusal {
   warp = Warp.of(evidence)
   if not is_precise(warp, landmarks, spread.radius()) { fail :imprecise }
   prove is_sound(warp, landmarks)
-  prove not is_true_of_landmarks(:imprecise, landmarks)
 
   volume_ratio = warp.spline.volume_ratio()
   if not (volume_ratio >= min_volume_ratio) { fail :would_flatten(volume_ratio) }

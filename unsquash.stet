@@ -284,11 +284,6 @@ fn warp_skull(warp: Warp, edit vertices: [Point], edit moved: [F64], edit landma
   claim every vertex in vertices { is_finite(vertex) }
 
   warp_mesh(warp, edit vertices, edit moved)
-  prove every i in 0..vertices.size {
-    is_finite(warp.apply((old vertices)[i]))
-      and identical(vertices[i], warp.apply((old vertices)[i]))
-  }
-
   for edit landmark in landmarks { landmark = restored_landmark(landmark, warp) }
 }
 

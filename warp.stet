@@ -76,13 +76,19 @@ pub fn Warp.makes_symmetric(self, landmarks: [Landmark], tolerance: F64) -> Bool
     is_symmetric(restored_landmark(landmark, self), @shear.plane, tolerance)
   }
 
+  landmarks.all(landmark => @makes_one_symmetric(landmark, tolerance))
+}
+
+fn Warp.makes_one_symmetric(self, landmark: Landmark, tolerance: F64) -> Bool {
+  claim result == is_symmetric(restored_landmark(landmark, self), @shear.plane, tolerance)
+
   plane = @shear.plane
-  landmarks.all(landmark => match landmark {
+  match landmark {
     :pair(Pair { left: :observed(left), right: :observed(right) }) =>
       plane.mismatch(@apply(left), @apply(right)) <= tolerance
     :midline(:observed(point)) => plane.offset(@apply(point)).abs() <= tolerance
     else => true
-  })
+  }
 }
 
 // The root mean square of how far the spline moves the evidence, once the shear is undone.
