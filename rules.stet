@@ -80,6 +80,8 @@ pub spec fn is_estimated_by_mirroring(landmark: Landmark, plane: Plane) -> Bool 
 
 // A whole pair's sides are mirror images, and an observed midline point is on the plane.
 pub spec fn is_symmetric(landmark: Landmark, plane: Plane, tolerance: F64) -> Bool {
+  opaque
+
   match landmark {
     :pair(Pair { left: :observed(left), right: :observed(right) }) =>
       (right - left + plane.normal * (2.0 * height_above(plane, left))).length() <= tolerance
@@ -90,6 +92,8 @@ pub spec fn is_symmetric(landmark: Landmark, plane: Plane, tolerance: F64) -> Bo
 
 // A pair has only one observed side, which is more than `margin` into the other half of the skull.
 pub spec fn is_on_wrong_side(landmark: Landmark, plane: Plane, margin: F64) -> Bool {
+  opaque
+
   landmark is :pair(pair)
     and not is_whole_pair(landmark)
     and ((pair.left is :observed(left) and height_above(plane, left) > margin)
