@@ -1,16 +1,21 @@
 # Notes
 
+## Open questions
+- Should a scan be restorable in place with `--also`? That would replace the first marking with the restored mean, against rule 11, so for now it's refused, and OUT needs another name.
+
 ## Rules that must always hold
 1. If the library refuses, my mesh, my distances and my landmarks are exactly as I passed them.
 2. Too few landmarks are refused, and so are ones that are nearly coplanar, either as I gave them or once they're restored.
 3. A landmark that was estimated by mirroring is always labeled so, even after I pass it back in.
-4. An estimated landmark never affects the fit, whether it's the fossil's or the reference's.
+4. An estimated landmark never affects the fit, whether it's the fossil's or the reference's, and it never counts toward a mean or a scatter.
 5. Every vertex keeps its place in my list, so my triangles still fit, and the distance beside it is how far it moved.
 6. After a restoration my pairs are mirror images and my midline points are on the plane. A skull that was already symmetric doesn't move, unless I give a reference whose proportions differ from its own.
 7. The library never writes a NaN or an infinity into my mesh.
 8. An accepted restoration is inside out at none of my vertices.
 9. An accepted restoration has no estimate on the wrong side of the plane by more than 1% of the landmarks' radius.
 10. A reference lends only its proportions, and is never changed. The result differs from the one without it by one uniform stretch that keeps the plane, whatever the reference's place, direction or unit. The rules above hold for that final result.
+11. Averaging never changes my markings, and their order changes the mean only by rounding.
+12. A point that's marked at the same place every time stays exactly there.
 
 ## Other rules
 - The evidence is the pairs with both sides observed, and the observed midline points. The landmarks' radius is the root mean square distance of those points from their center, as they were given.
@@ -30,7 +35,10 @@
 - Lists of different lengths are refused as that, even if they also have a pair against a midline point. Either refusal names the first position at which the kinds differ or one list has ended.
 - A reference has no mesh, so it's never refused for a fold. If the shared landmarks are nearly coplanar in both skulls, the figure that's given is the fossil's.
 - A pair's miss is that of one of its sides. Misses within a millionth of the largest are tied with it, so that rounding doesn't decide which landmark is named.
-- A refusal counts vertices and landmarks from 0, even in the small caller, and rounds its percentages down.
+- A marking is refused for what's wrong at its first faulty position: that it or the first marking has ended, or else that their kinds differ, or else a coordinate. So one that lacks a landmark in the middle may be refused for a kind. Only observed coordinates are checked.
+- Landmarks whose scatter is within a millionth of the greatest are tied, as misses are.
+- A refusal counts vertices, landmarks and markings from 0, even in the small caller, and rounds its percentages down.
 - The small caller writes each file beside its place with `.partial` after its name, and renames them once all three are written, so a failed write changes nothing. A kill between the renames can leave some new and some old, and nothing is synced against a power cut.
 - The small caller refuses a mesh with no vertices, a line of either file that ends in a bare carriage return, and a coordinate that isn't followed by white space or the end of its line.
-- The small caller matches names exactly, and drops those that only the reference has before the reference is checked or made symmetric. It refuses a repeated name, even one that it would drop, as it does a bad line: before any of the library's refusals. It also refuses to write over the reference.
+- The small caller matches names exactly, and drops those that only the reference has before the reference is checked or made symmetric. It refuses a repeated name, even one that it would drop, as it does a bad line: before any of the restoration's refusals. It also refuses to write over the reference.
+- With `--also`, the small caller checks every marking's lines and names before their coordinates, and prints the scatter before it reads the reference. LANDMARKS.txt is marking 0, and positions in refusals are the mean's. A file that's given twice counts twice. It refuses to write over any marking, even the first.
