@@ -2,28 +2,14 @@ import vectors { vec3 }
 import ./landmarks { Mark }
 import ./refusals { Clash }
 import ./samples {
-  Pose, bent, distorted, living_skull, marked, pair_of, scaled, small_skull, swapped, whole_pair,
+  Pose, base, base_with, bent, distorted, living_skull, lost_pair, marked, on_midline, pair_of,
+  scaled, small_skull, swapped, whole_pair,
 }
 
 fn lent(landmarks: [Landmark], reference: [Landmark], sizing: Sizing = :compacted) -> Proportions {
   warp = trusted_warp(landmarks) catch _ { panic("the fossil is refused alone") }
   trusted_proportions(warp, landmarks, reference, sizing)
 }
-
-// The ticket's BASE, with its coordinates multiplied by these factors.
-fn base(x: F64 = 1.0, y: F64 = 1.0, z: F64 = 1.0) -> List<Landmark> {
-  marked(scaled(small_skull(), x, y, z))
-}
-
-fn base_with(at: Size, take landmark: Landmark) -> List<Landmark> {
-  var landmarks = base()
-  landmarks[at] = landmark
-  landmarks
-}
-
-fn on_midline(y: F64, z: F64) -> Landmark { :midline(:observed(vec3(0.0, y, z))) }
-
-const lost_pair = pair_of(:lost, :lost)
 
 test "lists that don't match are refused, at the first position where they don't" {
   expect lent(base(), []) fails Fault { subject: :both, reason: :lengths_differ(0) }

@@ -22,6 +22,9 @@ pub data Clash { first: Size, second: Size }
 // position of the landmark that's missed by the most.
 pub data Difference { fraction: F64, worst: Size }
 
+// One of several markings, and a position in it.
+pub data Entry { marking: Size, landmark: Size }
+
 // A position in one of the caller's lists counts from 0.
 pub type Refusal =
   // The list of distances isn't as long as the list of vertices.
@@ -59,6 +62,14 @@ pub type Refusal =
   | too_different(Difference)
   // The stretch's least factor would be only this fraction of its greatest.
   | too_uneven(F64)
+  // There's nothing to average.
+  | no_markings
+  // This marking isn't as long as the first, and the shorter of them ends at this position.
+  | marking_length(Entry)
+  // This marking has a pair where the first has a midline point, or the other way around.
+  | marking_kind(Entry)
+  // This marking has an observed coordinate that's NaN or beyond `max_coordinate`.
+  | marking_coordinate(Entry)
 
 // This is far beyond any scan in any unit, and low enough that nothing overflows.
 export const max_coordinate = 1e18
@@ -212,7 +223,7 @@ fn check_restored(warp: Warp, landmarks: [Landmark], margin: F64) fails Refusal 
   if crossed is some(index) { fail :wrong_side(index) }
 }
 
-fn is_in_range(point: Point) -> Bool { is_within(point, max_coordinate) }
+pub fn is_in_range(point: Point) -> Bool { is_within(point, max_coordinate) }
 
 // Finds two points of evidence that are within `gap` of each other.
 fn find_clash(landmarks: [Landmark], gap: F64) -> Clash? {
@@ -354,6 +365,16 @@ Refusal is Shown {
       :too_uneven(evenness) =>
         "the stretch would be too uneven: its least factor is {percent(evenness)} of its greatest, "
           + "and it takes {percent(min_evenness)}"
+      :no_markings => "there are no markings to average"
+      :marking_length(entry) =>
+        "marking {entry.marking} differs in length from marking 0, and stops matching it at "
+          + "landmark {entry.landmark}"
+      :marking_kind(entry) =>
+        "landmark {entry.landmark} is a pair in one of markings 0 and {entry.marking}, and a "
+          + "midline point in the other"
+      :marking_coordinate(entry) =>
+        "landmark {entry.landmark} of marking {entry.marking} has a coordinate that's too large, "
+          + "or isn't a number"
     }
   }
 }

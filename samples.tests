@@ -158,6 +158,21 @@ pub fn marked(skull: Evidence) -> List<Landmark> {
     + skull.midline.map(point => Landmark.midline(:observed(point)))
 }
 
+// The small skull's landmarks, which the tickets call BASE, multiplied by these factors.
+pub fn base(x: F64 = 1.0, y: F64 = 1.0, z: F64 = 1.0) -> List<Landmark> {
+  marked(scaled(small_skull(), x, y, z))
+}
+
+pub fn base_with(at: Size, take landmark: Landmark) -> List<Landmark> {
+  var landmarks = base()
+  landmarks[at] = landmark
+  landmarks
+}
+
+pub fn on_midline(y: F64, z: F64) -> Landmark { :midline(:observed(vec3(0.0, y, z))) }
+
+pub const lost_pair = pair_of(:lost, :lost)
+
 // A slow measure of thickness that shares nothing with Spread's. It needs no center and solves no
 // cubic. It turns the lines between all the points, about one axis after another, until the cloud
 // lies square to the axes (Jacobi's method).

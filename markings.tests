@@ -1,0 +1,59 @@
+import vectors { vec3 }
+import ./refusals { max_coordinate }
+import ./samples { base, base_with, lost_pair, on_midline, pair_of }
+
+fn refusal(markings: [List<Landmark>]) -> Refusal? {
+  check_markings(markings) catch reason { return reason }
+  none
+}
+
+fn entry(marking: Size, landmark: Size) -> Entry { Entry { marking, landmark } }
+
+test "case 5: no markings at all are refused" { expect refusal([]) == :no_markings }
+
+test "case 5: a marking of another length is refused where the shorter one ends" {
+  expect refusal([base(), base(), base()[..4]]) == :marking_length(entry(2, 4))
+  expect refusal([base(), base() + [lost_pair]]) == :marking_length(entry(1, 5))
+  expect refusal([[], base()]) == :marking_length(entry(1, 0))
+}
+
+test "case 5: a midline point is refused where the first marking has a pair, even if it's lost" {
+  midline = each(on_midline(300.0, 0.0), Landmark.midline(:lost))
+  expect refusal([base(), base_with(2, midline)]) == :marking_kind(entry(1, 2))
+  expect refusal([base_with(2, midline), base(), base()]) == :marking_kind(entry(1, 2))
+}
+
+test "case 5: the first marking at fault is named, whatever is wrong with a later one" {
+  holed = base_with(3, on_midline(F64.nan(), 0.0))
+  expect refusal([base(), holed, base()[..4]]) == :marking_coordinate(entry(1, 3))
+  expect refusal([base(), base()[..4], holed]) == :marking_length(entry(1, 4))
+  expect refusal([holed, []]) == :marking_coordinate(entry(0, 3))
+}
+
+test "the first faulty position is named, whatever is wrong at a later one" {
+  holed = base_with(3, on_midline(F64.nan(), 0.0))
+  expect refusal([base(), holed[..4]]) == :marking_coordinate(entry(1, 3))
+  expect refusal([base_with(4, lost_pair), holed]) == :marking_coordinate(entry(1, 3))
+  expect refusal([base(), holed[1..]]) == :marking_kind(entry(1, 2))
+  expect refusal([base()[..3], holed]) == :marking_length(entry(1, 3))
+}
+
+test "a coordinate is refused just if restoring would refuse it" {
+  wild = vec3(0.0, 0.0, each(F64.nan(), F64.infinity(), -1.000001e18))
+  for bad in [pair_of(:observed(wild), :lost), pair_of(:lost, :observed(wild))] {
+    expect refusal([base_with(1, bad)]) == :marking_coordinate(entry(0, 1))
+  }
+
+  expect refusal([base(), base_with(1, pair_of(:mirrored(wild), :lost))]) is none
+  expect refusal([base(), base_with(3, on_midline(max_coordinate, -max_coordinate))]) is none
+}
+
+test "each refusal is explained" {
+  expect "{Refusal.no_markings}" == "there are no markings to average"
+  expect "{Refusal.marking_length(entry(2, 4))}"
+    == "marking 2 differs in length from marking 0, and stops matching it at landmark 4"
+  expect "{Refusal.marking_kind(entry(1, 2))}"
+    == "landmark 2 is a pair in one of markings 0 and 1, and a midline point in the other"
+  expect "{Refusal.marking_coordinate(entry(1, 3))}"
+    == "landmark 3 of marking 1 has a coordinate that's too large, or isn't a number"
+}
