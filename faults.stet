@@ -22,7 +22,7 @@ pub spec fn is_true_with(
   sizing: Sizing,
 ) -> Bool {
   match fault.subject {
-    :fossil => false
+    :fossil | :markings => false
     :reference => is_true_of_landmarks(fault.reason, reference)
     :both => is_true_of_lists(fault.reason, landmarks, reference)
       or (is_comparable(landmarks, reference)

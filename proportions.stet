@@ -7,6 +7,7 @@ import ./overlap { Overlap }
 import ./spread { Spread }
 import ./stretch { Scaling, Stretch }
 import ./symmetry { Plane }
+import ./ties
 
 pub data Comparison {
   // This would give the fossil the reference's size too, in the reference's unit.
@@ -34,19 +35,8 @@ pub fn Comparison.of(overlap: Overlap, plane: Plane) -> Comparison {
   Comparison {
     stretch: map.stretch(plane),
     difference: (misses.sum(miss => miss * miss) / F64(misses.size)).sqrt() / to.radius(),
-    worst: overlap.twins[first_largest(misses)].landmark,
+    worst: overlap.twins[ties.first_largest(misses)].landmark,
   }
-}
-
-// Misses within this fraction of the largest are tied with it. Otherwise rounding would break a
-// tie, and differently for each pose of the reference.
-const tie_margin = 1e-6
-
-fn first_largest(misses: [F64]) -> Size {
-  proved require not misses.is_empty()
-
-  largest = misses.find_max_by(miss => miss) else panic("there's a miss for each shared point")
-  misses[..largest].find_where(miss => miss >= misses[largest] * (1.0 - tie_margin)) else largest
 }
 
 // A linear map, by the rows of its matrix.

@@ -107,6 +107,3 @@ test "of landmarks that are missed alike, the first is the worst" (seed: u32) {
   wedge = distorted(box, point => pose.place(point * vec3(1.0, 1.0, 1.0 + 0.3 * point.y / 500.0)))
   expect compared(box, wedge).worst == 0
 }
-
-expect first_largest([1.0, 2.0, 2.000001, 2.0]) == 1
-expect first_largest([1.0, 2.0, 2.000003, 2.0]) == 2

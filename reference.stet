@@ -28,6 +28,8 @@ pub type Subject =
   | shared
   // The stretched result, which is imprecise, flat, or has a surviving half on the wrong side.
   | stretched
+  // The markings that were to be averaged.
+  | markings
 
 pub data Fault { subject: Subject, reason: Refusal }
 
@@ -144,7 +146,7 @@ fn check_comparison(comparison: Comparison) fails Refusal {
 Fault is Shown {
   fn text(self) -> Text {
     match @subject {
-      :fossil | :both => "{@reason}"
+      :fossil | :both | :markings => "{@reason}"
       :reference => "the reference is refused: {@reason}"
       :shared => "the landmarks that the two skulls share are refused: {@reason}"
       :stretched => "the stretched result is refused: {@reason}"

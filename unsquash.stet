@@ -1,9 +1,11 @@
 // Restores the symmetry of a distorted skull from its landmarks, and its proportions from a
-// reference's.
+// reference's. Several markings of a skull can be averaged first.
 
 import ./estimates { is_carried, restored_landmark }
 import ./faults { comparison_of, is_comparable, is_true_with, stretch_of }
 import ./landmarks { Counts, Evidence, Landmark, Point }
+import ./markings { check_markings }
+import ./mean { Average }
 import ./mesh { find_fold, is_warped, warp_mesh }
 import ./reasons { all_restored, has_swapped, is_thick_enough, is_true_of, is_usable }
 import ./reference { Fault, Proportions, trusted_proportions }
@@ -296,10 +298,17 @@ spec fn is_report_of(fit: Fit, warp: Warp, landmarks: [Landmark]) -> Bool {
     and fit.evidence.midline == landmarks.count(is_seen_midline)
 }
 
+// Returns the mean of several markings of one skull, which have the same anatomical point at each
+// position. Only what's `observed` counts as marked, and nothing is aligned first.
+export fn average(markings: [List<Landmark>]) -> Average fails Fault {
+  check_markings(markings) catch reason { fail Fault { subject: :markings, reason } }
+  Average.of(markings)
+}
+
 // Explains a refusal in English.
 export fn explain(refusal: Refusal) -> Text { "{refusal}" }
 
-// The same, for a restoration with a reference.
+// The same, for a restoration with a reference, or an average.
 export fn explain_fault(fault: Fault) -> Text { "{fault}" }
 
 fn Fit.of(warp: Warp, evidence: Evidence) -> Fit {
