@@ -379,6 +379,100 @@ static void a_large_scan_is_restored(Scan scan) {
   }
 }
 
+using Marking = std::vector<Landmark>;
+
+static bool same_marking(const Marking &a, const Marking &b) { return std::ranges::equal(a, b, same_landmark); }
+
+static Marking marking_of(Point shape(Point), size_t pair_count = 8) { return Scan(shape, 0, pair_count).landmarks; }
+
+static void a_mean_can_be_restored_or_be_a_reference() {
+  std::vector<Marking> markings(2, marking_of(flattened));
+  markings[0][5].pair.right.observed.y += 3;
+  markings[1][5].pair.right.observed.y -= 3;
+  markings[0][2].pair.left = lost();
+  markings[1][2].pair.right = mirrored({9, 9, 9});
+  const std::vector<Marking> before = markings;
+  Average found = average(markings);
+  CHECK(std::abs(found.scatter - 3) < 1e-12 && found.worst == 5u);
+  CHECK(std::ranges::equal(markings, before, same_marking));
+
+  Average relative = average({marking_of(living), marking_of(living), marking_of(living)});
+  CHECK(same_marking(relative.landmarks, marking_of(living)) && relative.scatter == 0 && !relative.worst);
+
+  Scan scan(flattened, 100, 8);
+  Fit fit = restore(scan.vertices, scan.moved, found.landmarks, relative.landmarks, Sizing::compacted).fit;
+  CHECK(fit.evidence.pairs == 8);
+  CHECK(std::abs(distance(scan.vertices[30], scan.vertices[0]) - distance(bone(30, 100), bone(0, 100))) < 1e-9);
+  CHECK(average({Marking{}, Marking{}}).landmarks.empty());
+}
+
+static void a_refusal_names_the_marking_and_the_position() {
+  auto reason_for = [](const std::vector<Marking> &markings) {
+    try {
+      average(markings);
+    } catch (const Refused &refused) {
+      CHECK(refused.subject == unsquash_Subject_markings);
+      return refused.reason;
+    }
+    CHECK(!"refused");
+  };
+  auto is = [](unsquash_Entry entry, int64_t marking, int64_t landmark) {
+    return entry.marking == marking && entry.landmark == landmark;
+  };
+  CHECK(reason_for({}).kind == unsquash_Refusal_no_markings);
+
+  const Marking sound = marking_of(bent);
+  Marking odd = sound;
+  odd.pop_back();
+  unsquash_Refusal reason = reason_for({sound, sound, odd});
+  CHECK(reason.kind == unsquash_Refusal_marking_length && is(reason.marking_length, 2, 7));
+
+  odd[4] = midline(lost());
+  reason = reason_for({sound, odd});
+  CHECK(reason.kind == unsquash_Refusal_marking_kind && is(reason.marking_kind, 1, 4));
+
+  odd[3].pair.left.observed.y = NAN;
+  reason = reason_for({sound, odd});
+  CHECK(reason.kind == unsquash_Refusal_marking_coordinate && is(reason.marking_coordinate, 1, 3));
+}
+
+static void a_corrupt_marking_throws_and_does_not_abort() {
+  std::vector<Marking> markings(2, marking_of(bent));
+  markings[1][7].pair.right.kind = 77;
+  try {
+    average(markings);
+  } catch (const std::logic_error &) {
+    return;
+  }
+  CHECK(!"thrown");
+}
+
+static void averaging_throws_if_memory_runs_out() {
+  const std::vector<Marking> markings = {marking_of(bent), marking_of(sheared)};
+  Marking expected = average(markings).landmarks;
+  for (int64_t blocks = 0;; blocks++) {
+    blocks_left = blocks;
+    try {
+      CHECK(same_marking(average(markings).landmarks, expected) && blocks > 0);
+      break;
+    } catch (const std::bad_alloc &) {
+    }
+  }
+  blocks_left = INT64_MAX;
+}
+
+static void several_threads_can_average_the_same_markings(size_t marking_count, size_t pair_count) {
+  const std::vector<Marking> markings(marking_count, marking_of(bent, pair_count));
+  auto start = std::chrono::steady_clock::now();
+  std::vector<std::thread> threads;
+  for (int i = 0; i < 4; i++) {
+    threads.emplace_back([&] { CHECK(same_marking(average(markings).landmarks, markings[0])); });
+  }
+  for (std::thread &thread : threads) thread.join();
+  std::chrono::duration<double> taken = std::chrono::steady_clock::now() - start;
+  std::printf("%zu markings of %zu pairs took %.2f s.\n", marking_count, pair_count, taken.count());
+}
+
 int main() {
   unsquash_use_allocator(&rationed);
   a_shear_is_undone_in_order();
@@ -401,5 +495,11 @@ int main() {
   a_large_scan_is_restored(Scan(bent, 10'000'003, 100));
   a_large_scan_is_restored(Scan(bent, 10'000'003, 100).with_reference(flattened));
   a_large_scan_is_restored(Scan(bent, 100'000, 1'500));
+  a_mean_can_be_restored_or_be_a_reference();
+  a_refusal_names_the_marking_and_the_position();
+  a_corrupt_marking_throws_and_does_not_abort();
+  averaging_throws_if_memory_runs_out();
+  several_threads_can_average_the_same_markings(3, 100'000);
+  several_threads_can_average_the_same_markings(100'000, 8);
   std::puts("The C++ tests passed.");
 }

@@ -3,9 +3,11 @@
 #pragma once
 
 #include <new>
+#include <optional>
 #include <span>
 #include <stdexcept>
 #include <string>
+#include <vector>
 
 // Otherwise the C types have hidden visibility, and GCC warns about each class that holds one.
 #ifndef STET_HIDES_NOTHING
@@ -42,7 +44,7 @@ struct Refused : std::runtime_error {
   Refused(unsquash_Refusal why, const std::string &message, unsquash_Subject whose = unsquash_Subject_fossil)
       : runtime_error(message), reason(why), subject(whose) {}
   unsquash_Refusal reason;
-  // What the reason is about. Without a reference, it's always the fossil.
+  // What the reason is about. From `restore` without a reference, it's always the fossil.
   unsquash_Subject subject;
 };
 
@@ -67,6 +69,11 @@ class Heap {
  private:
   unsquash_Heap heap{};
 };
+
+inline Refused refused(Heap &heap, const unsquash_Fault &fault) {
+  unsquash_Text message = heap.attempt([&] { return unsquash_explain_fault(&fault); });
+  return {fault.reason, {message.data, message.size}, fault.subject};
+}
 
 }  // namespace detail
 
@@ -96,9 +103,34 @@ inline ReferenceFit restore(std::span<Point> vertices, std::span<double> moved, 
                                            {reference.data(), reference.size()}, unsquash_Sizing(sizing));
   });
   if (result.kind == unsquash_ReferenceFitOrFault_ok) return result.ok;
+  throw detail::refused(heap, result.failed);
+}
 
-  unsquash_Text message = heap.attempt([&] { return unsquash_explain_fault(&result.failed); });
-  throw Refused(result.failed.reason, {message.data, message.size}, result.failed.subject);
+// The mean of several markings of one skull.
+struct Average {
+  // Each point is observed at the mean of the places where it was marked, or else it's lost.
+  std::vector<Landmark> landmarks;
+  // The greatest distance from a marked place to its mean.
+  double scatter;
+  // The position of the first landmark that has that scatter, unless it's 0.
+  std::optional<size_t> worst;
+};
+
+// Averages markings that have the same anatomical point at each position. Only what's observed counts
+// as marked, and nothing is aligned first. It throws as `restore` does.
+inline Average average(const std::vector<std::vector<Landmark>> &markings) {
+  // A list with no capacity stays the caller's, and this call only reads it.
+  std::vector<unsquash_LandmarkList> lists;
+  for (const auto &marking : markings) lists.push_back({const_cast<Landmark *>(marking.data()), marking.size(), 0});
+
+  detail::Heap heap;
+  unsquash_AverageOrFault result = heap.attempt([&] { return unsquash_average({lists.data(), lists.size()}); });
+  if (result.kind != unsquash_AverageOrFault_ok) throw detail::refused(heap, result.failed);
+
+  auto [mean, scatter, worst] = result.ok;
+  return {.landmarks = {mean.data, mean.data + mean.size},
+          .scatter = scatter,
+          .worst = worst.is_some ? std::optional<size_t>(worst.value) : std::nullopt};
 }
 
 }  // namespace unsquash
