@@ -1,6 +1,6 @@
 // A small caller, which restores a Wavefront OBJ mesh.
 //
-//     restore_obj MESH.obj LANDMARKS.txt OUT [REFERENCE.txt compacted|volume-kept]
+//     restore_obj MESH.obj LANDMARKS.txt OUT [REFERENCE.txt compacted|volume-kept] [--also MARKING.txt]...
 //
 // It writes OUT.obj, OUT.landmarks.txt and OUT.moved.txt, which has a line for each vertex. Only the
 // positions in the OBJ's `v` lines change, so any normals in it have to be recomputed afterward.
@@ -9,7 +9,8 @@
 //     pair NAME MARK MARK     (left, and then right)
 //     midline NAME MARK
 //
-// A reference is in the same format, and its landmarks are matched to the fossil's by name.
+// A reference is in the same format, and its landmarks are matched to the fossil's by name. So is each
+// further marking of the fossil, and then it's the mean of the markings that's restored.
 #include <cctype>
 #include <charconv>
 #include <cstdio>
@@ -69,13 +70,13 @@ static void save(std::span<const Output> outputs) try {
   throw;
 }
 
-// An earlier run's landmarks can serve as a reference, so OUT could name it by mistake.
-static void check_spared(const std::string &reference, std::span<const Output> outputs) {
+// A reference or a marking may be named as a run's landmarks are, so OUT could name it by mistake.
+static void check_spared(const std::string &input, const std::string &role, std::span<const Output> outputs) {
   for (const Output &output : outputs) {
     for (const std::string &path : {output.path, output.draft()}) {
       std::error_code incomparable;
-      if (std::filesystem::equivalent(path, reference, incomparable)) {
-        throw std::runtime_error("can't write " + path + ", which is the reference");
+      if (std::filesystem::equivalent(path, input, incomparable)) {
+        throw std::runtime_error("can't write " + path + ", which is " + role);
       }
     }
   }
@@ -186,15 +187,43 @@ static std::map<std::string, Landmark> by_name(const Landmarks &landmarks) {
   return named;
 }
 
-// The reference's landmark at each of the fossil's positions, or a lost one if it lacks that name.
-static std::vector<Landmark> matched(const Landmarks &fossil, const Landmarks &reference) {
-  std::map<std::string, Landmark> ours = by_name(fossil), theirs = by_name(reference);
+// The other file's landmark at each of the fossil's positions, or a lost one if it lacks that name.
+static std::vector<Landmark> matched(const Landmarks &fossil, const Landmarks &other) {
+  std::map<std::string, Landmark> ours = by_name(fossil), theirs = by_name(other);
   std::vector<Landmark> items;
   for (const std::string &name : fossil.names) {
     Landmark absent = ours.at(name).kind == unsquash_Landmark_pair ? pair(lost(), lost()) : midline(lost());
     items.push_back(theirs.contains(name) ? theirs.at(name) : absent);
   }
   return items;
+}
+
+// Adds the names that only `other` has, in its order.
+static void add_names(Landmarks &all, const Landmarks &other) {
+  std::map<std::string, Landmark> ours = by_name(all), theirs = by_name(other);
+  for (const std::string &name : other.names) {
+    if (!ours.contains(name)) {
+      all.names.push_back(name);
+      all.items.push_back(theirs.at(name));
+    } else if (ours.at(name).kind != theirs.at(name).kind) {
+      throw std::runtime_error(other.path + ": " + name + " is a pair in one marking and a midline point in another");
+    }
+  }
+}
+
+// Replaces the landmarks with the mean of theirs and the other files', and reports the scatter.
+static void average_with(Landmarks &landmarks, const std::vector<std::string> &paths) {
+  std::vector<Landmarks> files = {landmarks};
+  for (const std::string &path : paths) add_names(landmarks, files.emplace_back(path));
+  std::vector<std::vector<Landmark>> markings;
+  for (const Landmarks &file : files) markings.push_back(matched(landmarks, file));
+
+  auto [mean, scatter, worst] = average(markings);
+  landmarks.items = std::move(mean);
+  std::string place = worst ? " at " + landmarks.names[*worst] : "";
+  std::printf("Averaged %zu markings: scatter %g%s\n", markings.size(), scatter, place.c_str());
+  // In a log of both streams, this comes before any refusal. If it fails, main's check of stdout sees that.
+  std::fflush(stdout);
 }
 
 static std::optional<Sizing> sizing_named(std::string_view word) {
@@ -221,14 +250,21 @@ static void report(ReferenceFit found) {
 }
 
 int main(int argc, char **argv) try {
+  std::vector<std::string> also;
+  for (; argc >= 6 && std::string_view(argv[argc - 2]) == "--also"; argc -= 2) {
+    also.insert(also.begin(), argv[argc - 1]);
+  }
+
   std::optional<Sizing> sizing = argc == 6 ? sizing_named(argv[5]) : std::nullopt;
   if (argc != 4 && !sizing) {
-    std::fputs("usage: restore_obj MESH.obj LANDMARKS.txt OUT [REFERENCE.txt compacted|volume-kept]\n", stderr);
+    std::fputs("usage: restore_obj MESH.obj LANDMARKS.txt OUT [REFERENCE.txt compacted|volume-kept]"
+               " [--also MARKING.txt]...\n", stderr);
     return 2;
   }
 
   Mesh mesh(argv[1]);
   Landmarks landmarks(argv[2]);
+  if (!also.empty()) average_with(landmarks, also);
   std::vector<double> moved(mesh.vertices.size());
   if (sizing) {
     report(restore(mesh.vertices, moved, landmarks.items, matched(landmarks, Landmarks(argv[4])), *sizing));
@@ -244,7 +280,9 @@ int main(int argc, char **argv) try {
       {out + ".landmarks.txt", landmarks.contents()},
       {out + ".moved.txt", std::move(distances)},
   };
-  if (sizing) check_spared(argv[4], outputs);
+  if (sizing) check_spared(argv[4], "the reference", outputs);
+  if (!also.empty()) check_spared(argv[2], "a marking", outputs);
+  for (const std::string &path : also) check_spared(path, "a marking", outputs);
   save(outputs);
 } catch (const std::exception &problem) {
   std::fprintf(stderr, "restore_obj: %s\n", problem.what());
