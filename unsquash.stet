@@ -1,11 +1,15 @@
 // Restores the symmetry of a distorted skull from its landmarks, and its proportions from a
 // reference's. Several markings of a skull can be averaged first.
 
+import ./averaging {
+  can_be_averaged, has_true_scatter, is_among, is_like, is_true_of_markings, mark_at, marked_places,
+  names_the_worst, stays_put,
+}
 import ./estimates { is_carried, restored_landmark }
 import ./faults { comparison_of, is_comparable, is_true_with, stretch_of }
 import ./landmarks { Counts, Evidence, Landmark, Point }
 import ./markings { check_markings }
-import ./mean { Average }
+import ./mean { Average, Side, mean_mark }
 import ./mesh { find_fold, is_warped, warp_mesh }
 import ./reasons { all_restored, has_swapped, is_thick_enough, is_true_of, is_usable }
 import ./reference { Fault, Proportions, trusted_proportions }
@@ -301,6 +305,34 @@ spec fn is_report_of(fit: Fit, warp: Warp, landmarks: [Landmark]) -> Bool {
 // Returns the mean of several markings of one skull, which have the same anatomical point at each
 // position. Only what's `observed` counts as marked, and nothing is aligned first.
 export fn average(markings: [List<Landmark>]) -> Average fails Fault {
+  claim never panics
+  claim terminates
+
+  // It refuses just when there's a fault, and names the first.
+  claim succeeds == can_be_averaged(markings)
+  claim if fails Fault(fault) {
+    fault.subject is :markings and is_true_of_markings(fault.reason, markings)
+  }
+
+  // The mean has its pairs where the markings do, and no coordinate that restoring would refuse.
+  claim if succeeds { is_like(result.landmarks, markings[0]) }
+
+  // Each point comes from the places where it was observed, and from nothing else. It never strays
+  // outside them, and if they're all the same, it's exactly there.
+  claim if succeeds {
+    every at in 0..result.landmarks.size {
+      every side: Side {
+        (mark, places) = (mark_at(result.landmarks, at, side), marked_places(markings, at, side))
+        identical(mark, mean_mark(places)) and is_among(mark, places) and stays_put(mark, places)
+      }
+    }
+  }
+
+  // The scatter is the greatest distance from one of those places to its mean.
+  claim if succeeds {
+    has_true_scatter(result, markings) and names_the_worst(result, markings)
+  }
+
   check_markings(markings) catch reason { fail Fault { subject: :markings, reason } }
   Average.of(markings)
 }

@@ -633,7 +633,7 @@ test "rounding doesn't decide which landmark is named, but a real difference doe
 }
 
 test "no scatter is too large, and none is so small that it passes for 0" {
-  reach = each(1e18, 1e-200)
+  reach = each(1e18, 1e-200, 5e-324)
   found = average([base_with(4, on_midline(reach, 0.0)), base_with(4, on_midline(-reach, 0.0))])
   expect found
     == Average { landmarks: base_with(4, on_midline(0.0, 0.0)), scatter: reach, worst: 4 }
