@@ -42,8 +42,10 @@ pub fn Average.of(markings: [List<Landmark>]) -> Average {
   if scatter == 0.0 { return Average { landmarks, scatter, worst: none } }
 
   worst = first_largest(scatters)
+
+  // `worst` is the first whose own scatter reaches `tied`, so it's the first with such a place.
   spec tied = scatter * (1.0 - 1e-6)
-  prove every each_one in scatters { 0.0 <= each_one <= scatter }
+  prove every own in scatters { 0.0 <= own <= scatter }
   prove scatters[worst] >= tied and every at in 0..worst { scatters[at] < tied }
   prove every at in 0..scatters.size {
     if tied > 0.0 {
