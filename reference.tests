@@ -48,6 +48,15 @@ test "case 6: too few may be shared, and an estimate doesn't make up the number"
   expect lent(base_with(3, unseen), base_with(3, unseen)).shared == Counts { pairs: 3, midline: 1 }
 }
 
+test "limits, case 2: skulls that have five landmarks each, and share four, are refused" {
+  more = [whole_pair(vec3(90.0, 100.0, 70.0))]
+  (fossil, reference) = (base_with(3, :midline(:lost)) + more, base_with(4, :midline(:lost)) + more)
+  _ = trusted_warp(fossil)
+  _ = trusted_warp(reference)
+  expect lent(fossil, reference) fails fault
+    and fault == Fault { subject: :shared, reason: :too_few(Counts { pairs: 4, midline: 0 }) }
+}
+
 test "it takes two shared pairs, however many midline points there are" {
   more = [on_midline(100.0, 90.0), on_midline(-100.0, -80.0)]
   expect lent(base_with(0, lost_pair) + more, base_with(1, lost_pair) + more) fails Fault {

@@ -271,6 +271,23 @@ test "there has to be one distance for each vertex" {
   expect scan.restore() fails :sizes_differ
 }
 
+test "limits, case 1: four landmarks on a bent skull are too few, and five are enough" {
+  four = [
+    pair_of(:observed(vec3(-123.0, -20.0, 18.0)), :observed(vec3(121.0, -69.0, 67.0))),
+    pair_of(:observed(vec3(-88.0, 429.0, -41.0)), :observed(vec3(-6.0, 412.0, -24.0))),
+    Landmark.midline(:observed(vec3(-57.0, -439.0, 124.0))),
+    Landmark.midline(:observed(vec3(-65.0, 493.0, -45.0))),
+  ]
+
+  var scan = one_vertex(four)
+  expect scan.restore() fails :too_few(Counts { pairs: 2, midline: 2 })
+  expect scan == one_vertex(four)
+
+  scan = one_vertex(base())
+  _ = scan.restore()
+  expect scan.moved[0] < 1e-9
+}
+
 test "coplanar landmarks leave the mesh unchanged" {
   flat = distorted(living_skull(1), point => sheared(point * vec3(1.0, 1.0, 0.0)))
   before = Scan.new(bones(1, 9), marked(flat))

@@ -107,6 +107,13 @@ fails_with '^restore_obj: landmark 6 seems to have its left and right swapped$'
 sed -E 's/^(pair orbit) lost (.*)/\1 \2 lost/' sample/landmarks.txt > "$work/bad.txt"
 fails_with 'landmark 5 would end up on the wrong side'
 
+# Limits, case 1: four of the sample's landmarks are too few, and five are enough.
+grep -E '^[a-z]+ (maxilla|canine|vertex|prosthion) ' sample/landmarks.txt > "$work/bad.txt"
+fails_with 'too few landmarks: 2 whole pairs and 2 midline points'
+grep '^midline palate ' sample/landmarks.txt | cat "$work/bad.txt" - > "$work/five.txt"
+dist/restore_obj sample/skull.obj "$work/five.txt" "$work/five" > "$work/report"
+grep -q '^Fitted 2 pairs and 3 midline points: shear 38.5 degrees' "$work/report"
+
 # With the right sides of two teeth exchanged, the sample folds, but not before vertex 135.
 awk 'NR == FNR { right[$2] = $8 " " $9 " " $10; next }
   $2 == "premolar" { print $1, $2, $3, $4, $5, $6, $7, right["canine"]; next }
