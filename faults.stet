@@ -10,6 +10,7 @@ import ./reasons {
 }
 import ./reference { Fault }
 import ./refusals { Refusal }
+import ./rules { are_enough }
 import ./spread { Spread }
 import ./stretch { Sizing, Stretch }
 import ./warp { Warp }
@@ -93,8 +94,7 @@ spec fn match_at(landmarks: [Landmark], reference: [Landmark], at: Int) -> Bool 
 
 pub spec fn is_true_of_overlap(reason: Refusal, overlap: Overlap) -> Bool {
   match reason {
-    :too_few(counts) =>
-      counts == overlap.counts and (counts.pairs < 2 or counts.pairs + counts.midline < 4)
+    :too_few(counts) => counts == overlap.counts and not are_enough(counts.pairs, counts.midline)
     :nearly_coplanar(thickness) => overlap.twins.size > 0
       and not (thickness >= 0.02)
       and (identical(thickness, Spread.of(overlap.twins.map(twin => twin.fossil)).thickness())

@@ -29,9 +29,11 @@ pub spec fn evidence_points(landmarks: [Landmark]) -> [Point] {
     + landmarks.filter(is_seen_midline).flat_map(points_of)
 }
 
+// It's the same limit for a fossil, a reference, and what they share.
+pub spec fn are_enough(pairs: Int, midline: Int) -> Bool { pairs >= 2 and pairs + midline >= 5 }
+
 pub spec fn has_enough(landmarks: [Landmark]) -> Bool {
-  pairs = landmarks.count(is_whole_pair)
-  pairs >= 2 and pairs + landmarks.count(is_seen_midline) >= 4
+  are_enough(landmarks.count(is_whole_pair), landmarks.count(is_seen_midline))
 }
 
 // How many of the first `count` positions have a whole pair in both lists.

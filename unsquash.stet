@@ -15,7 +15,7 @@ import ./reasons { all_restored, has_swapped, is_thick_enough, is_true_of, is_us
 import ./reference { Fault, Proportions, trusted_proportions }
 import ./refusals { Refusal, check_mesh, trusted_warp }
 import ./rules {
-  evidence_points, has_enough, is_estimated_by_mirroring, is_finite, is_finite_landmark,
+  are_enough, evidence_points, has_enough, is_estimated_by_mirroring, is_finite, is_finite_landmark,
   is_labeled_honestly, is_on_wrong_side, is_seen_midline, is_symmetric, is_whole_pair,
   shared_midline, shared_pairs,
 }
@@ -183,6 +183,13 @@ export fn restore_with_reference(
 
   claim if succeeds {
     every fault: Fault { not is_true_with(fault, old landmarks, reference, sizing) }
+  }
+
+  // No stretch rests on too few landmarks, in either skull or between them.
+  claim if succeeds {
+    has_enough(old landmarks)
+      and has_enough(reference)
+      and are_enough(result.proportions.shared.pairs, result.proportions.shared.midline)
   }
 
   // `fit` is what `restore` reports, and the rest comes from the shared evidence.
