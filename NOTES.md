@@ -19,7 +19,7 @@
 
 ## Other rules
 - The evidence is the pairs with both sides observed, and the observed midline points. The landmarks' radius is the root mean square distance of those points from their center, as they were given.
-- Landmarks are too few if there are under two whole pairs, or under four whole pairs and observed midline points in all. There's no cap, and a call can't be canceled. 20,000 pairs would need about 13 GB, and where memory is overcommitted the system may kill the viewer before an allocation fails.
+- Landmarks are too few if there are under two whole pairs, or under five whole pairs and observed midline points in all, in the fossil, the reference or what they share. There's no cap, and a call can't be canceled. 20,000 pairs would need about 13 GB, and where memory is overcommitted the system may kill the viewer before an allocation fails.
 - Landmarks are nearly coplanar if the evidence's spread in its thinnest direction is under 2% of that in its longest, before or after restoration. They're also refused if restoring them would take away more than half of the skull's volume.
 - The shear that's undone is the simple one that leaves the plane of symmetry where it is and keeps the volume. Without a reference, a skull that was only flattened from above stays flattened.
 - The more asymmetry there is that no shear explains, the nearer to square with the pairs the plane is kept. So the shear of a low skull that's also bent or twisted is understated, and the spline does the rest.

@@ -118,10 +118,10 @@ pub data Counts { pairs: Size, midline: Size }
 
 pub fn Evidence.counts(self) -> Counts { Counts { pairs: @pairs.size, midline: @midline.size } }
 
-// One pair fixes the shear, and three landmarks fix the plane. With one more of each, the fit has
-// something to be checked against.
+// One pair fixes the shear, and a second checks it. Three landmarks fix the plane, but with only
+// four, a bend can pass for a steep shear about another plane, and undoing that crushes the skull.
 pub const min_pairs = 2
-pub const min_landmarks = 4
+pub const min_landmarks = 5
 
 pub fn Counts.is_enough(self) -> Bool { @pairs >= min_pairs and @pairs + @midline >= min_landmarks }
 

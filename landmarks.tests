@@ -26,8 +26,9 @@ fn is_enough(pairs: Size, midline: Size) -> Bool {
   }.is_enough()
 }
 
-test "it takes two pairs, and four landmarks in all" {
-  expect is_enough(2, 2) and is_enough(3, 1) and is_enough(4, 0)
+test "it takes two pairs, and five landmarks in all" {
+  expect is_enough(2, 3) and is_enough(3, 2) and is_enough(4, 1) and is_enough(5, 0)
   expect not is_enough(0, 0) and not is_enough(1, 9)
+  expect not is_enough(2, 2) and not is_enough(3, 1) and not is_enough(4, 0)
   expect not is_enough(2, 1) and not is_enough(3, 0)
 }

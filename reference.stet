@@ -11,7 +11,7 @@ import ./reasons { has_plane }
 import ./refusals {
   Difference, Refusal, check_stretched, max_difference, min_evenness, min_thickness, trusted_warp,
 }
-import ./rules { shared_midline, shared_pairs }
+import ./rules { are_enough, shared_midline, shared_pairs }
 import ./spread { Spread }
 import ./stretch { Sizing, Stretch }
 import ./warp { Warp }
@@ -67,6 +67,7 @@ pub fn trusted_proportions(
       and result.shared.midline == shared_midline(landmarks, reference, landmarks.size)
   }
 
+  claim if succeeds { are_enough(result.shared.pairs, result.shared.midline) }
   claim if succeeds { result.stretch.is_about(warp.shear.plane) }
   claim if succeeds { keeps_limits(warp.with_stretch(result.stretch), landmarks) }
 
@@ -117,7 +118,9 @@ fn check_shared(overlap: Overlap) fails Refusal {
     every reason: Refusal { not is_true_of_overlap(reason, overlap) }
   }
 
-  claim if succeeds { overlap.twins.size > 0 }
+  claim if succeeds {
+    overlap.twins.size > 0 and are_enough(overlap.counts.pairs, overlap.counts.midline)
+  }
 
   if not overlap.counts.is_enough() { fail :too_few(overlap.counts) }
   check_thickness(overlap.fossil_points())

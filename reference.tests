@@ -42,10 +42,12 @@ test "case 6: a reference's swap is the reference's" {
 
 test "case 6: too few may be shared, and an estimate doesn't make up the number" {
   unseen = Landmark.midline(each(Mark.lost, Mark.mirrored(vec3(0.0, 500.0, 0.0))))
-  expect lent(base_with(3, unseen), base_with(4, unseen)) fails fault
-    and fault == Fault { subject: :shared, reason: :too_few(Counts { pairs: 3, midline: 0 }) }
+  more = [on_midline(100.0, 90.0)]
+  expect lent(base_with(3, unseen) + more, base_with(4, unseen) + more) fails fault
+    and fault == Fault { subject: :shared, reason: :too_few(Counts { pairs: 3, midline: 1 }) }
     and "{fault}".starts_with("the landmarks that the two skulls share are refused: too few")
-  expect lent(base_with(3, unseen), base_with(3, unseen)).shared == Counts { pairs: 3, midline: 1 }
+  expect lent(base_with(3, unseen) + more, base_with(3, unseen) + more).shared
+    == Counts { pairs: 3, midline: 2 }
 }
 
 test "limits, case 2: skulls that have five landmarks each, and share four, are refused" {
@@ -67,14 +69,15 @@ test "it takes two shared pairs, however many midline points there are" {
   _ = lent(base_with(0, lost_pair) + more, base() + more)
 }
 
-// The corners of a box that's 400 wide and 1,000 long. Its ends are tilted opposite ways by `tilt`.
+// The corners and the center of a box that's 400 wide and 1,000 long. Its ends are tilted opposite
+// ways by `tilt`.
 fn slab(height: F64, tilt: F64 = 0.0) -> List<Landmark> {
   [(500.0, 0.5), (500.0, -0.5), (-500.0, 0.5), (-500.0, -0.5)].map(
     ((y, z)) => pair_of(
       :observed(vec3(-200.0, y, z * height - tilt * y / 500.0)),
       :observed(vec3(200.0, y, z * height + tilt * y / 500.0)),
     )
-  )
+  ) + [on_midline(0.0, 0.0)]
 }
 
 test "shared landmarks under 2% thick in either symmetric skull are refused" {
@@ -190,9 +193,14 @@ test "of several faults, the one that the ticket lists first is given" {
   expect lent(flat + [lost_pair], backward + [:midline(:lost)]) fails Fault { subject: :both, .. }
 
   unseen = Landmark.midline(:lost)
-  fossil = flat[..4] + [unseen]
-  expect lent(fossil, backward[..3] + [unseen, backward[4]]) fails Fault { subject: :reference, .. }
-  expect lent(fossil, base_with(3, unseen)) fails Fault { subject: :shared, .. }
+  fossil = flat[..4] + [unseen, on_midline(100.0, 18.0)]
+  more = [on_midline(100.0, 90.0)]
+  expect lent(fossil, backward[..3] + [unseen, backward[4]] + more) fails Fault {
+    subject: :reference,
+    reason: :sides_swapped(_),
+  }
+
+  expect lent(fossil, base_with(3, unseen) + more) fails Fault { subject: :shared, .. }
   expect lent(flat, base_with(3, on_midline(100.0, 0.0))) fails Fault {
     reason: :too_different(_),
     ..,

@@ -15,6 +15,9 @@ fn slab(height: F64) -> Evidence {
   Evidence { pairs: rights.map(right => Match { left: flipped(right), right }), midline: [] }
 }
 
+// Its center makes a fifth landmark, which leaves its thickness as it was.
+fn centered_slab(height: F64) -> Evidence { Evidence { ..slab(height), midline: [Point.zero()] } }
+
 // A skull that's twisted about its length, and has this fraction of its own height left.
 fn twisted_skull(seed: u32, height: F64) -> Evidence {
   distorted(
@@ -30,7 +33,7 @@ test "a sheared and bent skull is accepted, in any unit" (seed: u32) {
 }
 
 test "so is a shear that's nearly as steep as thick enough landmarks can show" {
-  narrow = distorted(slab(200.0), point => point * vec3(0.05, 0.4, 1.0))
+  narrow = distorted(centered_slab(200.0), point => point * vec3(0.05, 0.4, 1.0))
   fossil = distorted(narrow, point => point + vec3(0.0, 20.0, 0.0) * point.x)
   expect trusted_warp(marked(fossil)).shear.slide.length().is_near(20.0, 1e-9)
 }
@@ -38,11 +41,11 @@ test "so is a shear that's nearly as steep as thick enough landmarks can show" {
 test "too few landmarks are refused, and estimates don't make up the number" {
   expect trusted_warp([]) fails :too_few(Counts { pairs: 0, midline: 0 })
 
-  var landmarks = marked(slab(200.0))
+  var landmarks = marked(slab(200.0)) + [:midline(:observed(vec3(0.0, 500.0, 0.0)))]
   landmarks[3] =
     pair_of(:observed(vec3(-200.0, -500.0, -100.0)), :mirrored(vec3(200.0, -500.0, -100.0)))
   landmarks.push(:midline(:mirrored(Point.zero())))
-  expect trusted_warp(landmarks) fails :too_few(Counts { pairs: 3, midline: 0 })
+  expect trusted_warp(landmarks) fails :too_few(Counts { pairs: 3, midline: 1 })
 
   landmarks.push(:midline(:observed(Point.zero())))
   _ = trusted_warp(landmarks)
@@ -52,11 +55,11 @@ test "landmarks under 2% thick are refused, however they lie" (seed: u32) {
   pose = Pose.new(seed)
   for height in [0.01, 19.9] {
     expect trusted_warp(
-      marked(distorted(slab(height), point => pose.place(point)))
+      marked(distorted(centered_slab(height), point => pose.place(point)))
     ) fails :nearly_coplanar(_)
   }
 
-  _ = trusted_warp(marked(distorted(slab(20.1), point => pose.place(point))))
+  _ = trusted_warp(marked(distorted(centered_slab(20.1), point => pose.place(point))))
 }
 
 test "a skull is refused as coplanar just if the plain measure is under 2%" (seed: u32) {
@@ -126,7 +129,10 @@ test "the limit is half of the volume" {
 
 // The slab, with its two ends tilted opposite ways by 6 at each side.
 fn wrung_slab(height: F64) -> Evidence {
-  distorted(slab(height), point => point + vec3(0.0, 0.0, 6.0 * point.x * point.y / 100_000.0))
+  distorted(
+    centered_slab(height),
+    point => point + vec3(0.0, 0.0, 6.0 * point.x * point.y / 100_000.0),
+  )
 }
 
 test "landmarks that are under 2% thick once restored are refused, however they lie" (seed: u32) {
@@ -169,7 +175,7 @@ test "a coordinate may be as large as 1e18, and no larger" {
   check_mesh([largest], [0.0])
   expect check_mesh([largest, beyond, beyond], [0.0, 0.0, 0.0]) fails :bad_vertex(1)
 
-  landmarks = marked(slab(200.0))
+  landmarks = marked(centered_slab(200.0))
   half = if largest.x < 0.0 {
     pair_of(:observed(largest), :lost)
   } else {
@@ -177,7 +183,7 @@ test "a coordinate may be as large as 1e18, and no larger" {
   }
 
   _ = trusted_warp(landmarks + [half])
-  expect trusted_warp(landmarks + [pair_of(:lost, :observed(beyond))]) fails :bad_landmark(4)
+  expect trusted_warp(landmarks + [pair_of(:lost, :observed(beyond))]) fails :bad_landmark(5)
 }
 
 test "points that coincide are refused, and close ones aren't" {
@@ -224,7 +230,9 @@ test "a right side has to be further right than its left by that same margin" {
 }
 
 test "landmarks that are too small to compute with are refused" {
-  expect trusted_warp(marked(distorted(slab(200.0), point => point * 1e-160))) fails :coincident(_)
+  expect trusted_warp(
+    marked(distorted(centered_slab(200.0), point => point * 1e-160))
+  ) fails :coincident(_)
 }
 
 // A steeply sheared skull that's `far` from the origin, with two of its points about `gap` apart.
@@ -295,7 +303,7 @@ test "a refusal counts lost and estimated landmarks in the position that it give
 }
 
 test "pairs that cancel out are refused" {
-  var skull = slab(200.0)
+  var skull = centered_slab(200.0)
   for edit pair in skull.pairs[2..] { pair = Match { left: pair.right, right: pair.left } }
   expect trusted_warp(marked(skull)) fails :either_swapped(Clash { first: 0, second: 2 })
 }
@@ -303,6 +311,7 @@ test "pairs that cancel out are refused" {
 test "of two pairs that disagree, both are named" {
   var skull = swapped(small_skull(), [1])
   skull.pairs.truncate(2)
+  skull.midline.push(vec3(0.0, 100.0, 90.0))
   expect trusted_warp(marked(skull)) fails :either_swapped(Clash { first: 0, second: 1 })
 
   unseen = [Landmark.midline(:lost), pair_of(:lost, :observed(vec3(9.0, 0.0, 0.0)))]
@@ -370,7 +379,7 @@ expect "{Refusal.wrong_side(5)}"
 
 expect "{Refusal.too_few(Counts { pairs: 1, midline: 3 })}"
   == "too few landmarks: 1 whole pair and 3 midline points were observed, and it takes 2 pairs and "
-    + "4 landmarks in all"
+    + "5 landmarks in all"
 
 expect "{Refusal.nearly_coplanar(0.0123)}"
   == "the landmarks are nearly coplanar: they're 1.2% as thick as they're long, and it takes 2.0%"

@@ -68,6 +68,7 @@ pair b observed -2 3 -1 observed 2 5 -1
 pair c observed -2 -5 1 observed 2 -3 1
 pair d observed -2 -5 -1 observed 2 -3 -1
 pair e observed -4 0 7 lost
+midline center observed 0 0 0
 END
 obj() { printf '%bv 4 %s 1 0.5 0.25 1\r\nvn 1 0 0\r\nvt 1 1\r\nv -6 %s 2\r\nf 2 1 2\r\n' "$@"; }
 byte_order_mark='\0357\0273\0277'

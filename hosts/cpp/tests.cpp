@@ -133,11 +133,11 @@ static void a_lost_side_is_labeled_and_is_never_evidence() {
 }
 
 static void a_refusal_changes_nothing() {
-  Scan few(bent, 100, 3);
+  Scan few(bent, 100, 4);
   few.landmarks.push_back(pair(observed({-70, 10, 20}), mirrored({70, 10, 20})));
   Refused refused = few.refusal();
-  CHECK(refused.reason.kind == unsquash_Refusal_too_few && refused.reason.too_few.pairs == 3);
-  CHECK(std::string(refused.what()).starts_with("too few landmarks: 3 whole pairs"));
+  CHECK(refused.reason.kind == unsquash_Refusal_too_few && refused.reason.too_few.pairs == 4);
+  CHECK(std::string(refused.what()).starts_with("too few landmarks: 4 whole pairs"));
 
   Scan flat([](Point p) { return sheared({p.x, p.y, p.z / 100}); }, 100, 8);
   CHECK(flat.refusal().reason.kind == unsquash_Refusal_nearly_coplanar);
