@@ -627,6 +627,21 @@ test "averaging, case 3: markings that are too few alone make up for each other"
   expect scan.restore().evidence == Counts { pairs: 3, midline: 2 }
 }
 
+test "limits, case 3: a left from one marking and a right from another don't make a pair" {
+  right = vec3(50.0, 300.0, 0.0)
+  unseen = each(Mark.lost, Mark.mirrored(right))
+  halves = [
+    base_with(2, pair_of(unseen, :observed(right))),
+    base_with(2, pair_of(:observed(flipped(right)), unseen)),
+  ]
+
+  var markings = if each(false, true) { halves.reversed() } else { copy halves[..] }
+  expect average(markings) fails fault and explain_fault(fault).starts_with("landmark 2 ")
+
+  markings.insert(each(0..3), base())
+  expect average(markings) == Average { landmarks: base(), scatter: 0.0, worst: none }
+}
+
 test "averaging, case 4: a marking that's repeated comes back exactly, with no scatter" {
   marking = base_with(3, on_midline(500.0, 0.1))
   expect average(List.filled(each(1, 3), marking))

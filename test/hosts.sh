@@ -373,6 +373,10 @@ marking_fails_with 'bad.txt:1: expected three numbers'
 rm "$work/bad.txt"
 marking_fails_with "can't read .*bad.txt"
 
+# Limits, case 3: the surviving right orbit, entered as the left, doesn't make a pair with itself.
+echo 'pair orbit observed 182 52 63 lost' > "$work/bad.txt"
+averaging_fails_with '^restore_obj: landmark 5 ' sample/landmarks.txt --also "$work/bad.txt"
+
 # The scatter is printed even if the restoration is then refused.
 echo 'midline inion observed 38 -400 116' > "$work/bad.txt"
 averaging_fails_with 'too few landmarks' "$work/inion.txt" --also "$work/bad.txt"
