@@ -324,6 +324,15 @@ export fn average(markings: [List<Landmark>]) -> Average fails Fault {
   // The mean has its pairs where the markings do, and no coordinate that restoring would refuse.
   claim if succeeds { is_like(result.landmarks, markings[0]) }
 
+  // A pair is whole in the mean only if some marking observed both its sides.
+  claim if succeeds {
+    every at in 0..result.landmarks.size {
+      if is_whole_pair(result.landmarks[at]) {
+        any marking in markings { is_whole_pair(marking[at]) }
+      }
+    }
+  }
+
   // Each point comes from the places where it was observed, and from nothing else. It never strays
   // outside them, and if they're all the same, it's exactly there.
   claim if succeeds {
