@@ -16,6 +16,7 @@
 10. A reference lends only its proportions, and is never changed. The result differs from the one without it by one uniform stretch that keeps the plane, whatever the reference's place, direction or unit. The rules above hold for that final result.
 11. Averaging never changes my markings, and their order changes the mean only by rounding.
 12. A point that's marked at the same place every time stays exactly there.
+13. A pair is whole in a mean only if some marking observed both its sides.
 
 ## Other rules
 - The evidence is the pairs with both sides observed, and the observed midline points. The landmarks' radius is the root mean square distance of those points from their center, as they were given.

@@ -6,8 +6,12 @@ import ./mean { Average, Side, distance }
 import ./reasons { is_usable_landmark }
 import ./refusals { Entry, Refusal }
 
-// There's a marking, and none has a fault.
 pub spec fn can_be_averaged(markings: [List<Landmark>]) -> Bool {
+  are_alike(markings) and every at in 0..markings[0].size { not is_split(markings, at) }
+}
+
+// There's a marking, and none has a fault of its own.
+pub spec fn are_alike(markings: [List<Landmark>]) -> Bool {
   markings.size > 0 and every marking in markings { is_like(marking, markings[0]) }
 }
 
@@ -25,6 +29,17 @@ spec fn is_same_kind(one: Landmark, other: Landmark) -> Bool {
   (one, other) is (:pair(_), :pair(_)) | (:midline(_), :midline(_))
 }
 
+// Each side is observed in some marking, but no marking has both.
+pub spec fn is_split(markings: [List<Landmark>], at: Int) -> Bool {
+  (any marking in markings { is_seen(marking, at, :left) })
+    and (any marking in markings { is_seen(marking, at, :right) })
+    and not any marking in markings { is_seen(marking, at, :left) and is_seen(marking, at, :right) }
+}
+
+spec fn is_seen(marking: [Landmark], at: Int, side: Side) -> Bool {
+  mark_at(marking, at, side) is :observed(_)
+}
+
 // Whether the fault that a refusal names is there, and is the first.
 pub spec fn is_true_of_markings(reason: Refusal, markings: [List<Landmark>]) -> Bool {
   match reason {
@@ -38,6 +53,9 @@ pub spec fn is_true_of_markings(reason: Refusal, markings: [List<Landmark>]) -> 
     :marking_coordinate(entry) => is_sound_before(markings, entry)
       and entry.landmark < markings[entry.marking].size
       and not is_usable_landmark(markings[entry.marking][entry.landmark])
+    :split_pair(at) => are_alike(markings)
+      and is_split(markings, at)
+      and every before in 0..at { not is_split(markings, before) }
     else => false
   }
 }

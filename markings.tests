@@ -48,7 +48,29 @@ test "a coordinate is refused just if restoring would refuse it" {
   expect refusal([base(), base_with(3, on_midline(max_coordinate, -max_coordinate))]) is none
 }
 
+const left_half = pair_of(:observed(vec3(-9.0, 0.0, 0.0)), :lost)
+const right_half = pair_of(:lost, :observed(vec3(9.0, 0.0, 0.0)))
+
+test "the first pair that's split is named, and halves on the same side aren't split" {
+  expect refusal([
+    [left_half, right_half, left_half, left_half],
+    [left_half, right_half, lost_pair, right_half],
+    [lost_pair, right_half, right_half, lost_pair],
+  ]) == :split_pair(2)
+}
+
+test "any other fault comes before a split pair, even in a later marking or position" {
+  (one, other) = ([left_half] + base(), [right_half] + base())
+  holed = [lost_pair] + base_with(3, on_midline(F64.nan(), 0.0))
+  expect refusal([one, other, one[..5]]) == :marking_length(entry(2, 5))
+  expect refusal([one, other[..5] + [lost_pair]]) == :marking_kind(entry(1, 5))
+  expect refusal([one, other, holed]) == :marking_coordinate(entry(2, 4))
+}
+
 test "each refusal is explained" {
+  expect "{Refusal.split_pair(5)}"
+    == "landmark 5 is observed on the left in one marking and on the right in another, but on both "
+      + "sides in none: check its labels, or mark both sides in one marking"
   expect "{Refusal.no_markings}" == "there are no markings to average"
   expect "{Refusal.marking_length(entry(2, 4))}"
     == "marking 2 differs in length from marking 0, and stops matching it at landmark 4"

@@ -4,7 +4,7 @@
 import math { exact_sum }
 import vectors { vec3 }
 import ./averaging {
-  can_be_averaged, has_true_scatter, is_among, is_between, is_like, is_sound_at, mark_at, mark_on,
+  are_alike, has_true_scatter, is_among, is_between, is_like, is_sound_at, mark_at, mark_on,
   marked_places, names_the_worst, stays_put, strays,
 }
 import ./landmarks { Landmark, Mark, Pair, Point }
@@ -25,7 +25,7 @@ pub data Average {
 }
 
 pub fn Average.of(markings: [List<Landmark>]) -> Average {
-  proved require can_be_averaged(markings)
+  proved require are_alike(markings)
 
   claim is_like(result.landmarks, markings[0])
   claim every at in 0..result.landmarks.size {
@@ -57,7 +57,7 @@ pub fn Average.of(markings: [List<Landmark>]) -> Average {
 }
 
 fn mean_landmark(markings: [List<Landmark>], at: Size) -> Landmark {
-  proved require can_be_averaged(markings) and at < markings[0].size
+  proved require are_alike(markings) and at < markings[0].size
 
   claim is_usable_landmark(result) and (result is :pair(_)) == (markings[0][at] is :pair(_))
   claim every side: Side {
@@ -78,7 +78,7 @@ fn places(markings: [List<Landmark>], at: Size, side: Side) -> List<Point> {
   proved require every marking in markings { at < marking.size }
 
   claim identical(result, marked_places(markings, at, side))
-  claim if can_be_averaged(markings) {
+  claim if are_alike(markings) {
     every place in result { is_usable(place) }
   }
 

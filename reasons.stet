@@ -40,7 +40,11 @@ pub spec fn is_true_of_landmarks(refusal: Refusal, landmarks: [Landmark]) -> Boo
   match refusal {
     :sizes_differ | :bad_vertex(_) | :fold(_) => false
     :lengths_differ(_) | :kinds_differ(_) | :too_different(_) | :too_uneven(_) => false
-    :no_markings | :marking_length(_) | :marking_kind(_) | :marking_coordinate(_) => false
+    :no_markings
+      | :marking_length(_)
+      | :marking_kind(_)
+      | :marking_coordinate(_)
+      | :split_pair(_) => false
     :bad_landmark(at) => at < landmarks.size and not is_usable_landmark(landmarks[at])
     :too_few(counts) => not has_enough(landmarks)
       and counts.pairs == landmarks.count(is_whole_pair)

@@ -70,6 +70,9 @@ pub type Refusal =
   | marking_kind(Entry)
   // This marking has an observed coordinate that's NaN or beyond `max_coordinate`.
   | marking_coordinate(Entry)
+  // The pair at this position is the first that's observed on the left in one marking and on the
+  // right in another, but on both sides in none. Those may be one point, entered on the wrong side.
+  | split_pair(Size)
 
 // This is far beyond any scan in any unit, and low enough that nothing overflows.
 export const max_coordinate = 1e18
@@ -375,6 +378,9 @@ Refusal is Shown {
       :marking_coordinate(entry) =>
         "landmark {entry.landmark} of marking {entry.marking} has a coordinate that's too large, "
           + "or isn't a number"
+      :split_pair(index) =>
+        "landmark {index} is observed on the left in one marking and on the right in another, but "
+          + "on both sides in none: check its labels, or mark both sides in one marking"
     }
   }
 }

@@ -613,7 +613,6 @@ test "averaging, case 2: one odd point moves its own side, wherever its marking 
 
 test "averaging, case 3: markings that are too few alone make up for each other" {
   var one = base_with(3, :midline(:lost)) + [lost_pair]
-  one[2] = pair_of(:lost, :observed(vec3(50.0, 300.0, 0.0)))
   var other = base_with(4, :midline(:lost)) + [lost_pair]
   other[2] = pair_of(:observed(vec3(-50.0, 300.0, 0.0)), :lost)
   for marking in [one, other] {
@@ -625,6 +624,10 @@ test "averaging, case 3: markings that are too few alone make up for each other"
   expect found == Average { landmarks: base() + [lost_pair], scatter: 0.0, worst: none }
   var scan = one_vertex(found.landmarks)
   expect scan.restore().evidence == Counts { pairs: 3, midline: 2 }
+
+  // But not for a pair that neither has whole.
+  one[2] = pair_of(:lost, :observed(vec3(50.0, 300.0, 0.0)))
+  expect average([one, other]) fails Fault { subject: :markings, reason: :split_pair(2) }
 }
 
 test "limits, case 3: a left from one marking and a right from another don't make a pair" {
@@ -636,7 +639,7 @@ test "limits, case 3: a left from one marking and a right from another don't mak
   ]
 
   var markings = if each(false, true) { halves.reversed() } else { copy halves[..] }
-  expect average(markings) fails fault and explain_fault(fault).starts_with("landmark 2 ")
+  expect average(markings) fails Fault { subject: :markings, reason: :split_pair(2) }
 
   markings.insert(each(0..3), base())
   expect average(markings) == Average { landmarks: base(), scatter: 0.0, worst: none }
@@ -707,6 +710,16 @@ test "the mean and the scatter are those that are worked out by hand, in any ord
   var rng = random.new(seed)
   skull = bent_fossil(seed)
   var markings = List.filled_by(rng.between(1, 6), _ => any_marking(skull, edit rng))
+
+  // Each pair that's split is refused in turn, until one of the markings is given both its sides.
+  for at in 0..skull.pairs.size {
+    sides = markings.map(marking => all_marks([marking[at]]).map(mark => mark.1 is :observed(_)))
+    if sides.has([true, false]) and sides.has([false, true]) and not sides.has([true, true]) {
+      expect average(markings) fails fault and fault.reason == :split_pair(at)
+      markings[rng.below(markings.size)][at] = marked(skull)[at]
+    }
+  }
+
   found = average(markings)
   means = all_marks(found.landmarks)
   expect means.map(mean => mean.0) == all_marks(markings[0]).map(mark => mark.0)

@@ -386,7 +386,7 @@ static bool same_marking(const Marking &a, const Marking &b) { return std::range
 static Marking marking_of(Point shape(Point), size_t pair_count = 8) { return Scan(shape, 0, pair_count).landmarks; }
 
 static void a_mean_can_be_restored_or_be_a_reference() {
-  std::vector<Marking> markings(2, marking_of(flattened));
+  std::vector<Marking> markings(3, marking_of(flattened));
   markings[0][5].pair.right.observed.y += 3;
   markings[1][5].pair.right.observed.y -= 3;
   markings[0][2].pair.left = lost();
@@ -434,6 +434,11 @@ static void a_refusal_names_the_marking_and_the_position() {
   odd[3].pair.left.observed.y = NAN;
   reason = reason_for({sound, odd});
   CHECK(reason.kind == unsquash_Refusal_marking_coordinate && is(reason.marking_coordinate, 1, 3));
+
+  std::vector<Marking> halves(2, sound);
+  halves[0][6].pair.left = halves[1][6].pair.right = lost();
+  reason = reason_for(halves);
+  CHECK(reason.kind == unsquash_Refusal_split_pair && reason.split_pair == 6);
 }
 
 static void a_corrupt_marking_throws_and_does_not_abort() {
