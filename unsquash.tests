@@ -461,6 +461,19 @@ test "case 5: a surviving half that the stretch takes too far across is refused"
   _ = scan.restore()
 }
 
+test "limits, case 4: a reference whose shared landmarks are under 10% thick is refused" {
+  var scan = one_vertex(base())
+  expect scan.restore_by(base(z: 0.65)) fails fault
+    and fault is Fault { subject: :shared, reason: :nearly_coplanar(_), .. }
+    and explain_fault(fault).contains("it takes 10.0%")
+  expect scan == one_vertex(base())
+  expect is_near(scan.restore_by(base(z: 0.7)).factors(), vec3(1.429, 1.429, 1.0), 1e-3)
+
+  // A fossil may be lower than that, since it may have been flattened.
+  scan = one_vertex(base(z: 0.5))
+  expect is_near(scan.restore_by(base()).factors(), vec3(1.0, 2.0, 1.0))
+}
+
 test "what's refused without a reference is refused first, in the same words" {
   before = each(
     Scan.new([vec3(F64.nan(), 0.0, 0.0)], base()),

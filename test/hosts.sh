@@ -287,6 +287,10 @@ reference_fails_with 'the reference is refused: too few landmarks'
 rm "$work/bad.txt"
 reference_fails_with "can't read .*bad.txt"
 
+# Limits, case 4: shared landmarks that are low in the reference are refused.
+grep -E '^[a-z]+ (condyle|zygomatic|temporal|maxilla|prosthion) ' sample/reference.txt > "$work/bad.txt"
+reference_fails_with "share are refused: .* nearly coplanar: they're 8.4% as thick as they're long, and it takes 10.0%"
+
 # A reference needs a choice of size.
 for sizing in '' compact 'compacted compacted'; do
   status=0
