@@ -103,6 +103,13 @@ pub spec fn is_true_of_overlap(reason: Refusal, overlap: Overlap) -> Bool {
   }
 }
 
+// The shared landmarks are tall enough to fix a stretch.
+pub spec fn has_depth(overlap: Overlap) -> Bool {
+  overlap.twins.size > 0
+    and Spread.of(overlap.twins.map(twin => twin.fossil)).thickness() >= 0.02
+    and Spread.of(overlap.twins.map(twin => twin.reference)).thickness() >= 0.1
+}
+
 pub spec fn is_true_of_comparison(reason: Refusal, comparison: Comparison) -> Bool {
   match reason {
     :too_different(difference) => identical(difference.fraction, comparison.difference)

@@ -1,8 +1,8 @@
 // Decides whether a reference can lend a fossil its proportions, and says whose fault it is if not.
 
 import ./faults {
-  comparison_of, is_comparable, is_true_of_comparison, is_true_of_lists, is_true_of_overlap,
-  is_true_with, keeps_limits, overlap_of, stretch_of,
+  comparison_of, has_depth, is_comparable, is_true_of_comparison, is_true_of_lists,
+  is_true_of_overlap, is_true_with, keeps_limits, overlap_of, stretch_of,
 }
 import ./landmarks { Counts, Evidence, Landmark, Point }
 import ./overlap { Overlap }
@@ -68,6 +68,7 @@ pub fn trusted_proportions(
   }
 
   claim if succeeds { are_enough(result.shared.pairs, result.shared.midline) }
+  claim if succeeds { has_depth(overlap_of(landmarks, reference)) }
   claim if succeeds { result.stretch.is_about(warp.shear.plane) }
   claim if succeeds { keeps_limits(warp.with_stretch(result.stretch), landmarks) }
 
@@ -119,7 +120,7 @@ fn check_shared(overlap: Overlap) fails Refusal {
   }
 
   claim if succeeds {
-    overlap.twins.size > 0 and are_enough(overlap.counts.pairs, overlap.counts.midline)
+    has_depth(overlap) and are_enough(overlap.counts.pairs, overlap.counts.midline)
   }
 
   if not overlap.counts.is_enough() { fail :too_few(overlap.counts) }

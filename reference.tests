@@ -1,9 +1,10 @@
+import random
 import vectors { vec3 }
 import ./landmarks { Mark }
 import ./refusals { Clash }
 import ./samples {
   Pose, base, base_with, bent, distorted, living_skull, lost_pair, marked, on_midline, pair_of,
-  scaled, small_skull, swapped, whole_pair,
+  plain_thickness, scaled, small_skull, swapped, whole_pair,
 }
 
 fn lent(landmarks: [Landmark], reference: [Landmark], sizing: Sizing = :compacted) -> Proportions {
@@ -93,6 +94,30 @@ test "shared landmarks under 2% thick in either symmetric skull are refused" {
   } and found.is_near(thickness, 1e-9)
 
   _ = lent(slab(20.1, tilt) + ours, slab(20.1, tilt) + theirs)
+}
+
+test "what's shared is refused just if the plain measure is under its own skull's limit" (
+  seed: u16,
+) {
+  var rng = random.new(seed)
+  skull = living_skull(seed)
+  (ours, theirs) =
+    (scaled(skull, 1.0, 1.0, 0.3 * rng.float()), scaled(skull, 1.0, 1.0, rng.float()))
+
+  // Each skull has a landmark of its own that makes it thick enough alone.
+  own = [on_midline(0.0, 300.0), Landmark.midline(:lost)]
+  (fossil, reference) = (marked(ours) + own, marked(theirs) + own.reversed())
+  (in_fossil, in_reference) = (plain_thickness(ours.points()), plain_thickness(theirs.points()))
+  if in_fossil >= 0.02 and in_reference >= 0.1 {
+    expect not (lent(fossil, reference) fails Fault { subject: :shared, .. })
+    return
+  }
+
+  (thickness, limit) = if in_fossil < 0.02 { (in_fossil, "2.0%") } else { (in_reference, "10.0%") }
+  expect lent(fossil, reference) fails fault
+    and fault is Fault { subject: :shared, reason: :nearly_coplanar(found), .. }
+    and found.is_near(thickness, 1e-6)
+    and "{fault}".contains("it takes {limit}")
 }
 
 test "case 7: a difference over 15% is refused, with the landmark that's missed by the most" {

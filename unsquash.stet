@@ -6,7 +6,9 @@ import ./averaging {
   names_the_worst, stays_put,
 }
 import ./estimates { is_carried, restored_landmark }
-import ./faults { comparison_of, is_comparable, is_true_with, stretch_of }
+import ./faults {
+  comparison_of, has_depth, has_overlap, is_comparable, is_true_with, overlap_of, stretch_of,
+}
 import ./landmarks { Counts, Evidence, Landmark, Point }
 import ./markings { check_markings }
 import ./mean { Average, Side, mean_mark }
@@ -190,6 +192,11 @@ export fn restore_with_reference(
     has_enough(old landmarks)
       and has_enough(reference)
       and are_enough(result.proportions.shared.pairs, result.proportions.shared.midline)
+  }
+
+  // Nor on ones that are too low.
+  claim if succeeds {
+    has_overlap(old landmarks, reference) and has_depth(overlap_of(old landmarks, reference))
   }
 
   // `fit` is what `restore` reports, and the rest comes from the shared evidence.
