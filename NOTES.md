@@ -5,7 +5,7 @@
 
 ## Rules that must always hold
 1. If the library refuses, my mesh, my distances and my landmarks are exactly as I passed them.
-2. Too few landmarks are refused, and so are ones that are nearly coplanar, either as I gave them or once they're restored.
+2. Too few landmarks are refused, and so are ones that are nearly coplanar, either as I gave them or once they're restored. The same goes for a reference, and for the landmarks that it shares with the fossil.
 3. A landmark that was estimated by mirroring is always labeled so, even after I pass it back in.
 4. An estimated landmark never affects the fit, whether it's the fossil's or the reference's, and it never counts toward a mean or a scatter.
 5. Every vertex keeps its place in my list, so my triangles still fit, and the distance beside it is how far it moved.
@@ -21,7 +21,7 @@
 ## Other rules
 - The evidence is the pairs with both sides observed, and the observed midline points. The landmarks' radius is the root mean square distance of those points from their center, as they were given.
 - Landmarks are too few if there are under two whole pairs, or under five whole pairs and observed midline points in all, in the fossil, the reference or what they share. There's no cap, and a call can't be canceled. 20,000 pairs would need about 13 GB, and where memory is overcommitted the system may kill the viewer before an allocation fails.
-- Landmarks are nearly coplanar if the evidence's spread in its thinnest direction is under 2% of that in its longest, before or after restoration. They're also refused if restoring them would take away more than half of the skull's volume.
+- Landmarks are nearly coplanar if the evidence's spread in its thinnest direction is under 2% of that in its longest, before or after restoration. Shared landmarks need 2% in the symmetric fossil, and 10% in the symmetric reference. Landmarks are also refused if restoring them would take away more than half of the skull's volume.
 - The shear that's undone is the simple one that leaves the plane of symmetry where it is and keeps the volume. Without a reference, a skull that was only flattened from above stays flattened.
 - The more asymmetry there is that no shear explains, the nearer to square with the pairs the plane is kept. So the shear of a low skull that's also bent or twisted is understated, and the spline does the rest.
 - The surviving half of a pair isn't evidence, and is carried along by the warp like a vertex. It's refused if it would end up across the plane by more than 1% of the landmarks' radius, and otherwise it's mirrored wherever it lies.
@@ -34,7 +34,7 @@
 - Each of the stretch's two directions in the plane is given with its largest coordinate positive. If their factors are equal, they're any two that are perpendicular.
 - With a reference, all that's refused without one comes first, even a fold. Then come, in order: lists that don't match, a reference that would be refused alone, shared landmarks that are too few or nearly coplanar in either symmetric skull, a difference over 15%, a least factor under 30% of the greatest, and a stretched result that's imprecise, flat or on the wrong side. That last goes by the radius of the fossil's landmarks as they were given.
 - Lists of different lengths are refused as that, even if they also have a pair against a midline point. Either refusal names the first position at which the kinds differ or one list has ended.
-- A reference has no mesh, so it's never refused for a fold. If the shared landmarks are nearly coplanar in both skulls, the figure that's given is the fossil's.
+- A reference has no mesh, so it's never refused for a fold. If the shared landmarks are nearly coplanar in both skulls, the figure and the limit that are given are the fossil's.
 - A pair's miss is that of one of its sides. Misses within a millionth of the largest are tied with it, so that rounding doesn't decide which landmark is named.
 - A marking is refused for what's wrong at its first faulty position: that it or the first marking has ended, or else that their kinds differ, or else a coordinate. So one that lacks a landmark in the middle may be refused for a kind. Only observed coordinates are checked.
 - Landmarks whose scatter is within a millionth of the greatest are tied, as misses are.

@@ -29,7 +29,7 @@ pub spec fn is_true_with(
       or (is_comparable(landmarks, reference)
         and is_true_of_comparison(fault.reason, comparison_of(landmarks, reference)))
     :shared => has_overlap(landmarks, reference)
-      and is_true_of_overlap(fault.reason, overlap_of(landmarks, reference))
+      and is_true_of_overlap(fault, overlap_of(landmarks, reference))
     :stretched => is_comparable(landmarks, reference)
       and is_true_of_stretched(
         fault.reason,
@@ -92,13 +92,15 @@ spec fn match_at(landmarks: [Landmark], reference: [Landmark], at: Int) -> Bool 
     and (landmarks[at], reference[at]) is (:pair(_), :pair(_)) | (:midline(_), :midline(_))
 }
 
-pub spec fn is_true_of_overlap(reason: Refusal, overlap: Overlap) -> Bool {
-  match reason {
+pub spec fn is_true_of_overlap(fault: Fault, overlap: Overlap) -> Bool {
+  match fault.reason {
     :too_few(counts) => counts == overlap.counts and not are_enough(counts.pairs, counts.midline)
+    :nearly_coplanar(thickness) if fault.is_low_in_reference => overlap.twins.size > 0
+      and identical(thickness, Spread.of(overlap.twins.map(twin => twin.reference)).thickness())
+      and not (thickness >= 0.1)
     :nearly_coplanar(thickness) => overlap.twins.size > 0
+      and identical(thickness, Spread.of(overlap.twins.map(twin => twin.fossil)).thickness())
       and not (thickness >= 0.02)
-      and (identical(thickness, Spread.of(overlap.twins.map(twin => twin.fossil)).thickness())
-        or identical(thickness, Spread.of(overlap.twins.map(twin => twin.reference)).thickness()))
     else => false
   }
 }

@@ -4,12 +4,13 @@ import ./faults {
   comparison_of, has_depth, is_comparable, is_true_of_comparison, is_true_of_lists,
   is_true_of_overlap, is_true_with, keeps_limits, overlap_of, stretch_of,
 }
-import ./landmarks { Counts, Evidence, Landmark, Point }
+import ./landmarks { Counts, Evidence, Landmark }
 import ./overlap { Overlap }
 import ./proportions { Comparison }
 import ./reasons { has_plane }
 import ./refusals {
-  Difference, Refusal, check_stretched, max_difference, min_evenness, min_thickness, trusted_warp,
+  Difference, Refusal, check_stretched, explain_thickness, max_difference, min_evenness,
+  min_reference_thickness, min_thickness, trusted_warp,
 }
 import ./rules { are_enough, shared_midline, shared_pairs }
 import ./spread { Spread }
@@ -31,7 +32,13 @@ pub type Subject =
   // The markings that were to be averaged.
   | markings
 
-pub data Fault { subject: Subject, reason: Refusal }
+pub data Fault {
+  subject: Subject,
+  reason: Refusal,
+  // The shared landmarks are `nearly_coplanar` in the reference, which has a stricter limit than
+  // the fossil.
+  is_low_in_reference: Bool = false,
+}
 
 // What a reference lent to a restoration.
 pub data Proportions {
@@ -79,7 +86,7 @@ pub fn trusted_proportions(
 
   overlap = Overlap.of(landmarks, reference).restored(warp, reference_warp)
   prove identical(overlap, overlap_of(landmarks, reference))
-  check_shared(overlap) catch reason { fail Fault { subject: :shared, reason } }
+  check_shared(overlap)
 
   comparison = Comparison.of(overlap, warp.shear.plane)
   prove identical(comparison, comparison_of(landmarks, reference))
@@ -111,26 +118,35 @@ fn check_lists(landmarks: [Landmark], reference: [Landmark]) fails Refusal {
   if at < landmarks.size { fail :kinds_differ(at) }
 }
 
-fn check_shared(overlap: Overlap) fails Refusal {
+fn check_shared(overlap: Overlap) fails Fault {
   proved require overlap.twins.size == 2 * overlap.counts.pairs + overlap.counts.midline
 
-  claim if fails Refusal(reason) { is_true_of_overlap(reason, overlap) }
+  claim if fails Fault(fault) {
+    fault.subject is :shared and is_true_of_overlap(fault, overlap)
+  }
+
   claim if succeeds {
-    every reason: Refusal { not is_true_of_overlap(reason, overlap) }
+    every fault: Fault { not is_true_of_overlap(fault, overlap) }
   }
 
   claim if succeeds {
     has_depth(overlap) and are_enough(overlap.counts.pairs, overlap.counts.midline)
   }
 
-  if not overlap.counts.is_enough() { fail :too_few(overlap.counts) }
-  check_thickness(overlap.fossil_points())
-  check_thickness(overlap.reference_points())
-}
+  if not overlap.counts.is_enough() {
+    fail Fault { subject: :shared, reason: :too_few(overlap.counts) }
+  }
 
-fn check_thickness(points: [Point]) fails Refusal {
-  thickness = Spread.of(points).thickness()
-  if not (thickness >= min_thickness) { fail :nearly_coplanar(thickness) }
+  ours = Spread.of(overlap.fossil_points()).thickness()
+  if not (ours >= min_thickness) {
+    fail Fault { subject: :shared, reason: :nearly_coplanar(ours) }
+  }
+
+  // The fossil may have been flattened, but landmarks that are low in life can't fix the stretch.
+  theirs = Spread.of(overlap.reference_points()).thickness()
+  if not (theirs >= min_reference_thickness) {
+    fail Fault { subject: :shared, reason: :nearly_coplanar(theirs), is_low_in_reference: true }
+  }
 }
 
 fn check_comparison(comparison: Comparison) fails Refusal {
@@ -152,7 +168,15 @@ Fault is Shown {
     match @subject {
       :fossil | :both | :markings => "{@reason}"
       :reference => "the reference is refused: {@reason}"
-      :shared => "the landmarks that the two skulls share are refused: {@reason}"
+      :shared => {
+        why = if @is_low_in_reference and @reason is :nearly_coplanar(thickness) {
+          "{explain_thickness(thickness, min_reference_thickness)} in the reference"
+        } else {
+          "{@reason}"
+        }
+
+        "the landmarks that the two skulls share are refused: {why}"
+      }
       :stretched => "the stretched result is refused: {@reason}"
     }
   }

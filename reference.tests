@@ -13,12 +13,17 @@ fn lent(landmarks: [Landmark], reference: [Landmark], sizing: Sizing = :compacte
 }
 
 test "lists that don't match are refused, at the first position where they don't" {
-  expect lent(base(), []) fails Fault { subject: :both, reason: :lengths_differ(0) }
-  expect lent(base(), base()[..4]) fails Fault { subject: :both, reason: :lengths_differ(4) }
+  expect lent(base(), []) fails Fault { subject: :both, reason: :lengths_differ(0), .. }
+  expect lent(base(), base()[..4]) fails Fault { subject: :both, reason: :lengths_differ(4), .. }
   expect lent(base(), base() + [lost_pair]) fails Fault { reason: :lengths_differ(5), .. }
-  expect lent(base(), base()[1..]) fails Fault { subject: :both, reason: :lengths_differ(2) }
+  expect lent(base(), base()[1..]) fails Fault { subject: :both, reason: :lengths_differ(2), .. }
 
-  expect lent(base(), base().reversed()) fails Fault { subject: :both, reason: :kinds_differ(0) }
+  expect lent(base(), base().reversed()) fails Fault {
+    subject: :both,
+    reason: :kinds_differ(0),
+    ..,
+  }
+
   expect lent(base(), base_with(4, lost_pair)) fails Fault { reason: :kinds_differ(4), .. }
   expect lent(base() + [lost_pair], base() + [:midline(:lost)]) fails fault
     and "{fault}" == "landmark 5 is a pair in one skull and a midline point in the other"
@@ -65,6 +70,7 @@ test "it takes two shared pairs, however many midline points there are" {
   expect lent(base_with(0, lost_pair) + more, base_with(1, lost_pair) + more) fails Fault {
     subject: :shared,
     reason: :too_few(Counts { pairs: 1, midline: 4 }),
+    ..,
   }
 
   _ = lent(base_with(0, lost_pair) + more, base() + more)
@@ -81,19 +87,39 @@ fn slab(height: F64, tilt: F64 = 0.0) -> List<Landmark> {
   ) + [on_midline(0.0, 0.0)]
 }
 
-test "shared landmarks under 2% thick in either symmetric skull are refused" {
+test "shared landmarks are refused under 2% thick in the symmetric fossil, or 10% in the reference" {
   // Each skull has a landmark of its own that makes it thick enough alone.
   ours = [on_midline(0.0, 200.0), Landmark.midline(:lost)]
   theirs = ours.reversed()
   tilt = each(0.0, 6.0)
-  (fossil, reference, thickness) =
-    each((19.9, 30.0, 0.0199), (30.0, 19.9, 0.0199), (19.0, 18.0, 0.019))
+  (fossil, reference, thickness, is_theirs) = each(
+    (19.9, 130.0, 0.0199, false),
+    (30.0, 19.9, 0.0199, true),
+    (130.0, 99.9, 0.0999, true),
+    (19.0, 18.0, 0.019, false),
+  )
   expect lent(slab(fossil, tilt) + ours, slab(reference, tilt) + theirs) fails Fault {
     subject: :shared,
     reason: :nearly_coplanar(found),
-  } and found.is_near(thickness, 1e-9)
+    is_low_in_reference,
+  }
+    and found.is_near(thickness, 1e-9)
+    and is_low_in_reference == is_theirs
 
-  _ = lent(slab(20.1, tilt) + ours, slab(20.1, tilt) + theirs)
+  _ = lent(slab(100.1, tilt) + ours, slab(100.1, tilt) + theirs)
+
+  // A fossil that's just thick enough gets past this, to be refused for its stretch.
+  expect lent(slab(20.1, tilt) + ours, slab(100.1, tilt) + theirs) fails Fault {
+    reason: :too_uneven(_),
+    ..,
+  }
+}
+
+test "a reference that's just short of its limit isn't shown as reaching it" {
+  reason = Refusal.nearly_coplanar(F64.from_bits(F64(0.1).bits() - 1))
+  expect "{Fault { subject: :shared, reason, is_low_in_reference: true }}"
+    == "the landmarks that the two skulls share are refused: the landmarks are nearly coplanar: "
+      + "they're 9.9% as thick as they're long, and it takes 10.0% in the reference"
 }
 
 test "what's shared is refused just if the plain measure is under its own skull's limit" (
@@ -122,7 +148,7 @@ test "what's shared is refused just if the plain measure is under its own skull'
 
 test "case 7: a difference over 15% is refused, with the landmark that's missed by the most" {
   expect lent(base(), base_with(3, on_midline(100.0, 0.0))) fails fault
-    and fault is Fault { subject: :both, reason: :too_different(Difference { worst: 3, .. }) }
+    and fault is Fault { subject: :both, reason: :too_different(Difference { worst: 3, .. }), .. }
     and "{fault}"
       == "the skulls differ by too much that no stretch explains: 31.8% of the reference's radius, "
         + "which is over 15.0%, and most of all at landmark 3"
@@ -151,7 +177,7 @@ test "the worst landmark's position counts those that aren't shared" {
 test "case 7: a least factor under 30% of the greatest is refused" {
   _ = lent(base(z: 0.31), base())
   expect lent(base(z: 0.2955), base()) fails fault
-    and fault is Fault { subject: :both, reason: :too_uneven(_) }
+    and fault is Fault { subject: :both, reason: :too_uneven(_), .. }
     and "{fault}"
       == "the stretch would be too uneven: its least factor is 29.5% of its greatest, and it takes "
         + "30.0%"
@@ -162,8 +188,10 @@ test "that's so in any direction, whichever skull is the flat one, and at either
   (sizing, is_fossil) = (each(Sizing.all), each(true, false))
   for share in [0.29999, 0.30001] {
     factors = axis * (share - 1.0) + 1.0
-    flat = base(factors.x, factors.y, factors.z)
-    (fossil, reference) = if is_fossil { (flat, base()) } else { (base(), flat) }
+
+    // It's wide and tall enough to be a reference, whichever way it's flattened.
+    (whole, flat) = (base(3.0, 1.0, 6.0), base(3.0 * factors.x, factors.y, 6.0 * factors.z))
+    (fossil, reference) = if is_fossil { (flat, whole) } else { (whole, flat) }
     if share < 0.3 {
       expect lent(fossil, reference, sizing) fails Fault { reason: :too_uneven(found), .. }
         and found.is_near(share, 1e-9)
@@ -188,13 +216,14 @@ test "a surviving half may be stretched across the plane by 1% of the radius as 
 }
 
 test "a result that the stretch makes flat is refused" {
-  // Only the fossil has the two landmarks that make it twice as long as what's shared.
-  far = [on_midline(2000.0, 0.0), on_midline(-2000.0, 0.0)]
+  // Only the fossil has the two landmarks that make it far longer than what's shared.
+  far = [on_midline(8000.0, 0.0), on_midline(-8000.0, 0.0)]
   unseen = [Landmark.midline(:lost), Landmark.midline(:lost)]
-  expect lent(slab(60.0) + far, slab(30.0) + unseen) fails Fault {
+  expect lent(slab(240.0) + far, slab(120.0) + unseen) fails Fault {
     subject: :stretched,
     reason: :flat_once_restored(found),
-  } and found.is_near((8.0 * 15.0 * 15.0 / 1e7).sqrt(), 1e-9)
+    ..,
+  } and found.is_near((8.0 * 60.0 * 60.0 / 1.3e8).sqrt(), 1e-9)
 }
 
 test "a result whose rounding the stretch makes too much of is refused" {
@@ -204,7 +233,7 @@ test "a result whose rounding the stretch makes too much of is refused" {
     skull = living_skull(u32(seed))
     far = marked(distorted(skull, point => pose.turn(bent(point) * vec3(0.4, 1.0, 0.4)) + 1e14))
     if trusted_warp(far) fails _ { continue }
-    if lent(far, marked(skull)) fails Fault { subject: :stretched, reason: :imprecise } {
+    if lent(far, marked(skull)) fails Fault { subject: :stretched, reason: :imprecise, .. } {
       refused += 1
     }
   }
@@ -223,6 +252,7 @@ test "of several faults, the one that the ticket lists first is given" {
   expect lent(fossil, backward[..3] + [unseen, backward[4]] + more) fails Fault {
     subject: :reference,
     reason: :sides_swapped(_),
+    ..,
   }
 
   expect lent(fossil, base_with(3, unseen) + more) fails Fault { subject: :shared, .. }

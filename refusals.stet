@@ -78,6 +78,7 @@ pub type Refusal =
 export const max_coordinate = 1e18
 
 pub const min_thickness = 0.02
+pub const min_reference_thickness = 0.1
 pub const min_volume_ratio = 0.5
 pub const max_difference = 0.15
 pub const min_evenness = 0.3
@@ -338,9 +339,7 @@ Refusal is Shown {
       :coincident(clash) if clash.first == clash.second =>
         "both sides of landmark {clash.first} are at the same point"
       :coincident(clash) => "landmarks {clash.first} and {clash.second} are at the same point"
-      :nearly_coplanar(thickness) =>
-        "the landmarks are nearly coplanar: they're {percent(thickness)} as thick as they're long, "
-          + "and it takes {percent(min_thickness)}"
+      :nearly_coplanar(thickness) => explain_thickness(thickness, min_thickness)
       :sides_swapped(index) => "landmark {index} seems to have its left and right swapped"
       :would_flatten(ratio) =>
         "the landmarks have too little depth apart from the distortion: undoing it would leave "
@@ -383,6 +382,11 @@ Refusal is Shown {
           + "on both sides in none: check its labels, or mark both sides in one marking"
     }
   }
+}
+
+pub fn explain_thickness(thickness: F64, limit: F64) -> Text {
+  "the landmarks are nearly coplanar: they're {percent(thickness)} as thick as they're long, and it "
+    + "takes {percent(limit)}"
 }
 
 // It rounds down, so that a figure that's refused never looks as if it reached its limit. A skull

@@ -456,7 +456,7 @@ test "case 5: a surviving half that the stretch takes too far across is refused"
   var scan = copy before
   expect scan.restore_by(base() + [pair_of(:lost, :lost)]) fails fault
     and fault == Fault { subject: :stretched, reason: :wrong_side(5) }
-  expect scan.restore_by(base()) fails Fault { subject: :both, reason: :lengths_differ(5) }
+  expect scan.restore_by(base()) fails Fault { subject: :both, reason: :lengths_differ(5), .. }
   expect scan == before
   _ = scan.restore()
 }
@@ -490,14 +490,14 @@ test "what's refused without a reference is refused first, in the same words" {
 }
 
 // A bent and sheared fossil with an estimate and some vertices, and the landmarks of a relative
-// that's been bent too.
+// that's been bent too. It's taller, so that no seed makes it too low to be a reference.
 fn fossil_and_relative(seed: u32) -> (Scan, Evidence) {
   var rng = random.new(seed)
   pose = Pose.new(seed)
   fossil = distorted(bent_fossil(seed), point => pose.place(point))
   half = pair_of(:observed(pose.place(vec3(-90.0, 9.0, 9.0))), :lost)
   scan = Scan.new(bones(seed, 11).map(bone => pose.place(bone)), marked(fossil) + [half])
-  (scan, distorted(relative(living_skull(seed), edit rng), bent))
+  (scan, distorted(relative(scaled(living_skull(seed), 1.0, 1.0, 1.25), edit rng), bent))
 }
 
 fn as_reference(skull: Evidence) -> List<Landmark> { marked(skull) + [pair_of(:lost, :lost)] }
@@ -640,7 +640,7 @@ test "averaging, case 3: markings that are too few alone make up for each other"
 
   // But not for a pair that neither has whole.
   one[2] = pair_of(:lost, :observed(vec3(50.0, 300.0, 0.0)))
-  expect average([one, other]) fails Fault { subject: :markings, reason: :split_pair(2) }
+  expect average([one, other]) fails Fault { subject: :markings, reason: :split_pair(2), .. }
 }
 
 test "limits, case 3: a left from one marking and a right from another don't make a pair" {
@@ -652,7 +652,7 @@ test "limits, case 3: a left from one marking and a right from another don't mak
   ]
 
   var markings = if each(false, true) { halves.reversed() } else { copy halves[..] }
-  expect average(markings) fails Fault { subject: :markings, reason: :split_pair(2) }
+  expect average(markings) fails Fault { subject: :markings, reason: :split_pair(2), .. }
 
   markings.insert(each(0..3), base())
   expect average(markings) == Average { landmarks: base(), scatter: 0.0, worst: none }
@@ -665,7 +665,7 @@ test "averaging, case 4: a marking that's repeated comes back exactly, with no s
 }
 
 test "averaging, case 5: a refusal is about the markings" {
-  expect average([]) fails Fault { subject: :markings, reason: :no_markings }
+  expect average([]) fails Fault { subject: :markings, reason: :no_markings, .. }
   expect average([base(), base(), base()[..4]]) fails fault
     and fault.reason == :marking_length(Entry { marking: 2, landmark: 4 })
     and explain_fault(fault) == explain(fault.reason)
