@@ -66,3 +66,86 @@ chmod 600 out.obj
 plain_run
 has_results_of plain
 test "$(mode_of out.obj)" = rw-------
+
+# No file that's read is written over, whichever result it is and however the two names are related.
+same_name() { mv "$1" "$2" && given=$2; }
+other_path() { mv "$1" "$2" && ln -s . here && given=$PWD/here/../site/$2; }
+given_by_link() { mv "$1" "$2" && ln -s "$2" "$1"; }
+result_is_link() { ln -s "$1" "$2"; }
+hard_link() { ln "$1" "$2"; }
+
+for input in skull.obj landmarks.txt reference.txt second.txt third.txt; do
+  for result in $suffixes; do
+    for relate in same_name other_path given_by_link result_is_link hard_link; do
+      new_site
+      cp landmarks.txt second.txt
+      cp landmarks.txt third.txt
+      given=$input
+      "$relate" "$input" "out.$result"
+      set --
+      for word in skull.obj landmarks.txt out reference.txt compacted --also second.txt --also third.txt; do
+        if test "$word" = "$input"; then set -- "$@" "$given"; else set -- "$@" "$word"; fi
+      done
+      cannot_write "out.$result" run "$@"
+      case "$input" in skull.obj | landmarks.txt) cannot_write "out.$result" run "$1" "$2" out ;; esac
+    done
+  done
+done
+
+# Nor is one that's read as the standard input, or from a named pipe.
+new_site
+cp skull.obj out.obj
+cannot_write out.obj run /dev/stdin landmarks.txt out < out.obj
+rm out.obj
+mkfifo out.obj
+timeout 60 cp skull.obj out.obj &
+status=0
+timeout 60 "$work/restore_obj" out.obj landmarks.txt out > "$work/report" 2> "$work/error" || status=$?
+wait
+test "$status" -eq 1
+test -p out.obj
+
+# Each earlier result keeps its mode, owner and group, whatever the umask. A new one follows the umask.
+access_to() { ls -ldn "$1" | awk '{ print $1, $3, $4 }'; }
+for result in $suffixes; do
+  for mode in 600 640 664 666 755; do
+    for mask in 000:rw-rw-rw- 022:rw-r--r-- 177:rw-------; do
+      new_site
+      echo earlier > "out.$result"
+      chmod "$mode" "out.$result"
+      if test "$(id -u)" -eq 0; then chown 1234:5678 "out.$result"; fi
+      before=$(access_to "out.$result")
+      (umask "${mask%:*}" && plain_run)
+      has_results_of plain
+      test "$(access_to "out.$result")" = "$before"
+      for other in $suffixes; do test "$other" = "$result" || test "$(mode_of "out.$other")" = "${mask#*:}"; done
+    done
+  done
+done
+
+# On Linux it keeps its access list too, and doesn't gain the folder's. This one lets in user 1234,
+# and keeps out the group that the mode seems to let in.
+share() {
+  python3 -c 'import os, struct, sys
+entries = [(1, 6, -1), (2, 6, 1234), (4, 0, -1), (16, 6, -1), (32, 0, -1)]
+acl = struct.pack("<I", 2) + b"".join(struct.pack("<HHi", *entry) for entry in entries)
+os.setxattr(sys.argv[1], "system.posix_acl_" + sys.argv[2], acl)' "$@"
+}
+
+access_lists() {
+  python3 -c 'import os, sys
+for path in sys.argv[1:]: print([os.getxattr(path, name) for name in os.listxattr(path) if "acl" in name])' "$@"
+}
+
+new_site
+echo earlier | tee out.obj > out.moved.txt
+if share out.obj access; then
+  before=$(access_lists out.obj out.moved.txt)
+  plain_run
+  test "$(access_lists out.obj out.moved.txt)" = "$before"
+  share . default
+  plain_run
+  test "$(access_lists out.obj out.moved.txt)" = "$before"
+else
+  echo 'Access lists are not tested here.'
+fi
