@@ -1,7 +1,7 @@
 # Notes
 
 ## Open questions
-- Should a scan be restorable in place with `--also`? That would replace the first marking with the restored mean, against rule 11, so for now it's refused, and OUT needs another name.
+None.
 
 ## Rules that must always hold
 1. If the library refuses, my mesh, my distances and my landmarks are exactly as I passed them.
@@ -17,6 +17,7 @@
 11. Averaging never changes my markings, and their order changes the mean only by rounding.
 12. A point that's marked at the same place every time stays exactly there.
 13. A pair is whole in a mean only if some marking observed both its sides.
+14. The small caller never changes a file that it reads.
 
 ## Other rules
 - The evidence is the pairs with both sides observed, and the observed midline points. The landmarks' radius is the root mean square distance of those points from their center, as they were given.
@@ -40,6 +41,7 @@
 - Landmarks whose scatter is within a millionth of the greatest are tied, as misses are.
 - A refusal counts vertices, landmarks and markings from 0, even in the small caller, and rounds its percentages down.
 - The small caller writes each file beside its place with `.partial` after its name, and renames them once all three are written, so a failed write changes nothing. A kill between the renames can leave some new and some old, and nothing is synced against a power cut.
+- An earlier result keeps its mode, its group and, on Linux, its access list, or else the run is refused. Only root keeps another's ownership, and the group may change if the mode gives it just what it gives everyone. A result that's read-only is refused.
 - The small caller refuses a mesh with no vertices, a line of either file that ends in a bare carriage return, and a coordinate that isn't followed by white space or the end of its line.
-- The small caller matches names exactly, and drops those that only the reference has before the reference is checked or made symmetric. It refuses a repeated name, even one that it would drop, as it does a bad line: before any of the restoration's refusals. It also refuses to write over the reference.
-- With `--also`, the small caller checks every marking's lines and names before their coordinates, and prints the scatter before it reads the reference. LANDMARKS.txt is marking 0, and positions in refusals are the mean's. A file that's given twice counts twice. It refuses to write over any marking, even the first.
+- The small caller matches names exactly, and drops those that only the reference has before the reference is checked or made symmetric. It refuses a repeated name, even one that it would drop, as it does a bad line: before any of the restoration's refusals.
+- With `--also`, the small caller checks every marking's lines and names before their coordinates, and prints the scatter before it reads the reference. LANDMARKS.txt is marking 0, and positions in refusals are the mean's. A file that's given twice counts twice.

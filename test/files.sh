@@ -10,7 +10,7 @@ trap 'rm -r "$work"' EXIT
 # This runs beside hosts.sh, so it has a build of its own.
 stet build --lib c unsquash.stet -o "$work/c"
 cc -O2 -c "$work/c/unsquash_rt.c" -o "$work/c/unsquash_rt.o"
-c++ -std=c++20 -O2 -iquote "$work/c" hosts/cpp/restore_obj.cpp \
+c++ -std=c++20 -O2 -Wall -Wextra -Werror -iquote "$work/c" hosts/cpp/restore_obj.cpp \
   "$work/c/unsquash_rt.o" "$work/c/libunsquash.a" -pthread -o "$work/restore_obj"
 
 suffixes='obj landmarks.txt moved.txt'
@@ -149,3 +149,44 @@ if share out.obj access; then
 else
   echo 'Access lists are not tested here.'
 fi
+
+# A reference that has the name of a draft isn't written over either.
+new_site
+cp reference.txt out.obj.partial
+cannot_write out.obj.partial run skull.obj landmarks.txt out ./out.obj.partial compacted
+
+# Earlier results are replaced, and nothing else is left behind.
+with_earlier() { for suffix in $suffixes; do echo "earlier $suffix" > "out.$suffix"; done; }
+new_site
+with_earlier
+before=$(ls -A)
+plain_run
+has_results_of plain
+test "$(ls -A)" = "$before"
+
+# Whichever write fails, it says so, and every file is left as it was.
+with_room_for() (
+  trap '' XFSZ
+  ulimit -f "$1"
+  plain_run
+)
+
+# First the mesh is the file that doesn't fit, and then the landmarks are.
+new_site
+with_earlier
+cannot_write out.obj with_room_for 4
+echo 'v 1 2 3' > skull.obj
+cannot_write out.landmarks.txt with_room_for 1
+
+new_site
+with_earlier
+rm out.moved.txt
+mkdir out.moved.txt
+cannot_write out.moved.txt plain_run
+cannot_write no/folder run skull.obj landmarks.txt no/folder
+
+# The report is the only warning of a bad fit, so it can't be lost either.
+unreported() { "$work/restore_obj" skull.obj landmarks.txt out >&-; }
+new_site
+with_earlier
+cannot_write 'the report' unreported

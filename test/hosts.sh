@@ -34,8 +34,8 @@ test "$(cat "$work/once.obj" "$work/once.landmarks.txt" "$work/once.moved.txt" |
 
 # A vertex that's exactly on a landmark isn't taken for a fold.
 grep -oE 'observed( [-0-9.]+){3}' sample/landmarks.txt | sed 's/observed/v/' |
-  cat sample/skull.obj - > "$work/pinned.obj"
-dist/restore_obj "$work/pinned.obj" sample/landmarks.txt "$work/pinned" | cmp - "$work/report"
+  cat sample/skull.obj - > "$work/with_pins.obj"
+dist/restore_obj "$work/with_pins.obj" sample/landmarks.txt "$work/pinned" | cmp - "$work/report"
 test "$(wc -l < "$work/pinned.moved.txt")" -eq "$(($(wc -l < "$work/once.moved.txt") + 22))"
 
 # Each distance is the one between that vertex's old position and its new one.
@@ -124,7 +124,7 @@ fails_with 'inside out at vertex 135: look for mismatched pairs'
 head -n 136 "$work/before" > "$work/cut.obj"
 refuses "$work/cut.obj" "$work/bad.txt" 'inside out at vertex 135:'
 head -n 135 "$work/before" > "$work/cut.obj"
-dist/restore_obj "$work/cut.obj" "$work/bad.txt" "$work/cut" > "$work/report"
+dist/restore_obj "$work/cut.obj" "$work/bad.txt" "$work/unfolded" > "$work/report"
 
 # A number that's only partly one is refused. This is how Microsoft's C library printed a NaN.
 echo 'v 1 2 -1.#IND' > "$work/bad.obj"
@@ -181,61 +181,6 @@ for encode in old_mac mixed wide; do
   "$encode" < sample/landmarks.txt > "$work/bad.txt"
   fails_with "bad.txt$landmarks_error"
 done
-
-# A file that can't be saved is an error too.
-status=0
-dist/restore_obj sample/skull.obj sample/landmarks.txt "$work/no/folder" 2> "$work/error" || status=$?
-test "$status" -eq 1
-grep -q "can't write" "$work/error"
-
-# A scan can be restored in place.
-new_site() {
-  rm -rf "$work/site"
-  mkdir "$work/site"
-  cp sample/skull.obj "$work/site/skull.obj"
-  cp sample/landmarks.txt "$work/site/skull.landmarks.txt"
-  echo 'earlier distances' > "$work/site/skull.moved.txt"
-}
-
-in_place() { dist/restore_obj "$work/site/skull.obj" "$work/site/skull.landmarks.txt" "$work/site/skull"; }
-
-new_site
-in_place > "$work/report"
-test "$(ls "$work/site" | wc -l)" -eq 3
-for suffix in obj landmarks.txt moved.txt; do cmp "$work/once.$suffix" "$work/site/skull.$suffix"; done
-
-# Whichever write fails, it says so, and every file is left as it was.
-changes_nothing() {
-  rm -rf "$work/saved"
-  cp -R "$work/site" "$work/saved"
-  status=0
-  "$@" > "$work/report" 2> "$work/error" || status=$?
-  test "$status" -eq 1
-  grep -q "can't write" "$work/error"
-  diff -r "$work/saved" "$work/site"
-}
-
-with_room_for() (
-  trap '' XFSZ
-  ulimit -f "$1"
-  in_place
-)
-
-# First the mesh is the file that doesn't fit, and then the landmarks are.
-new_site
-changes_nothing with_room_for 4
-echo 'v 1 2 3' > "$work/site/skull.obj"
-changes_nothing with_room_for 1
-
-new_site
-rm "$work/site/skull.moved.txt"
-mkdir "$work/site/skull.moved.txt"
-changes_nothing in_place
-
-# The report is the only warning of a bad fit, so it can't be lost either.
-unreported() { in_place >&-; }
-new_site
-changes_nothing unreported
 
 # With its own restored landmarks as the reference, in reverse order, the sample is as it was without.
 with_reference() { dist/restore_obj sample/skull.obj sample/landmarks.txt "$work/$1" "$2" "$3" > "$work/report"; }
@@ -297,13 +242,6 @@ for sizing in '' compact 'compacted compacted'; do
   dist/restore_obj sample/skull.obj sample/landmarks.txt "$work/none" sample/reference.txt $sizing 2> "$work/error" ||
     status=$?
   test "$status" -eq 2
-done
-
-# It's never written over.
-for name in out.landmarks.txt out.obj.partial; do
-  new_site
-  cp sample/reference.txt "$work/site/$name"
-  changes_nothing with_reference site/out "$work/site/./$name" compacted
 done
 
 # Averaging, case 6: a second marking is matched by name, and the mean is what's restored.
@@ -394,9 +332,3 @@ for rest in '--also' '--also a b' '--also a --also' '--also a b compacted' 'b --
   averaged $rest 2> "$work/error" || status=$?
   test "$status" -eq 2
 done
-
-# No marking is written over, even the first.
-in_site() { dist/restore_obj sample/skull.obj "$1" "$work/site/skull" --also "$work/inion.txt" --also "$2"; }
-new_site
-changes_nothing in_site "$work/site/skull.landmarks.txt" sample/landmarks.txt
-changes_nothing in_site sample/landmarks.txt "$work/site/./skull.landmarks.txt"

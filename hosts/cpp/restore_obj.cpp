@@ -4,6 +4,8 @@
 //
 // It writes OUT.obj, OUT.landmarks.txt and OUT.moved.txt, which has a line for each vertex. Only the
 // positions in the OBJ's `v` lines change, so any normals in it have to be recomputed afterward.
+// It refuses to write over any file that it reads.
+//
 // Each line of landmarks is one of these, where a MARK is `observed X Y Z`, `mirrored X Y Z` or `lost`:
 //
 //     pair NAME MARK MARK     (left, and then right)
@@ -14,7 +16,6 @@
 #include <cctype>
 #include <charconv>
 #include <cstdio>
-#include <filesystem>
 #include <fstream>
 #include <map>
 #include <optional>
@@ -22,6 +23,7 @@
 #include <string_view>
 #include <vector>
 
+#include "results.hpp"
 #include "unsquash.hpp"
 
 using namespace unsquash;
@@ -46,40 +48,6 @@ template <class Handle> static void for_each_line(const std::string &path, Handl
     }
   }
   if (!file.eof()) throw std::runtime_error("can't read " + path);
-}
-
-struct Output {
-  std::string path, contents;
-
-  std::string draft() const { return path + ".partial"; }
-};
-
-// OUT may be the scan itself, so no file is replaced until all of them have been written in full.
-static void save(std::span<const Output> outputs) try {
-  for (const Output &output : outputs) {
-    // A rename would replace even a file that's read-only.
-    bool is_locked = std::filesystem::exists(output.path) && !std::ofstream(output.path, std::ios::app);
-    std::ofstream file(output.draft(), std::ios::binary);
-    file << output.contents;
-    file.close();
-    if (is_locked || !file) throw std::runtime_error("can't write " + output.path);
-  }
-  for (const Output &output : outputs) std::filesystem::rename(output.draft(), output.path);
-} catch (...) {
-  for (const Output &output : outputs) std::remove(output.draft().c_str());
-  throw;
-}
-
-// A reference or a marking may be named as a run's landmarks are, so OUT could name it by mistake.
-static void check_spared(const std::string &input, const std::string &role, std::span<const Output> outputs) {
-  for (const Output &output : outputs) {
-    for (const std::string &path : {output.path, output.draft()}) {
-      std::error_code incomparable;
-      if (std::filesystem::equivalent(path, input, incomparable)) {
-        throw std::runtime_error("can't write " + path + ", which is " + role);
-      }
-    }
-  }
 }
 
 static std::string read_word(std::istream &in) {
@@ -275,15 +243,15 @@ int main(int argc, char **argv) try {
 
   std::string out = argv[3], distances;
   for (double distance : moved) distances += text(distance) + "\n";
-  const Output outputs[] = {
+  const results::Output outputs[] = {
       {out + ".obj", mesh.contents()},
       {out + ".landmarks.txt", landmarks.contents()},
       {out + ".moved.txt", std::move(distances)},
   };
-  if (sizing) check_spared(argv[4], "the reference", outputs);
-  if (!also.empty()) check_spared(argv[2], "a marking", outputs);
-  for (const std::string &path : also) check_spared(path, "a marking", outputs);
-  save(outputs);
+  std::vector<results::Input> inputs = {{argv[1], "the mesh"}, {argv[2], also.empty() ? "the landmarks" : "a marking"}};
+  if (sizing) inputs.push_back({argv[4], "the reference"});
+  for (const std::string &path : also) inputs.push_back({path, "a marking"});
+  results::save(outputs, inputs);
 } catch (const std::exception &problem) {
   std::fprintf(stderr, "restore_obj: %s\n", problem.what());
   return 1;
