@@ -190,3 +190,45 @@ unreported() { "$work/restore_obj" skull.obj landmarks.txt out >&-; }
 new_site
 with_earlier
 cannot_write 'the report' unreported
+
+# Limits, case 6: files that have a draft's name are left alone, whether or not the run succeeds.
+others() { state | grep -vE ' out\.(obj|landmarks\.txt|moved\.txt)( -> .*)?$'; }
+with_bystanders() {
+  ln -s skull.obj out.obj.partial
+  echo 'my notes' > out.landmarks.txt.partial
+  ln -s reference.txt out.moved.txt.partial
+}
+
+new_site
+with_bystanders
+before=$(others)
+plain_run
+has_results_of plain
+test "$(others)" = "$before"
+
+new_site
+with_bystanders
+mkdir out.moved.txt
+cannot_write out.moved.txt plain_run
+
+# Of a plain run and a tall one, which ended with these statuses, one that succeeded has all three.
+has_a_winner() {
+  test "$1" -le 1 && test "$2" -le 1 &&
+    { { test "$1" -eq 0 && has_results_of "$3plain"; } || { test "$2" -eq 0 && has_results_of "$3tall"; }; }
+}
+
+# Limits, case 7: two runs at once don't mix their results.
+new_site
+awk '$1 == "v" { for (i = 0; i < 2000; i++) print }' skull.obj > "$work/big.obj"
+run "$work/big.obj" landmarks.txt "$work/big_plain"
+run "$work/big.obj" landmarks.txt "$work/big_tall" reference.txt compacted
+before=$(others)
+for try in $(seq 20); do
+  plain=0 tall=0
+  run "$work/big.obj" landmarks.txt out &
+  run "$work/big.obj" landmarks.txt out reference.txt compacted || tall=$?
+  wait $! || plain=$?
+  has_a_winner "$plain" "$tall" big_
+  rm out.obj out.landmarks.txt out.moved.txt
+  test "$(others)" = "$before"
+done
