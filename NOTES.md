@@ -17,7 +17,7 @@ None.
 11. Averaging never changes my markings, and their order changes the mean only by rounding.
 12. A point that's marked at the same place every time stays exactly there.
 13. A pair is whole in a mean only if some marking observed both its sides.
-14. The small caller never changes a file that it reads.
+14. The small caller never changes a file that it reads, or any but its three results. It changes none if it's refused or can't write.
 
 ## Other rules
 - The evidence is the pairs with both sides observed, and the observed midline points. The landmarks' radius is the root mean square distance of those points from their center, as they were given.
@@ -40,7 +40,9 @@ None.
 - A marking is refused for what's wrong at its first faulty position: that it or the first marking has ended, or else that their kinds differ, or else a coordinate. So one that lacks a landmark in the middle may be refused for a kind. Only observed coordinates are checked.
 - Landmarks whose scatter is within a millionth of the greatest are tied, as misses are.
 - A refusal counts vertices, landmarks and markings from 0, even in the small caller, and rounds its percentages down.
-- The small caller writes each file beside its place with `.partial` after its name, and renames them once all three are written, so a failed write changes nothing. A kill between the renames can leave some new and some old, and nothing is synced against a power cut.
+- The small caller drafts its results in a new folder named OUT.obj.partial- and six more characters, and removes it when it's done. A signal such as Ctrl-C waits until then. `kill -9` can leave that folder, which no later run uses or removes, and between the renames it can leave some results new and some old, or on a disk without hard links, one only in that folder. If a disk fails so that the earlier results can't be put back, the message says that they're in there. Nothing is synced against a power cut.
+- Runs that save to one folder take turns, by an `flock` on the folder, so the last to save has all three results. A run waits for anything else that holds that lock, and is refused if it can't read or lock the folder. A network disk may not keep runs on different machines apart.
+- A result that's a link, or has other hard links, is replaced by a new file with the same permissions, and the other file is left alone.
 - An earlier result keeps its mode, its group and, on Linux, its access list, or else the run is refused. Only root keeps another's ownership, and the group may change if the mode gives it just what it gives everyone. A result that's read-only is refused.
 - The small caller refuses a mesh with no vertices, a line of either file that ends in a bare carriage return, and a coordinate that isn't followed by white space or the end of its line.
 - The small caller matches names exactly, and drops those that only the reference has before the reference is checked or made symmetric. It refuses a repeated name, even one that it would drop, as it does a bad line: before any of the restoration's refusals.

@@ -152,10 +152,12 @@ else
   echo 'Access lists are not tested here.'
 fi
 
-# A reference that has the name of a draft isn't written over either.
+# A reference that is named like a draft isn't written over either.
 new_site
 cp reference.txt out.obj.partial
-cannot_write out.obj.partial run skull.obj landmarks.txt out ./out.obj.partial compacted
+run skull.obj landmarks.txt out ./out.obj.partial compacted
+has_results_of tall
+cmp reference.txt out.obj.partial
 
 # Earlier results are replaced, and nothing else is left behind.
 with_earlier() { for suffix in $suffixes; do echo "earlier $suffix" > "out.$suffix"; done; }
@@ -193,7 +195,7 @@ new_site
 with_earlier
 cannot_write 'the report' unreported
 
-# Limits, case 6: files that have a draft's name are left alone, whether or not the run succeeds.
+# Limits, case 6: files that are named like drafts are left alone, whether or not the run succeeds.
 others() { state | grep -vE ' out\.(obj|landmarks\.txt|moved\.txt)( -> .*)?$'; }
 with_bystanders() {
   ln -s skull.obj out.obj.partial

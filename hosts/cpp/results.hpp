@@ -1,6 +1,9 @@
 // Saves the small caller's results, without harming any other file. It needs POSIX.
 #pragma once
 
+#include <fcntl.h>
+#include <signal.h>
+#include <sys/file.h>
 #include <sys/stat.h>
 #include <unistd.h>
 #ifdef __linux__
@@ -9,6 +12,8 @@
 
 #include <cerrno>
 #include <cstdio>
+#include <cstdlib>
+#include <cstring>
 #include <filesystem>
 #include <fstream>
 #include <optional>
@@ -26,8 +31,6 @@ struct Input {
 
 struct Output {
   std::string path, contents;
-
-  std::string draft() const { return path + ".partial"; }
 };
 
 // What's at the end of a path, after any links.
@@ -77,30 +80,125 @@ inline void keep_permissions(const std::string &path, const std::string &draft) 
   if (!is_kept) throw std::runtime_error("can't write " + path + " and keep its permissions");
 }
 
-// No file is replaced until all of them have been written in full.
-inline void save(std::span<const Output> outputs, std::span<const Input> inputs) {
-  for (const Input &input : inputs) {
-    for (const Output &output : outputs) {
-      check_spared(input, output.path);
-      check_spared(input, output.draft());
-    }
+// A rename would replace even a file that's read-only.
+inline void check_writable(const std::string &path) {
+  auto earlier = file_at(path);
+  if (earlier && (S_ISDIR(earlier->st_mode) || access(path.c_str(), W_OK) != 0)) {
+    throw std::runtime_error("can't write " + path);
+  }
+}
+
+// Makes the runs that save to one folder take turns. The lock is on the folder itself, so it needs no
+// file, and it ends with the process.
+class Turn {
+ public:
+  explicit Turn(const std::string &path) {
+    folder = open((std::filesystem::path(path).parent_path() / ".").c_str(), O_RDONLY);
+    if (folder >= 0 && flock(folder, LOCK_EX) == 0) return;
+    std::string why = std::strerror(errno);
+    if (folder >= 0) close(folder);
+    throw std::runtime_error("can't write " + path + ": its folder can't be locked: " + why);
+  }
+  Turn(const Turn &) = delete;
+  ~Turn() { close(folder); }
+
+ private:
+  int folder;
+};
+
+// Puts off any signal that can wait, such as Ctrl-C, so that it leaves nothing half done.
+class HeldSignals {
+ public:
+  HeldSignals() {
+    sigset_t all;
+    sigfillset(&all);
+    pthread_sigmask(SIG_BLOCK, &all, &before);
+  }
+  HeldSignals(const HeldSignals &) = delete;
+  ~HeldSignals() { pthread_sigmask(SIG_SETMASK, &before, nullptr); }
+
+ private:
+  sigset_t before;
+};
+
+// One result on its way to `path`. Any earlier one is kept as `spare` until all are in place.
+struct Replacement {
+  std::string path, draft, spare;
+  bool has_earlier = false, is_changed = false;
+
+  void write(const std::string &contents) const {
+    std::ofstream file(draft, std::ios::binary);
+    file << contents;
+    file.close();
+    if (!file) throw std::runtime_error("can't write " + path);
+    keep_permissions(path, draft);
   }
 
-  try {
-    for (const Output &output : outputs) {
-      // A rename would replace even a file that's read-only.
-      bool is_locked = std::filesystem::exists(output.path) && !std::ofstream(output.path, std::ios::app);
-      std::ofstream file(output.draft(), std::ios::binary);
-      file << output.contents;
-      file.close();
-      if (is_locked || !file) throw std::runtime_error("can't write " + output.path);
-      keep_permissions(output.path, output.draft());
+  void put_in_place() {
+    has_earlier = std::filesystem::exists(std::filesystem::symlink_status(path));
+    // With a hard link, `path` is never missing. Where there can't be one, the file is moved aside.
+    if (has_earlier && linkat(AT_FDCWD, path.c_str(), AT_FDCWD, spare.c_str(), 0) != 0) move(path, spare);
+    move(draft, path);
+  }
+
+  void move(const std::string &from, const std::string &to) {
+    if (std::rename(from.c_str(), to.c_str()) != 0) throw std::runtime_error("can't write " + path);
+    is_changed = true;
+  }
+
+  // Returns whether `path` is as it was.
+  bool undo() const {
+    return !is_changed || (has_earlier ? std::rename(spare.c_str(), path.c_str()) : unlink(path.c_str())) == 0;
+  }
+};
+
+// Replaces all of the outputs or none. They're drafted in `scratch`, which is then removed.
+inline void replace_all(std::span<const Output> outputs, const std::filesystem::path &scratch) {
+  std::vector<Replacement> replacements;
+  auto clear_away = [&] {
+    for (const Replacement &one : replacements) {
+      unlink(one.draft.c_str());
+      unlink(one.spare.c_str());
     }
-    for (const Output &output : outputs) std::filesystem::rename(output.draft(), output.path);
-  } catch (...) {
-    for (const Output &output : outputs) std::remove(output.draft().c_str());
+    rmdir(scratch.c_str());
+  };
+
+  try {
+    // The umask may have kept even its owner out.
+    if (access(scratch.c_str(), W_OK | X_OK) != 0) chmod(scratch.c_str(), 0700);
+    for (const Output &output : outputs) {
+      std::string inside = scratch / std::filesystem::path(output.path).filename();
+      replacements.push_back({.path = output.path, .draft = inside + ".new", .spare = inside + ".old"});
+      replacements.back().write(output.contents);
+    }
+    for (Replacement &one : replacements) one.put_in_place();
+  } catch (const std::exception &problem) {
+    bool is_undone = true;
+    for (const Replacement &one : replacements) is_undone &= one.undo();
+    if (!is_undone) {
+      throw std::runtime_error(std::string(problem.what()) + ", and can't undo the rest: " +
+                               "any earlier result that was replaced is in " + scratch.string());
+    }
+    clear_away();
     throw;
   }
+  clear_away();
+}
+
+// Saves outputs that are all in one folder, unless one of them is an input.
+inline void save(std::span<const Output> outputs, std::span<const Input> inputs) {
+  const std::string &first = outputs.front().path;
+  Turn turn(first);
+  for (const Input &input : inputs) {
+    for (const Output &output : outputs) check_spared(input, output.path);
+  }
+  for (const Output &output : outputs) check_writable(output.path);
+
+  // This folder is new and private, so no name in it is anyone else's, and nobody can read a draft.
+  HeldSignals held;
+  std::string scratch = first + ".partial-XXXXXX";
+  if (!mkdtemp(scratch.data())) throw std::runtime_error("can't write " + first);
+  replace_all(outputs, scratch);
 }
 
 }  // namespace results
