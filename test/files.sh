@@ -1,44 +1,6 @@
 #!/bin/sh
-# Checks what the small caller does to the files around it. It needs cc, c++ and LD_PRELOAD.
-set -eu
-umask 022
-
-top=$PWD
-work=$(mktemp -d)
-trap 'rm -r "$work"' EXIT
-
-# This runs beside hosts.sh, so it has a build of its own.
-stet build --lib c unsquash.stet -o "$work/c"
-cc -O2 -c "$work/c/unsquash_rt.c" -o "$work/c/unsquash_rt.o"
-c++ -std=c++20 -O2 -Wall -Wextra -Werror -iquote "$work/c" hosts/cpp/restore_obj.cpp \
-  "$work/c/unsquash_rt.o" "$work/c/libunsquash.a" -pthread -o "$work/restore_obj"
-c++ -std=c++20 -Wall -Wextra -Werror -shared -fPIC hosts/cpp/mishaps.cpp -ldl -o "$work/mishaps.so"
-
-suffixes='obj landmarks.txt moved.txt'
-run() { "$work/restore_obj" "$@" > "$work/report"; }
-plain_run() { run skull.obj landmarks.txt out; }
-
-# Each test works in a new copy of the sample.
-new_site() {
-  cd "$work"
-  rm -rf site
-  cp -R "$top/sample" site
-  cd site
-}
-
-new_site
-run skull.obj landmarks.txt "$work/plain"
-run skull.obj landmarks.txt "$work/tall" reference.txt compacted
-
-has_results_of() {
-  for suffix in $suffixes; do cmp -s "$work/$1.$suffix" "out.$suffix" || return 1; done
-}
-
-# Each file's identity, mode, owner and contents, and where each link points.
-state() {
-  ls -liAn | awk 'NR > 1 { $3 = ""; print }'
-  for name in *; do if test -f "$name"; then cksum "$name"; fi; done
-}
+# Checks what the small caller does to the files around it. It needs cc and c++.
+. test/site.inc
 
 mode_of() { ls -ldn "$1" | cut -c 2-10; }
 
@@ -196,13 +158,6 @@ with_earlier
 cannot_write 'the report' unreported
 
 # Limits, case 6: files that are named like drafts are left alone, whether or not the run succeeds.
-others() { state | grep -vE ' out\.(obj|landmarks\.txt|moved\.txt)( -> .*)?$'; }
-with_bystanders() {
-  ln -s skull.obj out.obj.partial
-  echo 'my notes' > out.landmarks.txt.partial
-  ln -s reference.txt out.moved.txt.partial
-}
-
 new_site
 with_bystanders
 before=$(others)
@@ -214,12 +169,6 @@ new_site
 with_bystanders
 mkdir out.moved.txt
 cannot_write out.moved.txt plain_run
-
-# Of a plain run and a tall one, which ended with these statuses, one that succeeded has all three.
-has_a_winner() {
-  test "$1" -le 1 && test "$2" -le 1 &&
-    { { test "$1" -eq 0 && has_results_of "$3plain"; } || { test "$2" -eq 0 && has_results_of "$3tall"; }; }
-}
 
 # Limits, case 7: two runs at once don't mix their results.
 new_site
@@ -246,79 +195,3 @@ before=$(others)
 plain_run
 has_results_of plain
 test "$(others)" = "$before"
-
-# Each mishap is now tried at each step of saving, with and without earlier results and hard links.
-troubled_run() {
-  MISHAP=$mishap STEP=$step REACHED=$work/reached HARD_LINKS=$hard_links LD_PRELOAD=$work/mishaps.so \
-    "$work/restore_obj" skull.obj landmarks.txt out > "$work/troubled" 2> "$work/error" || status=$?
-  return "$status"
-}
-
-is_all_or_nothing() {
-  if has_results_of plain; then test "$(others)" = "$others_before"; else test "$(state)" = "$before"; fi
-}
-
-# A run that can't write changes nothing, and one that gets by changes only its results.
-after_fail() {
-  if troubled_run; then
-    has_results_of plain
-  else
-    test "$status" -eq 1
-    test "$(state)" = "$before"
-  fi
-  is_all_or_nothing
-}
-
-# If it can't even put the earlier results back, they aren't lost, and it says where they are.
-after_keep_failing() {
-  if troubled_run || test "$(state)" = "$before"; then return; fi
-  test "$status" -eq 1
-  kept=$(sed -n 's/.* is in //p' "$work/error")
-  for suffix in $earlier; do cat "out.$suffix" "$kept"/* 2> "$work/missing" | grep -qx "earlier $suffix"; done
-}
-
-after_interrupt() {
-  troubled_run || test "$status" -gt 128
-  is_all_or_nothing
-}
-
-# A kill may leave drafts behind, but it changes no other file, and doesn't block the next run.
-after_kill() {
-  troubled_run || test "$status" -gt 128
-  test "$(others | grep -Fx "$others_before")" = "$others_before"
-  others_before=$(others)
-  plain_run
-  is_all_or_nothing
-  has_results_of plain
-}
-
-# Other runs start while it's stalled. One for another OUT has no reason to be refused.
-after_stall() {
-  rm -f "$work/ended"
-  { troubled_run || true; echo "$status" > "$work/ended"; } &
-  until test -e "$work/reached" || test -e "$work/ended"; do sleep 0.01; done
-  run skull.obj landmarks.txt beside &
-  beside=$! tall=0
-  run skull.obj landmarks.txt out reference.txt compacted || tall=$?
-  wait "$beside"
-  wait
-  has_a_winner "$(cat "$work/ended")" "$tall" ''
-  for suffix in $suffixes; do cmp "$work/plain.$suffix" "beside.$suffix"; rm "beside.$suffix"; done
-  test "$(others)" = "$others_before"
-}
-
-for mishap in fail keep_failing interrupt kill stall; do
-  for setting in yes: "yes:$suffixes" "no:obj moved.txt"; do
-    hard_links=${setting%:*} earlier=${setting#*:} step=0
-    while test "$step" -eq 0 || rmdir "$work/reached" 2> "$work/missing"; do
-      new_site
-      with_bystanders
-      for suffix in $earlier; do (umask 077 && echo "earlier $suffix" > "out.$suffix"); done
-      step=$((step + 1)) status=0 before=$(state) others_before=$(others)
-      "after_$mishap"
-    done
-
-    # There are at least three writes and three renames, so the mishaps did happen.
-    test "$step" -gt 6
-  done
-done

@@ -1,6 +1,6 @@
-// test/files.sh preloads this into the small caller, to make something go wrong as it saves. The calls
-// below are counted from 1, and at the one whose number is in STEP, it makes the folder REACHED and
-// does what MISHAP says. If HARD_LINKS is `no`, the disk has none, as on a memory stick.
+// test/mishaps.sh preloads this into the small caller, to make something go wrong as it saves. The
+// calls below are counted from 1, and at the one whose number is in STEP, it makes the folder REACHED
+// and does what MISHAP says. If HARD_LINKS is `no`, the disk has none, as on a memory stick.
 #include <dlfcn.h>
 #include <signal.h>
 #include <sys/file.h>

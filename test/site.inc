@@ -1,0 +1,54 @@
+# What files.sh and mishaps.sh share: the small caller, and a copy of the sample to run it in.
+set -eu
+umask 022
+
+top=$PWD
+work=$(mktemp -d)
+trap 'rm -r "$work"' EXIT
+
+# The scripts run side by side, so each has a build of its own.
+stet build --lib c unsquash.stet -o "$work/c"
+cc -O2 -c "$work/c/unsquash_rt.c" -o "$work/c/unsquash_rt.o"
+c++ -std=c++20 -O2 -Wall -Wextra -Werror -iquote "$work/c" hosts/cpp/restore_obj.cpp \
+  "$work/c/unsquash_rt.o" "$work/c/libunsquash.a" -pthread -o "$work/restore_obj"
+
+suffixes='obj landmarks.txt moved.txt'
+run() { "$work/restore_obj" "$@" > "$work/report"; }
+plain_run() { run skull.obj landmarks.txt out; }
+
+# Each test works in a new copy of the sample.
+new_site() {
+  cd "$work"
+  rm -rf site
+  cp -R "$top/sample" site
+  cd site
+}
+
+new_site
+run skull.obj landmarks.txt "$work/plain"
+run skull.obj landmarks.txt "$work/tall" reference.txt compacted
+
+has_results_of() {
+  for suffix in $suffixes; do cmp -s "$work/$1.$suffix" "out.$suffix" || return 1; done
+}
+
+# Each file's identity, mode, owner and contents, and where each link points.
+state() {
+  ls -liAn | awk 'NR > 1 { $3 = ""; print }'
+  for name in *; do if test -f "$name"; then cksum "$name"; fi; done
+}
+
+# The same, but for the results.
+others() { state | grep -vE ' out\.(obj|landmarks\.txt|moved\.txt)( -> .*)?$'; }
+
+with_bystanders() {
+  ln -s skull.obj out.obj.partial
+  echo 'my notes' > out.landmarks.txt.partial
+  ln -s reference.txt out.moved.txt.partial
+}
+
+# Of a plain run and a tall one, which ended with these statuses, one that succeeded has all three.
+has_a_winner() {
+  test "$1" -le 1 && test "$2" -le 1 &&
+    { { test "$1" -eq 0 && has_results_of "$3plain"; } || { test "$2" -eq 0 && has_results_of "$3tall"; }; }
+}
