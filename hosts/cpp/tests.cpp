@@ -8,6 +8,7 @@
 #include <cstdlib>
 #include <cstring>
 #include <thread>
+#include <utility>
 #include <vector>
 
 #include "unsquash.hpp"
@@ -452,6 +453,28 @@ static void a_corrupt_marking_throws_and_does_not_abort() {
   CHECK(!"thrown");
 }
 
+// The message of the std::logic_error that a call throws.
+template <class Call> static std::string complaint_from(Call call) {
+  try {
+    call();
+  } catch (const std::logic_error &error) {
+    return error.what();
+  }
+  CHECK(!"thrown");
+}
+
+// Limits, case 8.
+static void an_invalid_kind_is_called_that() {
+  for (bool is_in_mark : {false, true}) {
+    Scan scan(bent, 100, 8), before = scan;
+    uint8_t &kind = is_in_mark ? scan.landmarks[2].pair.left.kind : scan.landmarks[2].kind;
+    uint8_t valid = std::exchange(kind, 7);
+    CHECK(complaint_from([&] { scan.restore(); }).ends_with("an invalid kind: 7"));
+    CHECK(complaint_from([&] { average({scan.landmarks}); }).ends_with("an invalid kind: 7"));
+    CHECK(std::exchange(kind, valid) == 7 && scan.is_same_as(before));
+  }
+}
+
 static void averaging_throws_if_memory_runs_out() {
   const std::vector<Marking> markings = {marking_of(bent), marking_of(sheared)};
   Marking expected = average(markings).landmarks;
@@ -503,6 +526,7 @@ int main() {
   a_mean_can_be_restored_or_be_a_reference();
   a_refusal_names_the_marking_and_the_position();
   a_corrupt_marking_throws_and_does_not_abort();
+  an_invalid_kind_is_called_that();
   averaging_throws_if_memory_runs_out();
   several_threads_can_average_the_same_markings(3, 100'000);
   several_threads_can_average_the_same_markings(100'000, 8);
