@@ -475,6 +475,45 @@ static void an_invalid_kind_is_called_that() {
   }
 }
 
+// Every byte that the library would reject is explained, in each list of each call.
+static void every_invalid_byte_is_explained() {
+  Marking sound = marking_of(living);
+  sound.push_back(midline(observed({0, 500, 0})));
+  auto check = [&](const Marking &corrupt, const std::string &at, const std::string &fault) {
+    auto restoring = [](Marking landmarks, const Marking &reference) {
+      return complaint_from([&] { restore({}, {}, landmarks, reference, Sizing::compacted); });
+    };
+    Marking alone = corrupt;
+    CHECK(complaint_from([&] { restore({}, {}, alone); }) == at + fault);
+    CHECK(restoring(corrupt, sound) == at + fault);
+    CHECK(restoring(sound, corrupt) == at + " of the reference" + fault);
+    CHECK(complaint_from([&] { average({sound, corrupt}); }) == at + " of marking 1" + fault);
+  };
+
+  for (int byte = 2; byte < 256; byte++) {
+    std::string value = std::to_string(byte);
+    for (size_t at = 0; at < sound.size(); at++) {
+      std::string name = "landmark " + std::to_string(at);
+      Marking corrupt = sound;
+      corrupt[at].kind = byte;
+      check(corrupt, name, " has an invalid kind: " + value);
+      if (byte == unsquash_Mark_mirrored) continue;
+
+      Mark bad = {.kind = uint8_t(byte), .observed = {}};
+      for (Landmark landmark : {pair(bad, lost()), pair(mirrored({}), bad), midline(bad)}) {
+        corrupt[at] = landmark;
+        check(corrupt, name, " has a mark with an invalid kind: " + value);
+      }
+    }
+    Marking landmarks = sound;
+    CHECK(complaint_from([&] { restore({}, {}, landmarks, sound, Sizing(byte)); }) == "the sizing is invalid: " + value);
+  }
+
+  // A midline point has no right side, so what's in its place doesn't matter.
+  sound.back().pair.right.kind = 7;
+  CHECK(average({sound}).scatter == 0 && restore({}, {}, sound).evidence.midline == 1);
+}
+
 static void averaging_throws_if_memory_runs_out() {
   const std::vector<Marking> markings = {marking_of(bent), marking_of(sheared)};
   Marking expected = average(markings).landmarks;
@@ -526,6 +565,7 @@ int main() {
   a_mean_can_be_restored_or_be_a_reference();
   a_refusal_names_the_marking_and_the_position();
   a_corrupt_marking_throws_and_does_not_abort();
+  every_invalid_byte_is_explained();
   an_invalid_kind_is_called_that();
   averaging_throws_if_memory_runs_out();
   several_threads_can_average_the_same_markings(3, 100'000);
