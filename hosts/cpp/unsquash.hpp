@@ -75,12 +75,36 @@ inline Refused refused(Heap &heap, const unsquash_Fault &fault) {
   return {fault.reason, {message.data, message.size}, fault.subject};
 }
 
+// The library would stop at an invalid kind too, but without saying what's wrong or where.
+inline void check_kinds(std::span<const Landmark> landmarks, const std::string &whose = "") {
+  for (size_t at = 0; at < landmarks.size(); at++) {
+    auto complaint = [&](const char *has, int kind) {
+      return std::logic_error("landmark " + std::to_string(at) + whose + has +
+                              " an invalid kind: " + std::to_string(kind));
+    };
+    auto check = [&](const Mark &mark) {
+      if (mark.kind > unsquash_Mark_mirrored) throw complaint(" has a mark with", mark.kind);
+    };
+
+    const Landmark &landmark = landmarks[at];
+    if (landmark.kind == unsquash_Landmark_pair) {
+      check(landmark.pair.left);
+      check(landmark.pair.right);
+    } else if (landmark.kind == unsquash_Landmark_midline) {
+      check(landmark.midline);
+    } else {
+      throw complaint(" has", landmark.kind);
+    }
+  }
+}
+
 }  // namespace detail
 
 // Restores the vertices and the landmarks in place, and writes how far each vertex went to `moved`,
 // which has to be as long as `vertices`. Throws Refused if it can't, std::logic_error if the spans
 // overlap or a landmark's `kind` is invalid, and std::bad_alloc if memory runs out.
 inline Fit restore(std::span<Point> vertices, std::span<double> moved, std::span<Landmark> landmarks) {
+  detail::check_kinds(landmarks);
   detail::Heap heap;
   unsquash_FitOrRefusal result = heap.attempt([&] {
     return unsquash_restore({vertices.data(), vertices.size()}, {moved.data(), moved.size()},
@@ -96,6 +120,12 @@ inline Fit restore(std::span<Point> vertices, std::span<double> moved, std::span
 // anatomical point at each position as `landmarks`, and mustn't overlap the other spans.
 inline ReferenceFit restore(std::span<Point> vertices, std::span<double> moved, std::span<Landmark> landmarks,
                             std::span<const Landmark> reference, Sizing sizing) {
+  detail::check_kinds(landmarks);
+  detail::check_kinds(reference, " of the reference");
+  if (sizing != Sizing::compacted && sizing != Sizing::volume_kept) {
+    throw std::logic_error("the sizing is invalid: " + std::to_string(int(sizing)));
+  }
+
   detail::Heap heap;
   unsquash_ReferenceFitOrFault result = heap.attempt([&] {
     return unsquash_restore_with_reference({vertices.data(), vertices.size()}, {moved.data(), moved.size()},
@@ -119,6 +149,8 @@ struct Average {
 // Averages markings that have the same anatomical point at each position. Only what's observed counts
 // as marked, and nothing is aligned first. It throws as `restore` does.
 inline Average average(const std::vector<std::vector<Landmark>> &markings) {
+  for (size_t i = 0; i < markings.size(); i++) detail::check_kinds(markings[i], " of marking " + std::to_string(i));
+
   // A list with no capacity stays the caller's, and this call only reads it.
   std::vector<unsquash_LandmarkList> lists;
   for (const auto &marking : markings) lists.push_back({const_cast<Landmark *>(marking.data()), marking.size(), 0});
