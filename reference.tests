@@ -155,6 +155,13 @@ test "case 7: a difference over 15% is refused, with the landmark that's missed 
   expect lent(base(), base_with(3, on_midline(300.0, 0.0))).difference.is_near(0.148, 0.0005)
 }
 
+test "limits, case 8: a difference that's just over the limit is shown as over it" {
+  expect lent(base(), base_with(3, on_midline(297.3, 0.0))) fails fault
+    and "{fault}"
+      == "the skulls differ by more than a stretch can explain: the difference is 15.1% of the "
+        + "reference's radius, which is over 15.0%, and it's greatest at landmark 3"
+}
+
 test "the limit is 15% exactly" {
   // This closes in on the place at which the answer changes.
   var refused = 100.0, accepted = 300.0
