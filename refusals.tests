@@ -416,4 +416,29 @@ test "a figure that's just short of its limit isn't shown as reaching it" {
   expect "{Refusal.would_flatten(ratio)}".contains("would leave 49.9%")
 }
 
+// The first percentage in a refusal's message.
+fn figure_in(refusal: Refusal) -> F64 {
+  words = "{refusal}".cut('%').0.words().map(word => word.to_float())
+  words[words.size - 1] else panic("there's no percentage")
+}
+
+test "a refused figure is shown on the refused side of its limit, to within a tenth" (seed: u32) {
+  var rng = random.new(seed)
+  for share in [0.0, rng.float() * F64(10).powi(-rng.between(1, 16))] {
+    under = [0.02, 0.3, 0.5].map(limit => F64.from_bits(limit.bits() - 1) * (1.0 - share))
+    over = F64.from_bits(F64(0.15).bits() + 1) * (1.0 + share)
+    for (refusal, fraction, limit) in [
+      (Refusal.nearly_coplanar(under[0]), under[0], 2.0),
+      (Refusal.flat_once_restored(under[0]), under[0], 2.0),
+      (Refusal.too_uneven(under[1]), under[1], 30.0),
+      (Refusal.would_flatten(under[2]), under[2], 50.0),
+      (Refusal.too_different(Difference { fraction: over, worst: 0 }), over, 15.0),
+    ] {
+      shown = figure_in(refusal)
+      expect shown.is_near(100.0 * fraction, 0.100001)
+      expect if refusal is :too_different(_) { shown > limit } else { shown < limit }
+    }
+  }
+}
+
 expect "{Refusal.would_flatten(-1e-17)}".contains("would leave 0.0%")
