@@ -39,7 +39,7 @@ None.
 - A pair's miss is that of one of its sides. Misses within a millionth of the largest are tied with it, so that rounding doesn't decide which landmark is named.
 - A marking is refused for what's wrong at its first faulty position: that it or the first marking has ended, or else that their kinds differ, or else a coordinate. So one that lacks a landmark in the middle may be refused for a kind. Only observed coordinates are checked.
 - Landmarks whose scatter is within a millionth of the greatest are tied, as misses are.
-- A refusal counts vertices, landmarks and markings from 0, even in the small caller, and rounds its percentages down.
+- A refusal counts vertices, landmarks and markings from 0, even in the small caller, and rounds its percentages down, except for a difference, which it rounds up.
 - The small caller drafts its results in a new folder named OUT.obj.partial- and six more characters, and removes it when it's done. A signal such as Ctrl-C waits until then. `kill -9` can leave that folder, which no later run uses or removes, and between the renames it can leave some results new and some old, or on a disk without hard links, one only in that folder. If a disk fails so that the earlier results can't be put back, the message says that they're in there. Nothing is synced against a power cut.
 - Runs that save to one folder take turns, by an `flock` on the folder, so the last to save has all three results. A run waits for anything else that holds that lock, and is refused if it can't read or lock the folder. A network disk may not keep runs on different machines apart.
 - A result that's a link, or has other hard links, is replaced by a new file with the same permissions, and the other file is left alone.

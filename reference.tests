@@ -150,8 +150,8 @@ test "case 7: a difference over 15% is refused, with the landmark that's missed 
   expect lent(base(), base_with(3, on_midline(100.0, 0.0))) fails fault
     and fault is Fault { subject: :both, reason: :too_different(Difference { worst: 3, .. }), .. }
     and "{fault}"
-      == "the skulls differ by too much that no stretch explains: 31.8% of the reference's radius, "
-        + "which is over 15.0%, and most of all at landmark 3"
+      == "the skulls differ by more than a stretch can explain: the difference is 31.9% of the "
+        + "reference's radius, which is over 15.0%, and it's greatest at landmark 3"
   expect lent(base(), base_with(3, on_midline(300.0, 0.0))).difference.is_near(0.148, 0.0005)
 }
 

@@ -361,9 +361,9 @@ Refusal is Shown {
       :kinds_differ(index) =>
         "landmark {index} is a pair in one skull and a midline point in the other"
       :too_different(difference) =>
-        "the skulls differ by too much that no stretch explains: {percent(difference.fraction)} of "
-          + "the reference's radius, which is over {percent(max_difference)}, and most of all at "
-          + "landmark {difference.worst}"
+        "the skulls differ by more than a stretch can explain: the difference is "
+          + "{percent_rounded_up(difference.fraction)} of the reference's radius, which is over "
+          + "{percent(max_difference)}, and it's greatest at landmark {difference.worst}"
       :too_uneven(evenness) =>
         "the stretch would be too uneven: its least factor is {percent(evenness)} of its greatest, "
           + "and it takes {percent(min_evenness)}"
@@ -389,9 +389,15 @@ pub fn explain_thickness(thickness: F64, limit: F64) -> Text {
     + "takes {percent(limit)}"
 }
 
-// It rounds down, so that a figure that's refused never looks as if it reached its limit. A skull
+// It rounds down, so that a figure that's too low never looks as if it reached its limit. A skull
 // that would be flat or inside out has no volume left.
 fn percent(fraction: F64) -> Text {
   tenths = (max(fraction, 0.0) * 1000.0).floor()
+  "{(tenths / 10.0).to_fixed(1)}%"
+}
+
+// This is for a figure that's too high.
+fn percent_rounded_up(fraction: F64) -> Text {
+  tenths = (fraction * 1000.0).ceil()
   "{(tenths / 10.0).to_fixed(1)}%"
 }
