@@ -1,7 +1,7 @@
 # Notes
 
 ## Open questions
-None.
+None about the rules below. The questions in REVIEWS.md that they don't settle are still the owner's to decide.
 
 ## Rules that must always hold
 1. If the library refuses, my mesh, my distances and my landmarks are exactly as I passed them.
