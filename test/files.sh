@@ -1,5 +1,5 @@
 #!/bin/sh
-# Checks what the small caller does to the files around it. It needs cc and c++.
+# Checks what the small caller does to the files around it.
 . test/site.inc
 
 mode_of() { ls -ldn "$1" | cut -c 2-10; }

@@ -1,24 +1,10 @@
 #!/bin/sh
-# Builds the library for C++, and runs the C++ tests and the small caller. It needs cc and c++.
-set -eu
-
-stet build --lib c unsquash.stet -o dist/c
-cc -O2 -c dist/c/unsquash_rt.c -o dist/c/unsquash_rt.o
-
-compile() {
-  c++ -std=c++20 -O2 -Wall -Wextra -Werror -iquote dist/c "hosts/cpp/$1.cpp" \
-    dist/c/unsquash_rt.o dist/c/libunsquash.a -pthread -o "dist/$1"
-}
-
-compile tests
-dist/tests
-
+# Runs the small caller.
+. test/build.inc
 compile restore_obj
-work=$(mktemp -d)
-trap 'rm -r "$work"' EXIT
 
 # The sample keeps its faces and its number of vertices, and its lost orbit is labeled.
-dist/restore_obj sample/skull.obj sample/landmarks.txt "$work/once" > "$work/report"
+"$work/restore_obj" sample/skull.obj sample/landmarks.txt "$work/once" > "$work/report"
 test "$(sed 's/^v .*/v/' sample/skull.obj)" = "$(sed 's/^v .*/v/' "$work/once.obj")"
 test "$(grep -c '^v ' sample/skull.obj)" -eq "$(wc -l < "$work/once.moved.txt")"
 awk '$1 > 50 { far = 1 } END { exit !far }' "$work/once.moved.txt"
@@ -35,7 +21,7 @@ test "$(cat "$work/once.obj" "$work/once.landmarks.txt" "$work/once.moved.txt" |
 # A vertex that's exactly on a landmark isn't taken for a fold.
 grep -oE 'observed( [-0-9.]+){3}' sample/landmarks.txt | sed 's/observed/v/' |
   cat sample/skull.obj - > "$work/with_pins.obj"
-dist/restore_obj "$work/with_pins.obj" sample/landmarks.txt "$work/pinned" | cmp - "$work/report"
+"$work/restore_obj" "$work/with_pins.obj" sample/landmarks.txt "$work/pinned" | cmp - "$work/report"
 test "$(wc -l < "$work/pinned.moved.txt")" -eq "$(($(wc -l < "$work/once.moved.txt") + 22))"
 
 # Each distance is the one between that vertex's old position and its new one.
@@ -55,7 +41,7 @@ condyle=$(sed -n 's/^pair condyle observed .* observed //p' "$work/once.landmark
 test "$(grep '^v ' "$work/once.obj" | sed -n 5p)" = "v $condyle"
 
 # Its output can be passed back in. The orbit still isn't evidence, and nothing moves.
-dist/restore_obj "$work/once.obj" "$work/once.landmarks.txt" "$work/twice" > "$work/report"
+"$work/restore_obj" "$work/once.obj" "$work/once.landmarks.txt" "$work/twice" > "$work/report"
 grep -q '^Fitted 8 pairs and 5 midline points: shear 0.0 degrees' "$work/report"
 grep -q '^pair orbit mirrored ' "$work/twice.landmarks.txt"
 awk '$1 > 1e-9 { exit 1 }' "$work/twice.moved.txt"
@@ -74,7 +60,7 @@ obj() { printf '%bv 4 %s 1 0.5 0.25 1\r\nvn 1 0 0\r\nvt 1 1\r\nv -6 %s 2\r\nf 2 
 byte_order_mark='\0357\0273\0277'
 for start in '' '# v 1 2 3\r\n' "$byte_order_mark"; do
   obj "$start" 3 5 > "$work/small.obj"
-  dist/restore_obj "$work/small.obj" "$work/sheared.txt" "$work/exact" > "$work/report"
+  "$work/restore_obj" "$work/small.obj" "$work/sheared.txt" "$work/exact" > "$work/report"
   obj "$start" 1 8 | cmp - "$work/exact.obj"
   printf '2\n3\n' | cmp - "$work/exact.moved.txt"
   grep -qx 'pair e observed -4 2 7 mirrored 4 2 7' "$work/exact.landmarks.txt"
@@ -83,7 +69,7 @@ done
 # A refusal or a bad file says why, and writes nothing. The fourth argument is any reference.
 refuses() {
   status=0
-  dist/restore_obj "$1" "$2" "$work/none" ${4:+"$4" compacted} 2> "$work/error" || status=$?
+  "$work/restore_obj" "$1" "$2" "$work/none" ${4:+"$4" compacted} 2> "$work/error" || status=$?
   test "$status" -eq 1
   grep -q "$3" "$work/error"
   for written in "$work"/none*; do test ! -e "$written"; done
@@ -112,7 +98,7 @@ fails_with 'landmark 5 would end up on the wrong side'
 grep -E '^[a-z]+ (maxilla|canine|vertex|prosthion) ' sample/landmarks.txt > "$work/bad.txt"
 fails_with 'too few landmarks: 2 whole pairs and 2 midline points'
 grep '^midline palate ' sample/landmarks.txt | cat "$work/bad.txt" - > "$work/five.txt"
-dist/restore_obj sample/skull.obj "$work/five.txt" "$work/five" > "$work/report"
+"$work/restore_obj" sample/skull.obj "$work/five.txt" "$work/five" > "$work/report"
 grep -q '^Fitted 2 pairs and 3 midline points: shear 38.5 degrees' "$work/report"
 
 # With the right sides of two teeth exchanged, the sample folds, but not before vertex 135.
@@ -124,7 +110,7 @@ fails_with 'inside out at vertex 135: look for mismatched pairs'
 head -n 136 "$work/before" > "$work/cut.obj"
 refuses "$work/cut.obj" "$work/bad.txt" 'inside out at vertex 135:'
 head -n 135 "$work/before" > "$work/cut.obj"
-dist/restore_obj "$work/cut.obj" "$work/bad.txt" "$work/unfolded" > "$work/report"
+"$work/restore_obj" "$work/cut.obj" "$work/bad.txt" "$work/unfolded" > "$work/report"
 
 # A number that's only partly one is refused. This is how Microsoft's C library printed a NaN.
 echo 'v 1 2 -1.#IND' > "$work/bad.obj"
@@ -142,7 +128,7 @@ for place in '%s 2 2' '2 %s 2' '2 2 %s'; do
   for word in 2 +2 2. 2.000 .2e1 20E-1; do
     printf "v $place\n" "$word" > "$work/small.obj"
     printf "pair f lost observed $place" "$word" | cat "$work/sheared.txt" - > "$work/small.txt"
-    dist/restore_obj "$work/small.obj" "$work/small.txt" "$work/exact" > "$work/report"
+    "$work/restore_obj" "$work/small.obj" "$work/small.txt" "$work/exact" > "$work/report"
     echo 'v 2 1 2' | cmp - "$work/exact.obj"
     grep -qx 'pair f mirrored -2 1 2 observed 2 1 2' "$work/exact.landmarks.txt"
   done
@@ -163,7 +149,7 @@ unfinished() { printf '%s' "$(cat)"; }
 for encode in windows marked unfinished; do
   "$encode" < sample/skull.obj > "$work/encoded.obj"
   "$encode" < sample/landmarks.txt > "$work/encoded.txt"
-  dist/restore_obj "$work/encoded.obj" "$work/encoded.txt" "$work/same" > "$work/report"
+  "$work/restore_obj" "$work/encoded.obj" "$work/encoded.txt" "$work/same" > "$work/report"
   cmp "$work/once.moved.txt" "$work/same.moved.txt"
   cmp "$work/once.landmarks.txt" "$work/same.landmarks.txt"
 done
@@ -183,7 +169,7 @@ for encode in old_mac mixed wide; do
 done
 
 # With its own restored landmarks as the reference, in reverse order, the sample is as it was without.
-with_reference() { dist/restore_obj sample/skull.obj sample/landmarks.txt "$work/$1" "$2" "$3" > "$work/report"; }
+with_reference() { "$work/restore_obj" sample/skull.obj sample/landmarks.txt "$work/$1" "$2" "$3" > "$work/report"; }
 awk '{ lines[NR] = $0 } END { for (i = NR; i > 0; i--) print lines[i] }' "$work/once.landmarks.txt" > "$work/own.txt"
 with_reference own "$work/own.txt" compacted
 grep -qx 'Shared 8 pairs and 5 midline points: stretch 1.000 across, 1.000 along (.*), 1.000 along (.*), difference 0.0%' \
@@ -220,7 +206,7 @@ sed '/^pair tympanic/p' sample/reference.txt > "$work/bad.txt"
 reference_fails_with 'bad.txt has more than one landmark named tympanic$'
 sed 's/^midline palate/midline canine/' sample/landmarks.txt > "$work/bad.txt"
 refuses sample/skull.obj "$work/bad.txt" 'bad.txt has more than one landmark named canine$' sample/reference.txt
-dist/restore_obj sample/skull.obj "$work/bad.txt" "$work/repeated" > "$work/report"
+"$work/restore_obj" sample/skull.obj "$work/bad.txt" "$work/repeated" > "$work/report"
 
 # A refusal gives the fossil's positions, whatever the reference's order.
 sed -E 's/^(pair maxilla) (observed .*) (observed .*)/\1 \3 \2/' sample/reference.txt > "$work/bad.txt"
@@ -239,7 +225,7 @@ reference_fails_with "share are refused: .* nearly coplanar: they're 8.4% as thi
 # A reference needs a choice of size.
 for sizing in '' compact 'compacted compacted'; do
   status=0
-  dist/restore_obj sample/skull.obj sample/landmarks.txt "$work/none" sample/reference.txt $sizing 2> "$work/error" ||
+  "$work/restore_obj" sample/skull.obj sample/landmarks.txt "$work/none" sample/reference.txt $sizing 2> "$work/error" ||
     status=$?
   test "$status" -eq 2
 done
@@ -247,11 +233,11 @@ done
 # Averaging, case 6: a second marking is matched by name, and the mean is what's restored.
 same_files() { for suffix in obj landmarks.txt moved.txt; do cmp "$work/$1.$suffix" "$work/$2.$suffix"; done; }
 nasion_at() { sed "s/^midline nasion .*/midline nasion observed $1/" sample/landmarks.txt; }
-averaged() { dist/restore_obj sample/skull.obj sample/landmarks.txt "$work/mean" "$@" > "$work/report"; }
+averaged() { "$work/restore_obj" sample/skull.obj sample/landmarks.txt "$work/mean" "$@" > "$work/report"; }
 nasion_at '0.6 -13.8 88.2' |
   awk '{ lines[NR] = $0 } END { for (i = NR; i > 0; i--) print lines[i] }' > "$work/second.txt"
 nasion_at '0.6 -16.8 84.2' > "$work/by_hand.txt"
-dist/restore_obj sample/skull.obj "$work/by_hand.txt" "$work/by_hand" sample/reference.txt compacted > "$work/expected"
+"$work/restore_obj" sample/skull.obj "$work/by_hand.txt" "$work/by_hand" sample/reference.txt compacted > "$work/expected"
 averaged sample/reference.txt compacted --also "$work/second.txt"
 echo 'Averaged 2 markings: scatter 5 at nasion' | cat - "$work/expected" | cmp - "$work/report"
 sed -n 3p "$work/report" | grep -q 'difference 2.6%$'
@@ -287,7 +273,7 @@ same_files once mean
 averaging_fails_with() {
   message=$1 first=$2 status=0
   shift 2
-  dist/restore_obj sample/skull.obj "$first" "$work/none" "$@" > "$work/report" 2> "$work/error" || status=$?
+  "$work/restore_obj" sample/skull.obj "$first" "$work/none" "$@" > "$work/report" 2> "$work/error" || status=$?
   test "$status" -eq 1
   grep -q "$message" "$work/error"
   for written in "$work"/none*; do test ! -e "$written"; done

@@ -1,5 +1,5 @@
 #!/bin/sh
-# Makes things go wrong while the small caller saves. It needs cc, c++ and LD_PRELOAD.
+# Makes things go wrong while the small caller saves. It needs LD_PRELOAD.
 . test/site.inc
 
 c++ -std=c++20 -Wall -Wextra -Werror -shared -fPIC "$top/hosts/cpp/mishaps.cpp" -ldl -o "$work/mishaps.so"

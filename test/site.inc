@@ -1,16 +1,7 @@
-# What files.sh and mishaps.sh share: the small caller, and a copy of the sample to run it in.
-set -eu
+# What the small caller's scripts share: the caller, and a copy of the sample to run it in.
+. test/build.inc
 umask 022
-
-top=$PWD
-work=$(mktemp -d)
-trap 'rm -r "$work"' EXIT
-
-# The scripts run side by side, so each has a build of its own.
-stet build --lib c unsquash.stet -o "$work/c"
-cc -O2 -c "$work/c/unsquash_rt.c" -o "$work/c/unsquash_rt.o"
-c++ -std=c++20 -O2 -Wall -Wextra -Werror -iquote "$work/c" hosts/cpp/restore_obj.cpp \
-  "$work/c/unsquash_rt.o" "$work/c/libunsquash.a" -pthread -o "$work/restore_obj"
+compile restore_obj
 
 suffixes='obj landmarks.txt moved.txt'
 run() { "$work/restore_obj" "$@" > "$work/report"; }
