@@ -6,12 +6,10 @@ mode_of() { ls -ldn "$1" | cut -c 2-10; }
 
 # The command exits with 1, says that it can't write this file, and changes nothing.
 cannot_write() {
-  named=$1 before=$(state) status=0
+  named=$1
   shift
-  "$@" 2> "$work/error" || status=$?
-  test "$status" -eq 1
+  fails_with 1 "$@"
   grep -qF "can't write $named" "$work/error"
-  test "$(state)" = "$before"
 }
 
 # Limits, case 5: a scan isn't restored in place, and nor are its landmarks.

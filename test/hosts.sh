@@ -229,92 +229,3 @@ for sizing in '' compact 'compacted compacted'; do
     status=$?
   test "$status" -eq 2
 done
-
-# Averaging, case 6: a second marking is matched by name, and the mean is what's restored.
-same_files() { for suffix in obj landmarks.txt moved.txt; do cmp "$work/$1.$suffix" "$work/$2.$suffix"; done; }
-nasion_at() { sed "s/^midline nasion .*/midline nasion observed $1/" sample/landmarks.txt; }
-averaged() { "$work/restore_obj" sample/skull.obj sample/landmarks.txt "$work/mean" "$@" > "$work/report"; }
-nasion_at '0.6 -13.8 88.2' |
-  awk '{ lines[NR] = $0 } END { for (i = NR; i > 0; i--) print lines[i] }' > "$work/second.txt"
-nasion_at '0.6 -16.8 84.2' > "$work/by_hand.txt"
-"$work/restore_obj" sample/skull.obj "$work/by_hand.txt" "$work/by_hand" sample/reference.txt compacted > "$work/expected"
-averaged sample/reference.txt compacted --also "$work/second.txt"
-echo 'Averaged 2 markings: scatter 5 at nasion' | cat - "$work/expected" | cmp - "$work/report"
-sed -n 3p "$work/report" | grep -q 'difference 2.6%$'
-same_files by_hand mean
-
-# A marking that's repeated changes nothing.
-averaged --also sample/landmarks.txt --also sample/landmarks.txt
-test "$(sed -n 1p "$work/report")" = 'Averaged 3 markings: scatter 0'
-same_files once mean
-
-# Averaging, case 7: a name that the first file lacks goes at the end.
-echo 'midline inion observed 38 -400 120' > "$work/inion.txt"
-averaged --also "$work/inion.txt"
-test "$(sed -n 1p "$work/report")" = 'Averaged 2 markings: scatter 0'
-sed -n 2p "$work/report" | grep -q '^Fitted 8 pairs and 6 midline points: shear 27.0 degrees'
-tail -n 1 "$work/mean.landmarks.txt" | grep -q '^midline inion observed '
-
-# Several go in the order they're met. They can be named for the scatter, and the reference's are matched to them.
-printf 'pair tympanic lost lost\nmidline inion observed 38 -403 120\nmidline bregma lost\n' > "$work/third.txt"
-averaged --also "$work/inion.txt" --also "$work/third.txt"
-test "$(sed -n 1p "$work/report")" = 'Averaged 3 markings: scatter 1.5 at inion'
-test "$(sed -n '16,$p' "$work/mean.landmarks.txt" | cut -d ' ' -f 2 | tr '\n' ' ')" = 'inion tympanic bregma '
-echo 'midline inion observed -32.6 0 13.1' | cat sample/reference.txt - > "$work/other.txt"
-averaged "$work/other.txt" volume-kept --also "$work/inion.txt"
-grep -q '^Shared 7 pairs and 6 midline points' "$work/report"
-
-# An estimate isn't a marked place, so the orbit still isn't evidence.
-echo 'pair orbit mirrored -180 -90 -10 lost' > "$work/other.txt"
-averaged --also "$work/other.txt"
-same_files once mean
-
-# A refusal says why and writes nothing. The arguments are the message, the first marking, and the rest.
-averaging_fails_with() {
-  message=$1 first=$2 status=0
-  shift 2
-  "$work/restore_obj" sample/skull.obj "$first" "$work/none" "$@" > "$work/report" 2> "$work/error" || status=$?
-  test "$status" -eq 1
-  grep -q "$message" "$work/error"
-  for written in "$work"/none*; do test ! -e "$written"; done
-}
-
-marking_fails_with() {
-  averaging_fails_with "$1" sample/landmarks.txt --also "$work/inion.txt" --also "$work/bad.txt"
-  test ! -s "$work/report"
-}
-
-# Averaging, case 7: a name can't be repeated, or change its kind.
-cat "$work/inion.txt" "$work/inion.txt" > "$work/bad.txt"
-marking_fails_with 'bad.txt has more than one landmark named inion$'
-averaging_fails_with 'bad.txt has more than one landmark named inion$' sample/landmarks.txt --also "$work/bad.txt"
-averaging_fails_with 'bad.txt has more than one landmark named inion$' "$work/bad.txt" --also sample/landmarks.txt
-echo 'midline canine lost' > "$work/bad.txt"
-marking_fails_with 'bad.txt: canine is a pair in one marking and a midline point in another$'
-echo 'pair inion lost lost' > "$work/bad.txt"
-marking_fails_with 'bad.txt: inion is a pair in one marking and a midline point in another$'
-
-echo 'midline nasion observed 0 2e18 0' > "$work/bad.txt"
-marking_fails_with "landmark 11 of marking 2 has a coordinate that's too large"
-echo 'midline nasion observed 0 2' > "$work/bad.txt"
-marking_fails_with 'bad.txt:1: expected three numbers'
-rm "$work/bad.txt"
-marking_fails_with "can't read .*bad.txt"
-
-# Limits, case 3: the surviving right orbit, entered as the left, doesn't make a pair with itself.
-echo 'pair orbit observed 182 52 63 lost' > "$work/bad.txt"
-averaging_fails_with '^restore_obj: landmark 5 ' sample/landmarks.txt --also "$work/bad.txt"
-
-# The scatter is printed even if the restoration is then refused.
-echo 'midline inion observed 38 -400 116' > "$work/bad.txt"
-averaging_fails_with 'too few landmarks' "$work/inion.txt" --also "$work/bad.txt"
-echo 'Averaged 2 markings: scatter 2 at inion' | cmp - "$work/report"
-averaging_fails_with 'the reference is refused' sample/landmarks.txt "$work/bad.txt" compacted --also "$work/second.txt"
-echo 'Averaged 2 markings: scatter 5 at nasion' | cmp - "$work/report"
-
-# Each `--also` takes one file, and they come last.
-for rest in '--also' '--also a b' '--also a --also' '--also a b compacted' 'b --also a' 'b compacted --also'; do
-  status=0
-  averaged $rest 2> "$work/error" || status=$?
-  test "$status" -eq 2
-done

@@ -7,7 +7,7 @@ suffixes='obj landmarks.txt moved.txt'
 run() { "$work/restore_obj" "$@" > "$work/report"; }
 plain_run() { run skull.obj landmarks.txt out; }
 
-# Each test works in a new copy of the sample.
+# Each check begins with this, and works in its own copy of the sample.
 new_site() {
   cd "$work"
   rm -rf site
@@ -15,6 +15,7 @@ new_site() {
   cd site
 }
 
+# The sample's usual results, without and with its reference. Checks only read them.
 new_site
 run skull.obj landmarks.txt "$work/plain"
 run skull.obj landmarks.txt "$work/tall" reference.txt compacted
@@ -29,8 +30,28 @@ state() {
   for name in *; do if test -f "$name"; then cksum "$name"; fi; done
 }
 
-# The same, but for the results.
+# The state of every file but the results.
 others() { state | grep -vE ' out\.(obj|landmarks\.txt|moved\.txt)( -> .*)?$'; }
+
+# The command exits with this status, and changes no file. What it says is left in $work/error.
+fails_with() {
+  expected=$1 before=$(state) status=0
+  shift
+  "$@" 2> "$work/error" || status=$?
+  test "$status" -eq "$expected"
+  test "$(state)" = "$before"
+}
+
+# A run with the rest of the arguments is refused, in words that match the first.
+refuses() {
+  message=$1
+  shift
+  fails_with 1 run "$@"
+  grep -q "$message" "$work/error"
+}
+
+report_line() { sed -n "$1p" "$work/report"; }
+reversed() { awk '{ lines[NR] = $0 } END { for (i = NR; i > 0; i--) print lines[i] }'; }
 
 with_bystanders() {
   ln -s skull.obj out.obj.partial
