@@ -167,65 +167,3 @@ for encode in old_mac mixed wide; do
   "$encode" < sample/landmarks.txt > "$work/bad.txt"
   fails_with "bad.txt$landmarks_error"
 done
-
-# With its own restored landmarks as the reference, in reverse order, the sample is as it was without.
-with_reference() { "$work/restore_obj" sample/skull.obj sample/landmarks.txt "$work/$1" "$2" "$3" > "$work/report"; }
-awk '{ lines[NR] = $0 } END { for (i = NR; i > 0; i--) print lines[i] }' "$work/once.landmarks.txt" > "$work/own.txt"
-with_reference own "$work/own.txt" compacted
-grep -qx 'Shared 8 pairs and 5 midline points: stretch 1.000 across, 1.000 along (.*), 1.000 along (.*), difference 0.0%' \
-  "$work/report"
-grep '^v ' "$work/own.obj" | paste "$work/after" - | awk '
-  NF != 8 || !(($6 - $2) ^ 2 + ($7 - $3) ^ 2 + ($8 - $4) ^ 2 < 1e-12) { exit 1 }'
-
-# With the sample reference, it reports what README.md says it does, and keeps its faces and labels.
-with_reference tall sample/reference.txt compacted
-cmp - "$work/report" <<'END'
-Fitted 8 pairs and 5 midline points: shear 26.7 degrees, bend 16.2, volume 98%
-Shared 7 pairs and 5 midline points: stretch 1.035 across, 1.387 along (0.048, -0.027, 0.998), 1.000 along (0.002, 1.000, 0.027), difference 2.4%
-END
-test "$(sed 's/^v .*/v/' sample/skull.obj)" = "$(sed 's/^v .*/v/' "$work/tall.obj")"
-test "$(labels "$work/once.landmarks.txt")" = "$(labels "$work/tall.landmarks.txt")"
-
-with_reference kept sample/reference.txt volume-kept
-grep -q 'stretch 0.918 across, 1.229 along (.*), 0.886 along' "$work/report"
-
-# A name that the reference lacks is lost there, and one that only it has is ignored, even if it's swapped.
-sed -E 's/^(pair tympanic) (observed .*) (observed .*)/\1 \3 \2/' sample/reference.txt > "$work/other.txt"
-echo 'pair canine lost lost' >> "$work/other.txt"
-with_reference other "$work/other.txt" compacted
-for suffix in obj landmarks.txt moved.txt; do cmp "$work/tall.$suffix" "$work/other.$suffix"; done
-grep -v nasion sample/reference.txt > "$work/other.txt"
-with_reference other "$work/other.txt" compacted
-grep -q '^Shared 7 pairs and 4 midline points' "$work/report"
-
-# A name may be repeated only if there's no reference.
-reference_fails_with() { refuses sample/skull.obj sample/landmarks.txt "$1" "$work/bad.txt"; }
-sed '/^pair maxilla/p' "$work/own.txt" > "$work/bad.txt"
-reference_fails_with 'bad.txt has more than one landmark named maxilla$'
-sed '/^pair tympanic/p' sample/reference.txt > "$work/bad.txt"
-reference_fails_with 'bad.txt has more than one landmark named tympanic$'
-sed 's/^midline palate/midline canine/' sample/landmarks.txt > "$work/bad.txt"
-refuses sample/skull.obj "$work/bad.txt" 'bad.txt has more than one landmark named canine$' sample/reference.txt
-"$work/restore_obj" sample/skull.obj "$work/bad.txt" "$work/repeated" > "$work/report"
-
-# A refusal gives the fossil's positions, whatever the reference's order.
-sed -E 's/^(pair maxilla) (observed .*) (observed .*)/\1 \3 \2/' sample/reference.txt > "$work/bad.txt"
-reference_fails_with 'the reference is refused: landmark 6 seems to have its left and right swapped$'
-sed 's/^pair glenoid .*/midline glenoid lost/' sample/reference.txt > "$work/bad.txt"
-reference_fails_with 'landmark 3 is a pair in one skull and a midline point in the other$'
-: > "$work/bad.txt"
-reference_fails_with 'the reference is refused: too few landmarks'
-rm "$work/bad.txt"
-reference_fails_with "can't read .*bad.txt"
-
-# Limits, case 4: shared landmarks that are low in the reference are refused.
-grep -E '^[a-z]+ (condyle|zygomatic|temporal|maxilla|prosthion) ' sample/reference.txt > "$work/bad.txt"
-reference_fails_with "share are refused: .* nearly coplanar: they're 8.4% as thick as they're long, and it takes 10.0%"
-
-# A reference needs a choice of size.
-for sizing in '' compact 'compacted compacted'; do
-  status=0
-  "$work/restore_obj" sample/skull.obj sample/landmarks.txt "$work/none" sample/reference.txt $sizing 2> "$work/error" ||
-    status=$?
-  test "$status" -eq 2
-done

@@ -53,6 +53,14 @@ refuses() {
 report_line() { sed -n "$1p" "$work/report"; }
 reversed() { awk '{ lines[NR] = $0 } END { for (i = NR; i > 0; i--) print lines[i] }'; }
 
+# A mesh without its positions, and landmarks without their coordinates or comments.
+without_positions() { sed 's/^v .*/v/' "$1"; }
+labels() { sed -E '/^#/d; s/ -?[0-9][^ ]*//g' "$1"; }
+
+# A file of landmarks with one pair's sides swapped, and with only the names that match a pattern.
+with_swapped() { sed -E "s/^(pair $1) (observed .*) (observed .*)/\1 \3 \2/" "$2"; }
+with_only() { grep -E "^[a-z]+ ($1) " "$2"; }
+
 with_bystanders() {
   ln -s skull.obj out.obj.partial
   echo 'my notes' > out.landmarks.txt.partial
