@@ -12,7 +12,7 @@ cannot_write() {
   grep -qF "can't write $named" "$work/error"
 }
 
-# Limits, case 5: a scan isn't restored in place, and nor are its landmarks.
+# A scan isn't restored in place, and nor are its landmarks.
 new_site
 ln -s skull.obj link.obj
 cp landmarks.txt out.landmarks.txt
@@ -21,7 +21,7 @@ cannot_write ./skull.obj run skull.obj landmarks.txt ./skull
 cannot_write skull.obj run link.obj landmarks.txt skull
 cannot_write out.landmarks.txt run skull.obj out.landmarks.txt out
 
-# Limits, case 5: an earlier result is replaced, and stays private.
+# An earlier result is replaced, and stays private.
 new_site
 echo earlier > out.obj
 chmod 600 out.obj
@@ -155,7 +155,7 @@ new_site
 with_earlier
 cannot_write 'the report' unreported
 
-# Limits, case 6: files that are named like drafts are left alone, whether or not the run succeeds.
+# Files that are named like drafts are left alone, whether or not the run succeeds.
 new_site
 with_bystanders
 before=$(others)
@@ -168,7 +168,7 @@ with_bystanders
 mkdir out.moved.txt
 cannot_write out.moved.txt plain_run
 
-# Limits, case 7: two runs at once don't mix their results.
+# Two runs at once don't mix their results.
 new_site
 awk '$1 == "v" { for (i = 0; i < 2000; i++) print }' skull.obj > "$work/big.obj"
 run "$work/big.obj" landmarks.txt "$work/big_plain"
