@@ -26,6 +26,27 @@ averaged --also landmarks.txt --also landmarks.txt
 test "$(report_line 1)" = 'Averaged 3 markings: scatter 0'
 has_results_of plain
 
+# A file that's given twice counts twice.
+new_site
+second_marking > second.txt
+averaged --also second.txt --also second.txt
+test "$(report_line 1)" = 'Averaged 3 markings: scatter 6.66667 at nasion'
+
+# An empty file counts as a marking, though nothing in it is compared.
+new_site
+: > empty.txt
+averaged --also empty.txt
+test "$(report_line 1)" = 'Averaged 2 markings: scatter 0'
+has_results_of plain
+
+# A name that's misspelled isn't compared either, and makes a landmark of its own.
+new_site
+echo 'midline Nasion observed 0.6 -13.8 88.2' > misspelled.txt
+averaged --also misspelled.txt
+test "$(report_line 1)" = 'Averaged 2 markings: scatter 0'
+report_line 2 | grep -q '^Fitted 8 pairs and 6 midline points'
+tail -n 1 out.landmarks.txt | grep -q '^midline Nasion observed '
+
 # An estimate isn't a marked place, so the orbit still isn't evidence.
 new_site
 echo 'pair orbit mirrored -180 -90 -10 lost' > estimate.txt
@@ -93,6 +114,13 @@ new_site
 echo 'pair orbit observed 182 52 63 lost' > mislabeled.txt
 refuses '^restore_obj: landmark 5 ' skull.obj landmarks.txt out --also mislabeled.txt
 
+# Nor do the halves of a pair that only the further markings have.
+new_site
+echo 'pair tympanic observed -90 -350 -90 lost' > left.txt
+echo 'pair tympanic lost observed 120 -280 -50' > right.txt
+refuses '^restore_obj: landmark 15 .* on both sides in none' skull.obj landmarks.txt out --also left.txt --also right.txt
+test ! -s "$work/report"
+
 # The scatter is printed even if the restoration is then refused.
 new_site
 inion > inion.txt
@@ -111,4 +139,12 @@ echo 'Averaged 2 markings: scatter 5 at nasion' | cmp - "$work/report"
 new_site
 for rest in '--also' '--also a b' '--also a --also' '--also a b compacted' 'b --also a' 'b compacted --also'; do
   fails_with 2 averaged $rest
+done
+
+# That file may have any name, even one that means something else among the arguments.
+for file in compacted --also; do
+  new_site
+  second_marking > "./$file"
+  averaged --also "$file"
+  test "$(report_line 1)" = 'Averaged 2 markings: scatter 5 at nasion'
 done

@@ -21,6 +21,35 @@ cannot_write ./skull.obj run skull.obj landmarks.txt ./skull
 cannot_write skull.obj run link.obj landmarks.txt skull
 cannot_write out.landmarks.txt run skull.obj out.landmarks.txt out
 
+# That's refused after the usual report.
+new_site
+plain_run
+cp "$work/report" usual.txt
+refuses "^restore_obj: can't write skull.obj, which is the mesh$" skull.obj landmarks.txt skull
+cmp usual.txt "$work/report"
+
+# The refusal says which input it is.
+new_site
+cp landmarks.txt x.landmarks.txt
+cp landmarks.txt second.txt
+refuses 'which is the landmarks$' skull.obj x.landmarks.txt x
+refuses 'which is a marking$' skull.obj x.landmarks.txt x --also second.txt
+refuses 'which is a marking$' skull.obj second.txt x --also x.landmarks.txt
+cp reference.txt x.landmarks.txt
+refuses 'which is the reference$' skull.obj landmarks.txt x x.landmarks.txt compacted
+
+# Of several such inputs, it names the first among the arguments.
+new_site
+cp landmarks.txt out.obj
+cp reference.txt out.moved.txt
+refuses 'out.moved.txt, which is the reference$' skull.obj landmarks.txt out out.moved.txt compacted --also out.obj
+
+# A refusal of the landmarks comes first, and says nothing of writing.
+new_site
+with_only 'maxilla|canine|vertex|prosthion' landmarks.txt > four.txt
+refuses '^restore_obj: too few landmarks' skull.obj four.txt skull
+test "$(grep -c write "$work/error")" -eq 0
+
 # An earlier result is replaced, and stays private.
 new_site
 echo earlier > out.obj

@@ -30,6 +30,18 @@ for start in '' '# v 1 2 3\r\n' "$byte_order_mark"; do
   grep -qx 'pair e observed -4 2 7 mirrored 4 2 7' out.landmarks.txt
 done
 
+# Indented comments and blank lines are passed over, and an estimate with no partner becomes lost.
+new_site
+{ printf '  # checked\n\n' && sed 's/^midline rhinion lost/midline rhinion mirrored 1 2 3/' landmarks.txt; } > padded.txt
+run skull.obj padded.txt out
+has_results_of plain
+grep -qx 'midline rhinion lost' out.landmarks.txt
+
+# A comment can't follow a landmark on its line.
+new_site
+sed 's/^midline rhinion lost/& # eroded/' "$top/sample/landmarks.txt" > landmarks.txt
+refuses '^restore_obj: landmarks.txt:15: expected the end of the line$' skull.obj landmarks.txt out
+
 # A file that's missing is refused.
 new_site
 refuses "can't read missing.txt" skull.obj missing.txt out

@@ -45,6 +45,14 @@ grep -q '^Fitted 8 pairs and 5 midline points: shear 0.0 degrees' "$work/report"
 grep -q '^pair orbit mirrored ' twice.landmarks.txt
 awk '$1 > 1e-9 { exit 1 }' twice.moved.txt
 
+# Without its three arguments, it prints its usage on the standard error.
+new_site
+for words in '' skull.obj 'skull.obj landmarks.txt'; do
+  fails_with 2 run $words
+  grep -q '^usage: restore_obj MESH.obj LANDMARKS.txt OUT ' "$work/error"
+  test ! -s "$work/report"
+done
+
 # Midline points alone are too few.
 new_site
 grep -v '^pair' landmarks.txt > midline.txt

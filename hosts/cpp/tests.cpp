@@ -237,6 +237,26 @@ static void a_refusal_says_whose_it_is() {
   CHECK(is(refused, unsquash_Subject_stretched, unsquash_Refusal_wrong_side) && refused.reason.wrong_side == 6);
 }
 
+// A symmetric skull with three pairs and two midline points, and this share of its height.
+static std::vector<Landmark> small_skull(double height = 1) {
+  auto whole = [&](double x, double y, double z) {
+    return pair(observed({-x, y, z * height}), observed({x, y, z * height}));
+  };
+  return {whole(60, -400, 100), whole(200, -300, -60), whole(50, 300, 0), midline(observed({0, 500, 0})),
+          midline(observed({0, -450, 40 * height}))};
+}
+
+static void a_low_reference_is_refused_with_its_own_limit() {
+  Scan scan(living, 100, 0);
+  scan.landmarks = small_skull();
+  scan.reference = small_skull(0.65);
+  Refused refused = scan.refusal();
+  CHECK(refused.subject == unsquash_Subject_shared && refused.reason.kind == unsquash_Refusal_nearly_coplanar);
+  CHECK(std::abs(refused.reason.nearly_coplanar - 0.0988) <= 0.0001);
+  CHECK(std::string(refused.what())
+            .ends_with("they're 9.8% as thick as they're long, and it takes 10.0% in the reference"));
+}
+
 static void a_bad_reference_or_sizing_throws_and_changes_nothing() {
   Scan scan = Scan(bent, 100, 8).with_reference(living), before = scan;
   auto throws = [&](std::span<const Landmark> reference, Sizing sizing) {
@@ -354,6 +374,20 @@ static void several_threads_get_the_same_answer(Scan alone) {
   for (Scan &scan : scans) threads.emplace_back([&scan] { scan.restore(); });
   for (std::thread &thread : threads) thread.join();
   for (Scan &scan : scans) CHECK(same_bytes(scan.vertices, alone.vertices) && same_bytes(scan.moved, alone.moved));
+}
+
+static void a_limit_on_threads_does_not_change_the_answer() {
+  Scan scan(living, 50'000, 0);
+  for (int i = 0; i < 50'000; i++) scan.vertices[i] = {100 * std::sin(i), i / 50.0 - 500, 50 * std::cos(i)};
+  scan.landmarks = small_skull();
+  scan.landmarks[3] = midline(observed({30, 500, 0}));
+  Scan limited = scan;
+  CHECK(std::abs(scan.restore().bend - 7.762) <= 0.0005);
+
+  unsquash_limit_threads(1);
+  limited.restore();
+  unsquash_limit_threads(0);
+  CHECK(limited.is_same_as(scan));
 }
 
 // The landmarks' right sides are made the last vertices, which shows that the end of the mesh is
@@ -547,6 +581,7 @@ int main() {
   a_refusal_changes_nothing();
   flattening_is_undone_at_either_size();
   a_refusal_says_whose_it_is();
+  a_low_reference_is_refused_with_its_own_limit();
   a_bad_reference_or_sizing_throws_and_changes_nothing();
   a_fold_is_found_at_either_end_of_a_large_mesh();
   a_corrupt_landmark_throws_and_does_not_abort();
@@ -559,6 +594,7 @@ int main() {
   memory_does_not_grow_with_the_mesh(true);
   several_threads_get_the_same_answer(Scan(bent, 50'000, 20));
   several_threads_get_the_same_answer(Scan(bent, 50'000, 20).with_reference(flattened));
+  a_limit_on_threads_does_not_change_the_answer();
   a_large_scan_is_restored(Scan(bent, 10'000'003, 100));
   a_large_scan_is_restored(Scan(bent, 10'000'003, 100).with_reference(flattened));
   a_large_scan_is_restored(Scan(bent, 100'000, 1'500));
