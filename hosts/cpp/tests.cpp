@@ -257,24 +257,6 @@ static void a_low_reference_is_refused_with_its_own_limit() {
             .ends_with("they're 9.8% as thick as they're long, and it takes 10.0% in the reference"));
 }
 
-static void a_bad_reference_or_sizing_throws_and_changes_nothing() {
-  Scan scan = Scan(bent, 100, 8).with_reference(living), before = scan;
-  auto throws = [&](std::span<const Landmark> reference, Sizing sizing) {
-    try {
-      restore(scan.vertices, scan.moved, scan.landmarks, reference, sizing);
-    } catch (const std::logic_error &) {
-      return scan.is_same_as(before);
-    }
-    return false;
-  };
-
-  std::vector<Landmark> corrupt = scan.reference;
-  corrupt[2].pair.left.kind = 77;
-  CHECK(throws(corrupt, Sizing::compacted));
-  CHECK(throws(scan.landmarks, Sizing::compacted));
-  CHECK(throws(scan.reference, Sizing(2)));
-}
-
 static void a_fold_is_found_at_either_end_of_a_large_mesh() {
   Scan scan(bent, 1000, 20);
   std::swap(scan.landmarks[8].pair.right, scan.landmarks[11].pair.right);
@@ -289,28 +271,6 @@ static void a_fold_is_found_at_either_end_of_a_large_mesh() {
     reason = scan.refusal().reason;
     CHECK(reason.kind == unsquash_Refusal_fold && reason.fold == at);
   }
-}
-
-static void a_corrupt_landmark_throws_and_does_not_abort() {
-  Scan scan(bent, 100, 8);
-  scan.landmarks[2].pair.left.kind = 77;
-  try {
-    scan.restore();
-  } catch (const std::logic_error &) {
-    return;
-  }
-  CHECK(!"thrown");
-}
-
-static void overlapping_spans_throw_and_change_nothing() {
-  Scan scan(bent, 100, 8), before = scan;
-  try {
-    restore(scan.vertices, {&scan.vertices[50].x, 100}, scan.landmarks);
-  } catch (const std::logic_error &) {
-    CHECK(same_bytes(scan.vertices, before.vertices));
-    return;
-  }
-  CHECK(!"thrown");
 }
 
 // The library's memory runs out once it has been given this many blocks.
@@ -476,17 +436,6 @@ static void a_refusal_names_the_marking_and_the_position() {
   CHECK(reason.kind == unsquash_Refusal_split_pair && reason.split_pair == 6);
 }
 
-static void a_corrupt_marking_throws_and_does_not_abort() {
-  std::vector<Marking> markings(2, marking_of(bent));
-  markings[1][7].pair.right.kind = 77;
-  try {
-    average(markings);
-  } catch (const std::logic_error &) {
-    return;
-  }
-  CHECK(!"thrown");
-}
-
 // The message of the std::logic_error that a call throws.
 template <class Call> static std::string complaint_from(Call call) {
   try {
@@ -497,16 +446,27 @@ template <class Call> static std::string complaint_from(Call call) {
   CHECK(!"thrown");
 }
 
-// Limits, case 8.
-static void an_invalid_kind_is_called_that() {
-  for (bool is_in_mark : {false, true}) {
-    Scan scan(bent, 100, 8), before = scan;
-    uint8_t &kind = is_in_mark ? scan.landmarks[2].pair.left.kind : scan.landmarks[2].kind;
+static void overlapping_spans_throw_and_change_nothing() {
+  Scan scan = Scan(bent, 100, 8).with_reference(living), before = scan;
+  complaint_from([&] { restore(scan.vertices, {&scan.vertices[50].x, 100}, scan.landmarks); });
+  complaint_from([&] { restore(scan.vertices, scan.moved, scan.landmarks, scan.landmarks, Sizing::compacted); });
+  CHECK(scan.is_same_as(before));
+}
+
+static void an_invalid_kind_or_sizing_changes_nothing() {
+  Scan scan = Scan(bent, 100, 8).with_reference(living), before = scan;
+  auto while_invalid = [](uint8_t &kind, auto call) {
     uint8_t valid = std::exchange(kind, 7);
-    CHECK(complaint_from([&] { scan.restore(); }).ends_with("an invalid kind: 7"));
-    CHECK(complaint_from([&] { average({scan.landmarks}); }).ends_with("an invalid kind: 7"));
-    CHECK(std::exchange(kind, valid) == 7 && scan.is_same_as(before));
-  }
+    CHECK(complaint_from(call).ends_with("an invalid kind: 7"));
+    CHECK(std::exchange(kind, valid) == 7);
+  };
+
+  auto without_reference = [&] { restore(scan.vertices, scan.moved, scan.landmarks); };
+  while_invalid(scan.landmarks[2].kind, without_reference);
+  while_invalid(scan.landmarks[2].pair.left.kind, without_reference);
+  while_invalid(scan.reference[2].pair.left.kind, [&] { scan.restore(); });
+  complaint_from([&] { scan.restore(Sizing(2)); });
+  CHECK(scan.is_same_as(before));
 }
 
 // Every byte that the library would reject is explained, in each list of each call.
@@ -521,6 +481,7 @@ static void every_invalid_byte_is_explained() {
     CHECK(complaint_from([&] { restore({}, {}, alone); }) == at + fault);
     CHECK(restoring(corrupt, sound) == at + fault);
     CHECK(restoring(sound, corrupt) == at + " of the reference" + fault);
+    CHECK(complaint_from([&] { average({corrupt}); }) == at + " of marking 0" + fault);
     CHECK(complaint_from([&] { average({sound, corrupt}); }) == at + " of marking 1" + fault);
   };
 
@@ -582,10 +543,7 @@ int main() {
   flattening_is_undone_at_either_size();
   a_refusal_says_whose_it_is();
   a_low_reference_is_refused_with_its_own_limit();
-  a_bad_reference_or_sizing_throws_and_changes_nothing();
   a_fold_is_found_at_either_end_of_a_large_mesh();
-  a_corrupt_landmark_throws_and_does_not_abort();
-  overlapping_spans_throw_and_change_nothing();
   a_lack_of_memory_throws_and_changes_nothing(Scan(bent, 20'000, 40));
   a_lack_of_memory_throws_and_changes_nothing(Scan(bent, 100, 3));
   a_lack_of_memory_throws_and_changes_nothing(Scan(flattened, 20'000, 40).with_reference(living));
@@ -600,9 +558,9 @@ int main() {
   a_large_scan_is_restored(Scan(bent, 100'000, 1'500));
   a_mean_can_be_restored_or_be_a_reference();
   a_refusal_names_the_marking_and_the_position();
-  a_corrupt_marking_throws_and_does_not_abort();
+  overlapping_spans_throw_and_change_nothing();
+  an_invalid_kind_or_sizing_changes_nothing();
   every_invalid_byte_is_explained();
-  an_invalid_kind_is_called_that();
   averaging_throws_if_memory_runs_out();
   several_threads_can_average_the_same_markings(3, 100'000);
   several_threads_can_average_the_same_markings(100'000, 8);
