@@ -13,9 +13,12 @@
 //
 // A reference is in the same format, and its landmarks are matched to the fossil's by name. So is each
 // further marking of the fossil, and then it's the mean of the markings that's restored.
+#include <algorithm>
+#include <array>
 #include <cctype>
 #include <charconv>
 #include <cstdio>
+#include <deque>
 #include <fstream>
 #include <map>
 #include <optional>
@@ -27,13 +30,14 @@
 #include "unsquash.hpp"
 
 using namespace unsquash;
+using results::Input, results::Inputs;
 
 static constexpr std::string_view byte_order_mark = "\xEF\xBB\xBF";
 
 // Passes each line of a file to `handle`, as its byte order mark (usually empty) and the rest. Adds
-// the line's number to any complaint.
-template <class Handle> static void for_each_line(const std::string &path, Handle handle) {
-  std::ifstream file(path, std::ios::binary);
+// the line's number to any complaint. Every file is read through this, and no Input is written over.
+template <class Handle> static void for_each_line(const Input &input, Handle handle) {
+  std::ifstream file(input.path, std::ios::binary);
   std::string line;
   for (size_t number = 1; std::getline(file, line); number++) {
     try {
@@ -44,10 +48,10 @@ template <class Handle> static void for_each_line(const std::string &path, Handl
       size_t start = line.starts_with(byte_order_mark) ? byte_order_mark.size() : 0;
       handle(line.substr(0, start), line.substr(start));
     } catch (const std::invalid_argument &problem) {
-      throw std::runtime_error(path + ":" + std::to_string(number) + ": " + problem.what());
+      throw std::runtime_error(input.path + ":" + std::to_string(number) + ": " + problem.what());
     }
   }
-  if (!file.eof()) throw std::runtime_error("can't read " + path);
+  if (!file.eof()) throw std::runtime_error("can't read " + input.path);
 }
 
 static std::string read_word(std::istream &in) {
@@ -92,8 +96,8 @@ struct Mesh {
   // The file's text before each vertex's position, and after the last. The faces are in here.
   std::vector<std::string> between{""};
 
-  explicit Mesh(const std::string &path) {
-    for_each_line(path, [&](const std::string &prefix, const std::string &line) {
+  explicit Mesh(const Input &input) {
+    for_each_line(input, [&](const std::string &prefix, const std::string &line) {
       between.back() += prefix;
       std::istringstream in(line + "\n");
       if (read_word(in) != "v") {
@@ -104,7 +108,7 @@ struct Mesh {
       between.back() += "v ";
       between.push_back(in.str().substr(in.tellg()));
     });
-    if (vertices.empty()) throw std::runtime_error(path + " has no vertices: expected an OBJ file in UTF-8");
+    if (vertices.empty()) throw std::runtime_error(input.path + " has no vertices: expected an OBJ file in UTF-8");
   }
 
   std::string contents() const {
@@ -119,8 +123,8 @@ struct Landmarks {
   std::vector<std::string> names;
   std::string path;
 
-  explicit Landmarks(const std::string &file) : path(file) {
-    for_each_line(path, [&](const std::string &, const std::string &line) {
+  explicit Landmarks(const Input &input) : path(input.path) {
+    for_each_line(input, [&](const std::string &, const std::string &line) {
       std::istringstream in(line);
       std::string kind = read_word(in);
       if (kind.empty() || kind[0] == '#') return;
@@ -180,9 +184,9 @@ static void add_names(Landmarks &all, const Landmarks &other) {
 }
 
 // Replaces the landmarks with the mean of theirs and the other files', and reports the scatter.
-static void average_with(Landmarks &landmarks, const std::vector<std::string> &paths) {
+static void average_with(Landmarks &landmarks, const std::vector<Input> &others) {
   std::vector<Landmarks> files = {landmarks};
-  for (const std::string &path : paths) add_names(landmarks, files.emplace_back(path));
+  for (const Input &other : others) add_names(landmarks, files.emplace_back(other));
   std::vector<std::vector<Landmark>> markings;
   for (const Landmarks &file : files) markings.push_back(matched(landmarks, file));
 
@@ -190,14 +194,8 @@ static void average_with(Landmarks &landmarks, const std::vector<std::string> &p
   landmarks.items = std::move(mean);
   std::string place = worst ? " at " + landmarks.names[*worst] : "";
   std::printf("Averaged %zu markings: scatter %g%s\n", markings.size(), scatter, place.c_str());
-  // In a log of both streams, this comes before any refusal. If it fails, main's check of stdout sees that.
+  // In a log of both streams, this comes before any refusal. If it fails, finish_report sees that.
   std::fflush(stdout);
-}
-
-static std::optional<Sizing> sizing_named(std::string_view word) {
-  if (word == "compacted") return Sizing::compacted;
-  if (word == "volume-kept") return Sizing::volume_kept;
-  return std::nullopt;
 }
 
 static void report(Fit fit) {
@@ -217,41 +215,99 @@ static void report(ReferenceFit found) {
   std::printf(", difference %.1f%%\n", 100 * difference);
 }
 
-int main(int argc, char **argv) try {
-  std::vector<std::string> also;
-  for (; argc >= 6 && std::string_view(argv[argc - 2]) == "--also"; argc -= 2) {
-    also.insert(also.begin(), argv[argc - 1]);
+static void finish_report() {
+  if (std::fflush(stdout) != 0 || std::ferror(stdout)) throw std::runtime_error("can't write the report");
+}
+
+static std::optional<Sizing> sizing_named(std::string_view word) {
+  if (word == "compacted") return Sizing::compacted;
+  if (word == "volume-kept") return Sizing::volume_kept;
+  return std::nullopt;
+}
+
+struct Reference {
+  Input landmarks;
+  Sizing sizing;
+};
+
+// What the arguments ask for.
+struct Job {
+  Input mesh, landmarks;
+  std::string out;
+  std::optional<Reference> reference = {};
+  std::vector<Input> further_markings = {};
+};
+
+// Adds each file that the arguments name to `inputs`. Returns nothing if they don't fit the usage.
+static std::optional<Job> parse(std::deque<std::string> words, Inputs &inputs) {
+  auto next = [&] {
+    std::string word = std::move(words.front());
+    words.pop_front();
+    return word;
+  };
+
+  if (words.size() < 3) return std::nullopt;
+  std::string mesh = next(), landmarks = next(), out = next();
+  bool is_averaged = std::ranges::count(words, "--also") > 0;
+  Job job = {.mesh = inputs.add(mesh, "the mesh"),
+             .landmarks = inputs.add(landmarks, is_averaged ? "a marking" : "the landmarks"),
+             .out = out};
+
+  if (words.size() >= 2 && words.front() != "--also") {
+    Input reference = inputs.add(next(), "the reference");
+    std::optional<Sizing> sizing = sizing_named(next());
+    if (!sizing) return std::nullopt;
+    job.reference.emplace(Reference{reference, *sizing});
   }
 
-  std::optional<Sizing> sizing = argc == 6 ? sizing_named(argv[5]) : std::nullopt;
-  if (argc != 4 && !sizing) {
+  while (!words.empty()) {
+    if (next() != "--also" || words.empty()) return std::nullopt;
+    job.further_markings.push_back(inputs.add(next(), "a marking"));
+  }
+  return job;
+}
+
+struct Skull {
+  Mesh mesh;
+  Landmarks landmarks;
+  std::vector<double> moved = std::vector<double>(mesh.vertices.size());
+};
+
+// Reads the job's files, restores the skull and prints the report.
+static Skull restored_skull(const Job &job) {
+  Skull skull = {Mesh(job.mesh), Landmarks(job.landmarks)};
+  auto &[mesh, landmarks, moved] = skull;
+  if (!job.further_markings.empty()) average_with(landmarks, job.further_markings);
+
+  if (job.reference) {
+    std::vector<Landmark> reference = matched(landmarks, Landmarks(job.reference->landmarks));
+    report(restore(mesh.vertices, moved, landmarks.items, reference, job.reference->sizing));
+  } else {
+    report(restore(mesh.vertices, moved, landmarks.items));
+  }
+  finish_report();
+  return skull;
+}
+
+static std::array<results::Output, 3> outputs_of(const Skull &skull, const std::string &out) {
+  std::string distances;
+  for (double distance : skull.moved) distances += text(distance) + "\n";
+  return {{{out + ".obj", skull.mesh.contents()},
+           {out + ".landmarks.txt", skull.landmarks.contents()},
+           {out + ".moved.txt", std::move(distances)}}};
+}
+
+int main(int argc, char **argv) try {
+  Inputs inputs;
+  std::optional<Job> job = parse({argv + std::min(argc, 1), argv + argc}, inputs);
+  if (!job) {
     std::fputs("usage: restore_obj MESH.obj LANDMARKS.txt OUT [REFERENCE.txt compacted|volume-kept]"
                " [--also MARKING.txt]...\n", stderr);
     return 2;
   }
 
-  Mesh mesh(argv[1]);
-  Landmarks landmarks(argv[2]);
-  if (!also.empty()) average_with(landmarks, also);
-  std::vector<double> moved(mesh.vertices.size());
-  if (sizing) {
-    report(restore(mesh.vertices, moved, landmarks.items, matched(landmarks, Landmarks(argv[4])), *sizing));
-  } else {
-    report(restore(mesh.vertices, moved, landmarks.items));
-  }
-  if (std::fflush(stdout) != 0 || std::ferror(stdout)) throw std::runtime_error("can't write the report");
-
-  std::string out = argv[3], distances;
-  for (double distance : moved) distances += text(distance) + "\n";
-  const results::Output outputs[] = {
-      {out + ".obj", mesh.contents()},
-      {out + ".landmarks.txt", landmarks.contents()},
-      {out + ".moved.txt", std::move(distances)},
-  };
-  std::vector<results::Input> inputs = {{argv[1], "the mesh"}, {argv[2], also.empty() ? "the landmarks" : "a marking"}};
-  if (sizing) inputs.push_back({argv[4], "the reference"});
-  for (const std::string &path : also) inputs.push_back({path, "a marking"});
-  results::save(outputs, inputs);
+  Skull skull = restored_skull(*job);
+  results::save(outputs_of(skull, job->out), inputs);
 } catch (const std::exception &problem) {
   std::fprintf(stderr, "restore_obj: %s\n", problem.what());
   return 1;

@@ -24,9 +24,25 @@
 
 namespace results {
 
-// A file that the run was given to read. Its role is what a message calls it.
-struct Input {
-  std::string path, role;
+// A file that the run was given to read. Only Inputs::add can make one, so `save` knows of them all.
+class Input {
+ public:
+  // The role is what a message calls it.
+  const std::string path, role;
+
+ private:
+  friend class Inputs;
+  Input(const std::string &file, const std::string &called) : path(file), role(called) {}
+};
+
+class Inputs {
+ public:
+  Input add(const std::string &path, const std::string &role) { return all.emplace_back(Input(path, role)); }
+  auto begin() const { return all.begin(); }
+  auto end() const { return all.end(); }
+
+ private:
+  std::vector<Input> all;
 };
 
 struct Output {
@@ -186,7 +202,7 @@ inline void replace_all(std::span<const Output> outputs, const std::filesystem::
 }
 
 // Saves outputs that are all in one folder, unless one of them is an input.
-inline void save(std::span<const Output> outputs, std::span<const Input> inputs) {
+inline void save(std::span<const Output> outputs, const Inputs &inputs) {
   const std::string &first = outputs.front().path;
   Turn turn(first);
   for (const Input &input : inputs) {
