@@ -111,9 +111,8 @@ inline Fit restore(std::span<Point> vertices, std::span<double> moved, std::span
                             {landmarks.data(), landmarks.size()});
   });
   if (result.kind == unsquash_FitOrRefusal_ok) return result.ok;
-
-  unsquash_Text message = heap.attempt([&] { return unsquash_explain(&result.failed); });
-  throw Refused(result.failed, {message.data, message.size});
+  throw detail::refused(heap,
+                        {.subject = unsquash_Subject_fossil, .reason = result.failed, .is_low_in_reference = false});
 }
 
 // The same, and then stretches the skull to the proportions of `reference`, which has the same
