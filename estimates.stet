@@ -1,11 +1,11 @@
 // Moves landmarks along with the mesh, and estimates those that are lost on one side.
 
 import ./landmarks { Landmark, Mark, Pair }
-import ./reasons { is_usable_landmark, is_usable_mark }
-import ./rules {
+import ./terms/marks {
   is_estimated_by_mirroring, is_finite_landmark, is_finite_mark, is_labeled_honestly,
   is_seen_midline, is_whole_pair,
 }
+import ./terms/restoring { is_usable_landmark, is_usable_mark }
 import ./warp { Warp }
 
 // Each point that was observed is now exactly where the warp takes a vertex that was there.

@@ -1,7 +1,7 @@
 // The landmarks that a researcher marks on a skull, and which of them count as evidence.
 
 import vectors { Vec3 }
-import ./rules { evidence_points, is_evidence, is_seen_midline, is_whole_pair, points_of }
+import ./terms/marks { evidence_points, is_evidence, is_seen_midline, is_whole_pair, points_of }
 
 pub type Point = Vec3<F64>
 

@@ -3,12 +3,12 @@
 
 import math { exact_sum }
 import vectors { vec3 }
-import ./averaging {
+import ./landmarks { Landmark, Mark, Pair, Point }
+import ./terms/averaging {
   are_alike, has_true_scatter, is_among, is_between, is_like, is_sound_at, mark_at, mark_on,
   marked_places, names_the_worst, stays_put, strays,
 }
-import ./landmarks { Landmark, Mark, Pair, Point }
-import ./reasons { is_usable, is_usable_landmark, is_usable_mark }
+import ./terms/restoring { is_usable, is_usable_landmark, is_usable_mark }
 import ./ties { first_largest }
 
 // One of a landmark's points. A pair has the first two, and a midline point has the last.

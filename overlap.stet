@@ -1,7 +1,7 @@
 // What a fossil's landmarks have in common with a reference's.
 
 import ./landmarks { Counts, Landmark, Point }
-import ./rules { is_evidence, points_of, shared_midline, shared_pairs }
+import ./terms/marks { is_evidence, points_of, shared_midline, shared_pairs }
 import ./warp { Warp }
 
 // The same anatomical point in each skull. `landmark` is its position in both lists.

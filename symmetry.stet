@@ -1,8 +1,8 @@
 // Finds a skull's plane of symmetry, and the overall shear along it.
 
 import ./landmarks { Evidence, Match, Point, is_within }
-import ./rules { is_finite }
 import ./spread { Spread }
+import ./terms/marks { is_finite }
 
 // `normal` has length 1, and points to the skull's right.
 pub data Plane { point: Point, normal: Point }

@@ -1,29 +1,29 @@
 // Restores the symmetry of a distorted skull from its landmarks, and its proportions from a
 // reference's. Several markings of a skull can be averaged first.
 
-import ./averaging {
-  can_be_averaged, has_true_scatter, is_among, is_like, is_true_of_markings, mark_at, marked_places,
-  names_the_worst, stays_put,
-}
 import ./estimates { is_carried, restored_landmark }
-import ./faults {
-  comparison_of, has_depth, has_overlap, is_comparable, is_true_with, overlap_of, stretch_of,
-}
 import ./landmarks { Counts, Evidence, Landmark, Point }
 import ./markings { check_markings }
 import ./mean { Average, Side, mean_mark }
 import ./mesh { find_fold, is_warped, warp_mesh }
-import ./reasons { all_restored, has_swapped, is_thick_enough, is_true_of, is_usable }
 import ./reference { Fault, Proportions, trusted_proportions }
 import ./refusals { Refusal, check_mesh, trusted_warp }
-import ./rules {
+import ./spread { Spread }
+import ./stretch { Sizing }
+import ./symmetry { Plane }
+import ./terms/averaging {
+  can_be_averaged, has_true_scatter, is_among, is_like, is_true_of_markings, mark_at, marked_places,
+  names_the_worst, stays_put,
+}
+import ./terms/marks {
   are_enough, evidence_points, has_enough, is_estimated_by_mirroring, is_finite, is_finite_landmark,
   is_labeled_honestly, is_on_wrong_side, is_seen_midline, is_symmetric, is_whole_pair,
   shared_midline, shared_pairs,
 }
-import ./spread { Spread }
-import ./stretch { Sizing }
-import ./symmetry { Plane }
+import ./terms/restoring { all_restored, has_swapped, is_thick_enough, is_true_of, is_usable }
+import ./terms/stretching {
+  comparison_of, has_depth, has_overlap, is_comparable, is_true_with, overlap_of, stretch_of,
+}
 import ./warp { Warp, stretch_comes_last }
 
 // What a restoration found. Lengths are in the mesh's own units.

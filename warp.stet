@@ -3,10 +3,10 @@
 
 import ./estimates { restored_landmark }
 import ./landmarks { Evidence, Landmark, Match, Pair, Point, is_within }
-import ./rules { is_finite, is_symmetric }
 import ./spline { Pin, Spline }
 import ./stretch { Stretch }
 import ./symmetry { Plane, Shear }
+import ./terms/marks { is_finite, is_symmetric }
 
 pub data Warp { shear: Shear, spline: Spline, stretch: Stretch? = none }
 

@@ -1,18 +1,19 @@
-// When each refusal is the right answer. The limits are written out from NOTES.md, and not taken
-// from the code. The measurements that they're compared with are the code's, and are only tested.
-// So are the bounds in `Warp.is_bounded`.
+// The terms of the claims about restoring, which say when each refusal is the right answer. The
+// limits are written out from NOTES.md and README.md, and not taken from the code. The measurements
+// that they're compared with are the code's, and are only tested. So are the bounds in
+// `Warp.is_bounded`.
 
-import ./estimates { restored_landmark }
-import ./landmarks { Evidence, Landmark, Mark, Pair, Point }
-import ./mesh { is_first_fold }
-import ./refusals { Refusal }
-import ./rules {
+import ../estimates { restored_landmark }
+import ../landmarks { Evidence, Landmark, Mark, Pair, Point }
+import ../mesh { is_first_fold }
+import ../refusals { Refusal }
+import ../spread { Spread }
+import ../symmetry { Plane }
+import ../warp { Warp }
+import ./marks {
   evidence_points, has_enough, is_on_wrong_side, is_seen_midline, is_symmetric, is_whole_pair,
   points_of,
 }
-import ./spread { Spread }
-import ./symmetry { Plane }
-import ./warp { Warp }
 
 // Whether what a refusal says is true, down to the positions and the figures that it gives.
 pub spec fn is_true_of(

@@ -1,10 +1,10 @@
-// The terms that the claims about averaging use. They're written from the ticket and NOTES.md, and
-// call none of the code but `distance`, which is only tested.
+// The terms of the claims about averaging. They're written from NOTES.md and README.md, and call
+// none of the code but `distance`, which is only tested.
 
-import ./landmarks { Landmark, Mark, Point }
-import ./mean { Average, Side, distance }
-import ./reasons { is_usable_landmark }
-import ./refusals { Entry, Refusal }
+import ../landmarks { Landmark, Mark, Point }
+import ../mean { Average, Side, distance }
+import ../refusals { Entry, Refusal }
+import ./restoring { is_usable_landmark }
 
 pub spec fn can_be_averaged(markings: [List<Landmark>]) -> Bool {
   are_alike(markings) and every at in 0..markings[0].size { not is_split(markings, at) }

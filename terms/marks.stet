@@ -1,8 +1,8 @@
-// The terms that the library's claims use. They're written from NOTES.md, and call none of the
-// code.
+// What the claims mean by evidence, a label, symmetry and so on. These terms are written from
+// NOTES.md and README.md, and call none of the code.
 
-import ./landmarks { Landmark, Mark, Pair, Point }
-import ./symmetry { Plane }
+import ../landmarks { Landmark, Mark, Pair, Point }
+import ../symmetry { Plane }
 
 pub spec fn is_whole_pair(landmark: Landmark) -> Bool {
   landmark is :pair(Pair { left: :observed(_), right: :observed(_) })

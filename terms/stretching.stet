@@ -1,19 +1,20 @@
-// When each refusal of a restoration with a reference is the right answer. As in reasons.stet, the
-// limits are written out, and the measurements that they're compared with are the code's.
+// The terms of the claims about stretching a skull to a reference's proportions. As in
+// restoring.stet, the limits are written out, and the measurements that they're compared with are
+// the code's.
 
-import ./landmarks { Evidence, Landmark }
-import ./overlap { Overlap }
-import ./proportions { Comparison }
-import ./reasons {
-  all_restored, ends_across, is_thick_enough, has_plane, is_measurable, is_sound,
+import ../landmarks { Evidence, Landmark }
+import ../overlap { Overlap }
+import ../proportions { Comparison }
+import ../reference { Fault }
+import ../refusals { Refusal }
+import ../spread { Spread }
+import ../stretch { Sizing, Stretch }
+import ../warp { Warp }
+import ./marks { are_enough }
+import ./restoring {
+  all_restored, ends_across, has_plane, is_measurable, is_sound, is_thick_enough,
   is_true_of_landmarks, is_true_once_restored, radius_of,
 }
-import ./reference { Fault }
-import ./refusals { Refusal }
-import ./rules { are_enough }
-import ./spread { Spread }
-import ./stretch { Sizing, Stretch }
-import ./warp { Warp }
 
 // Whether a fault that isn't the fossil's own is true, down to its subject, positions and figures.
 pub spec fn is_true_with(
