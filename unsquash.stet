@@ -1,13 +1,13 @@
 // Restores the symmetry of a distorted skull from its landmarks, and its proportions from a
 // reference's. Several markings of a skull can be averaged first.
 
+import ./checks/markings { check_markings }
+import ./checks/reference { Fault, Proportions, trusted_proportions }
+import ./checks/skull { Refusal, check_mesh, trusted_warp }
 import ./estimates { is_carried, restored_landmark }
 import ./landmarks { Counts, Evidence, Landmark, Point }
-import ./markings { check_markings }
 import ./mean { Average, Side, mean_mark }
 import ./mesh { find_fold, is_warped, warp_mesh }
-import ./reference { Fault, Proportions, trusted_proportions }
-import ./refusals { Refusal, check_mesh, trusted_warp }
 import ./spread { Spread }
 import ./stretch { Sizing }
 import ./symmetry { Plane }

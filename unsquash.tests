@@ -1,7 +1,7 @@
 import random
 import vectors { vec3 }
+import ./checks/skull { Entry }
 import ./landmarks { Mark, Match, Pair }
-import ./refusals { Entry }
 import ./samples {
   Pose, any_bone, any_point, base, base_with, bent, distorted, flipped, is_near, living_skull,
   lost_pair, marked, measured_volume_ratio, mismatched, on_midline, pair_of, relative, scaled,

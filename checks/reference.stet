@@ -1,21 +1,21 @@
 // Decides whether a reference can lend a fossil its proportions, and says whose fault it is if not.
 
-import ./landmarks { Counts, Evidence, Landmark }
-import ./overlap { Overlap }
-import ./proportions { Comparison }
-import ./refusals {
-  Difference, Refusal, check_stretched, explain_thickness, max_difference, min_evenness,
-  min_reference_thickness, min_thickness, trusted_warp,
-}
-import ./spread { Spread }
-import ./stretch { Sizing, Stretch }
-import ./terms/marks { are_enough, shared_midline, shared_pairs }
-import ./terms/restoring { has_plane }
-import ./terms/stretching {
+import ../landmarks { Counts, Evidence, Landmark }
+import ../overlap { Overlap }
+import ../proportions { Comparison }
+import ../spread { Spread }
+import ../stretch { Sizing, Stretch }
+import ../terms/marks { are_enough, shared_midline, shared_pairs }
+import ../terms/restoring { has_plane }
+import ../terms/stretching {
   comparison_of, has_depth, is_comparable, is_true_of_comparison, is_true_of_lists,
   is_true_of_overlap, is_true_with, keeps_limits, overlap_of, stretch_of,
 }
-import ./warp { Warp }
+import ../warp { Warp }
+import ./skull {
+  Difference, Refusal, check_stretched, explain_thickness, max_difference, min_evenness,
+  min_reference_thickness, min_thickness, trusted_warp,
+}
 
 // What a refusal is about.
 pub type Subject =

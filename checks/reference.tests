@@ -1,11 +1,11 @@
 import random
 import vectors { vec3 }
-import ./landmarks { Mark }
-import ./refusals { Clash }
-import ./samples {
+import ../landmarks { Mark }
+import ../samples {
   Pose, base, base_with, bent, distorted, living_skull, lost_pair, marked, on_midline, pair_of,
   plain_thickness, scaled, small_skull, swapped, whole_pair,
 }
+import ./skull { Clash }
 
 fn lent(landmarks: [Landmark], reference: [Landmark], sizing: Sizing = :compacted) -> Proportions {
   warp = trusted_warp(landmarks) catch _ { panic("the fossil is refused alone") }

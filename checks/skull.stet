@@ -1,18 +1,18 @@
 // Decides whether a mesh and its landmarks can support a restoration, and says why if they can't.
 
-import ./estimates { restored_landmark, restoring_keeps_counts }
-import ./landmarks { Counts, Evidence, Landmark, Point, is_within, min_landmarks, min_pairs }
-import ./spread { Spread }
-import ./symmetry { Plane }
-import ./terms/marks { evidence_points, has_enough, is_on_wrong_side, is_symmetric, points_of }
-import ./terms/restoring {
+import ../estimates { restored_landmark, restoring_keeps_counts }
+import ../landmarks { Counts, Evidence, Landmark, Point, is_within, min_landmarks, min_pairs }
+import ../spread { Spread }
+import ../symmetry { Plane }
+import ../terms/marks { evidence_points, has_enough, is_on_wrong_side, is_symmetric, points_of }
+import ../terms/restoring {
   all_restored, coincide, ends_across, gap_of, has_plane, has_swapped, is_disputed,
   is_first_swapped, is_first_vote, is_measurable, is_outvoted, is_sound, is_swapped,
   is_thick_enough, is_tie_between, is_true_of_landmarks, is_true_of_mesh, is_true_once_restored,
   is_usable, is_usable_landmark, radius_of,
 }
-import ./terms/stretching { is_true_of_stretched, keeps_limits }
-import ./warp { Warp }
+import ../terms/stretching { is_true_of_stretched, keeps_limits }
+import ../warp { Warp }
 
 // Two positions in the list of landmarks, in order. They're equal if a pair's own two sides
 // coincide.

@@ -1,6 +1,6 @@
 import vectors { vec3 }
-import ./refusals { max_coordinate }
-import ./samples { base, base_with, lost_pair, on_midline, pair_of }
+import ../samples { base, base_with, lost_pair, on_midline, pair_of }
+import ./skull { max_coordinate }
 
 fn refusal(markings: [List<Landmark>]) -> Refusal? {
   check_markings(markings) catch reason { return reason }

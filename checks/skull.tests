@@ -1,11 +1,11 @@
 import random
 import vectors { vec3 }
-import ./landmarks { Mark, Match }
-import ./samples {
+import ../landmarks { Mark, Match }
+import ../samples {
   Pose, any_point, bent, distorted, flipped, living_skull, marked, pair_of, plain_thickness,
   sheared, small_skull, swapped,
 }
-import ./symmetry { Shear }
+import ../symmetry { Shear }
 
 // The corners of a box that's 400 wide and 1,000 long.
 fn slab(height: F64) -> Evidence {
