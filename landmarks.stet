@@ -10,6 +10,11 @@ pub fn is_within(point: Point, limit: F64) -> Bool {
   point.x.abs() <= limit and point.y.abs() <= limit and point.z.abs() <= limit
 }
 
+// This is far beyond any scan in any unit, and low enough that nothing overflows.
+export const max_coordinate = 1e18
+
+pub fn is_in_range(point: Point) -> Bool { is_within(point, max_coordinate) }
+
 // What's known of one anatomical point. It's `observed` if someone found it on the fossil, and
 // `mirrored` if it was estimated from the other side. `lost` comes first so that a mark which C++
 // has only zeroed isn't taken for an observation at the origin.

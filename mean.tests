@@ -1,5 +1,5 @@
 import random
-import ./checks/skull { max_coordinate }
+import ./landmarks { max_coordinate }
 import ./samples { any_point, lost_pair, on_midline, pair_of }
 
 // Each of these landmarks is a whole marking.

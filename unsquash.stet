@@ -2,12 +2,13 @@
 // reference's. Several markings of a skull can be averaged first.
 
 import ./checks/markings { check_markings }
-import ./checks/reference { Fault, Proportions, trusted_proportions }
-import ./checks/skull { Refusal, check_mesh, trusted_warp }
+import ./checks/reference { Proportions, trusted_proportions }
+import ./checks/skull { check_mesh, trusted_warp }
 import ./estimates { is_carried, restored_landmark }
 import ./landmarks { Counts, Evidence, Landmark, Point }
 import ./mean { Average, Side, mean_mark }
 import ./mesh { find_fold, is_warped, warp_mesh }
+import ./refusals { Fault, Refusal }
 import ./spread { Spread }
 import ./stretch { Sizing }
 import ./symmetry { Plane }

@@ -1,7 +1,7 @@
 import random
 import vectors { vec3 }
-import ./checks/skull { Entry }
 import ./landmarks { Mark, Match, Pair }
+import ./refusals { Entry }
 import ./samples {
   Pose, any_bone, any_point, base, base_with, bent, distorted, flipped, is_near, living_skull,
   lost_pair, marked, measured_volume_ratio, mismatched, on_midline, pair_of, relative, scaled,
@@ -379,11 +379,6 @@ test "restoring twice moves nothing more, and an estimate stays an estimate" (se
   expect second.evidence == first.evidence
 }
 
-expect explain(:bad_vertex(7)) == "vertex 7 has a coordinate that's too large, or isn't a number"
-
-expect explain(:fold(135))
-  == "the restoration would fold the bone inside out at vertex 135: look for mismatched pairs"
-
 // The ticket's mesh, with these landmarks.
 fn one_vertex(landmarks: [Landmark]) -> Scan { Scan.new([vec3(50.0, 20.0, 30.0)], landmarks) }
 
@@ -760,3 +755,8 @@ test "the mean and the scatter are those that are worked out by hand, in any ord
   rng.shuffle(edit markings)
   expect average(markings) == found
 }
+
+expect explain(:bad_vertex(7)) == "vertex 7 has a coordinate that's too large, or isn't a number"
+
+expect explain(:fold(135))
+  == "the restoration would fold the bone inside out at vertex 135: look for mismatched pairs"

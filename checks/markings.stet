@@ -1,8 +1,8 @@
 // Decides whether several markings of one skull can be averaged, and says where if they can't.
 
-import ../landmarks { Landmark, Pair }
+import ../landmarks { Landmark, Pair, is_in_range }
+import ../refusals { Entry, Refusal }
 import ../terms/averaging { are_alike, can_be_averaged, is_split, is_true_of_markings }
-import ./skull { Entry, Refusal, is_in_range }
 
 // Refuses a marking that has a fault, or else the first pair that only averaging would make whole.
 pub fn check_markings(markings: [List<Landmark>]) fails Refusal {

@@ -1,6 +1,6 @@
 import vectors { vec3 }
+import ../landmarks { max_coordinate }
 import ../samples { base, base_with, lost_pair, on_midline, pair_of }
-import ./skull { max_coordinate }
 
 fn refusal(markings: [List<Landmark>]) -> Refusal? {
   check_markings(markings) catch reason { return reason }
@@ -65,17 +65,4 @@ test "any other fault comes before a split pair, even in a later marking or posi
   expect refusal([one, other, one[..5]]) == :marking_length(entry(2, 5))
   expect refusal([one, other[..5] + [lost_pair]]) == :marking_kind(entry(1, 5))
   expect refusal([one, other, holed]) == :marking_coordinate(entry(2, 4))
-}
-
-test "each refusal is explained" {
-  expect "{Refusal.split_pair(5)}"
-    == "landmark 5 is observed on the left in one marking and on the right in another, but on both "
-      + "sides in none: check its labels, or mark both sides in one marking"
-  expect "{Refusal.no_markings}" == "there are no markings to average"
-  expect "{Refusal.marking_length(entry(2, 4))}"
-    == "marking 2 differs in length from marking 0, and stops matching it at landmark 4"
-  expect "{Refusal.marking_kind(entry(1, 2))}"
-    == "landmark 2 is a pair in one of markings 0 and 1, and a midline point in the other"
-  expect "{Refusal.marking_coordinate(entry(1, 3))}"
-    == "landmark 3 of marking 1 has a coordinate that's too large, or isn't a number"
 }

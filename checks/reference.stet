@@ -3,6 +3,7 @@
 import ../landmarks { Counts, Evidence, Landmark }
 import ../overlap { Overlap }
 import ../proportions { Comparison }
+import ../refusals { Difference, Fault, Refusal }
 import ../spread { Spread }
 import ../stretch { Sizing, Stretch }
 import ../terms/marks { are_enough, shared_midline, shared_pairs }
@@ -12,33 +13,11 @@ import ../terms/stretching {
   is_true_of_overlap, is_true_with, keeps_limits, overlap_of, stretch_of,
 }
 import ../warp { Warp }
-import ./skull {
-  Difference, Refusal, check_stretched, explain_thickness, max_difference, min_evenness,
-  min_reference_thickness, min_thickness, trusted_warp,
-}
+import ./skull { check_stretched, min_thickness, trusted_warp }
 
-// What a refusal is about.
-pub type Subject =
-  // The mesh or its landmarks, which would be refused without a reference too.
-  | fossil
-  // The reference, which would be refused alone.
-  | reference
-  // The two together: their lists don't match, or their shapes are too far apart.
-  | both
-  // The landmarks that are evidence in both, which are too few or nearly coplanar.
-  | shared
-  // The stretched result, which is imprecise, flat, or has a surviving half on the wrong side.
-  | stretched
-  // The markings that were to be averaged.
-  | markings
-
-pub data Fault {
-  subject: Subject,
-  reason: Refusal,
-  // The shared landmarks are `nearly_coplanar` in the reference, which has a stricter limit than
-  // the fossil.
-  is_low_in_reference: Bool = false,
-}
+pub const min_reference_thickness = 0.1
+pub const max_difference = 0.15
+pub const min_evenness = 0.3
 
 // What a reference lent to a restoration.
 pub data Proportions {
@@ -161,23 +140,4 @@ fn check_comparison(comparison: Comparison) fails Refusal {
 
   evenness = comparison.stretch.evenness()
   if not (evenness >= min_evenness) { fail :too_uneven(evenness) }
-}
-
-Fault is Shown {
-  fn text(self) -> Text {
-    match @subject {
-      :fossil | :both | :markings => "{@reason}"
-      :reference => "the reference is refused: {@reason}"
-      :shared => {
-        why = if @is_low_in_reference and @reason is :nearly_coplanar(thickness) {
-          "{explain_thickness(thickness, min_reference_thickness)} in the reference"
-        } else {
-          "{@reason}"
-        }
-
-        "the landmarks that the two skulls share are refused: {why}"
-      }
-      :stretched => "the stretched result is refused: {@reason}"
-    }
-  }
 }

@@ -1,11 +1,11 @@
 import random
 import vectors { vec3 }
 import ../landmarks { Mark }
+import ../refusals { Clash }
 import ../samples {
   Pose, base, base_with, bent, distorted, living_skull, lost_pair, marked, on_midline, pair_of,
   plain_thickness, scaled, small_skull, swapped, whole_pair,
 }
-import ./skull { Clash }
 
 fn lent(landmarks: [Landmark], reference: [Landmark], sizing: Sizing = :compacted) -> Proportions {
   warp = trusted_warp(landmarks) catch _ { panic("the fossil is refused alone") }
@@ -113,13 +113,6 @@ test "shared landmarks are refused under 2% thick in the symmetric fossil, or 10
     reason: :too_uneven(_),
     ..,
   }
-}
-
-test "a reference that's just short of its limit isn't shown as reaching it" {
-  reason = Refusal.nearly_coplanar(F64.from_bits(F64(0.1).bits() - 1))
-  expect "{Fault { subject: :shared, reason, is_low_in_reference: true }}"
-    == "the landmarks that the two skulls share are refused: the landmarks are nearly coplanar: "
-      + "they're 9.9% as thick as they're long, and it takes 10.0% in the reference"
 }
 
 test "what's shared is refused just if the plain measure is under its own skull's limit" (
@@ -274,7 +267,3 @@ test "of several faults, the one that the ticket lists first is given" {
     ..,
   }
 }
-
-expect "{Fault { subject: :both, reason: :lengths_differ(5) }}"
-  == "the fossil's and the reference's lists of landmarks differ in length, and stop matching at "
-    + "landmark 5"

@@ -1,7 +1,9 @@
-// Decides whether a mesh and its landmarks can support a restoration, and says why if they can't.
+// Decides whether one skull's mesh and landmarks can support a restoration. The landmarks may be a
+// fossil's or a reference's.
 
 import ../estimates { restored_landmark, restoring_keeps_counts }
-import ../landmarks { Counts, Evidence, Landmark, Point, is_within, min_landmarks, min_pairs }
+import ../landmarks { Evidence, Landmark, Point, is_in_range }
+import ../refusals { Clash, Refusal }
 import ../spread { Spread }
 import ../symmetry { Plane }
 import ../terms/marks { evidence_points, has_enough, is_on_wrong_side, is_symmetric, points_of }
@@ -14,74 +16,8 @@ import ../terms/restoring {
 import ../terms/stretching { is_true_of_stretched, keeps_limits }
 import ../warp { Warp }
 
-// Two positions in the list of landmarks, in order. They're equal if a pair's own two sides
-// coincide.
-pub data Clash { first: Size, second: Size }
-
-// How far a reference is from any stretch of the fossil, as a fraction of its radius, and the
-// position of the landmark that's missed by the most.
-pub data Difference { fraction: F64, worst: Size }
-
-// One of several markings, and a position in it.
-pub data Entry { marking: Size, landmark: Size }
-
-// A position in one of the caller's lists counts from 0.
-pub type Refusal =
-  // The list of distances isn't as long as the list of vertices.
-  | sizes_differ
-  // The vertex at this position has a coordinate that's NaN or beyond `max_coordinate`.
-  | bad_vertex(Size)
-  // The landmark at this position has an observed coordinate that's NaN or beyond `max_coordinate`.
-  | bad_landmark(Size)
-  | too_few(Counts)
-  | coincident(Clash)
-  // The landmarks' spread in their thinnest direction is only this fraction of that in their
-  // longest.
-  | nearly_coplanar(F64)
-  // The pair at this position is the first that doesn't run the way that most of them do.
-  | sides_swapped(Size)
-  // The landmarks owe most of their depth to the distortion, so that undoing it would leave only
-  // this fraction of the skull's volume.
-  | would_flatten(F64)
-  // Rounding has spoiled the fit, as it does if the skull is tiny beside its distance from the
-  // origin.
-  | imprecise
-  // As many pairs run one way as the other, and these are the first of each. One is swapped.
-  | either_swapped(Clash)
-  // The landmarks would be nearly coplanar after restoration, with only this thickness.
-  | flat_once_restored(F64)
-  // The pair at this position is the first whose only observed side would end up across the plane.
-  | wrong_side(Size)
-  // The vertex at this position is the first at which the bone would be turned inside out.
-  | fold(Size)
-  // The reference's list isn't as long as the fossil's. They match only up to this position.
-  | lengths_differ(Size)
-  // This is the first position at which one list has a pair and the other a midline point.
-  | kinds_differ(Size)
-  // The two skulls differ by more than their proportions.
-  | too_different(Difference)
-  // The stretch's least factor would be only this fraction of its greatest.
-  | too_uneven(F64)
-  // There's nothing to average.
-  | no_markings
-  // This marking isn't as long as the first, and the shorter of them ends at this position.
-  | marking_length(Entry)
-  // This marking has a pair where the first has a midline point, or the other way around.
-  | marking_kind(Entry)
-  // This marking has an observed coordinate that's NaN or beyond `max_coordinate`.
-  | marking_coordinate(Entry)
-  // The pair at this position is the first that's observed on the left in one marking and on the
-  // right in another, but on both sides in none. Those may be one point, entered on the wrong side.
-  | split_pair(Size)
-
-// This is far beyond any scan in any unit, and low enough that nothing overflows.
-export const max_coordinate = 1e18
-
 pub const min_thickness = 0.02
-pub const min_reference_thickness = 0.1
-pub const min_volume_ratio = 0.5
-pub const max_difference = 0.15
-pub const min_evenness = 0.3
+const min_volume_ratio = 0.5
 
 // The spline's equations are nearly singular if two points are closer than this fraction of the
 // landmarks' radius. Below the absolute gap, products of distances would underflow.
@@ -227,8 +163,6 @@ fn check_restored(warp: Warp, landmarks: [Landmark], margin: F64) fails Refusal 
   if crossed is some(index) { fail :wrong_side(index) }
 }
 
-pub fn is_in_range(point: Point) -> Bool { is_within(point, max_coordinate) }
-
 // Finds two points of evidence that are within `gap` of each other.
 fn find_clash(landmarks: [Landmark], gap: F64) -> Clash? {
   claim if result is some(clash) { coincide(landmarks, clash.first, clash.second, gap) }
@@ -323,81 +257,4 @@ fn has_crossed(landmark: Landmark, plane: Plane, margin: F64) -> Bool {
     (_, :observed(right)) => plane.offset(right) < -margin
     else => false
   }
-}
-
-Refusal is Shown {
-  fn text(self) -> Text {
-    match self {
-      :sizes_differ => "there has to be room for exactly one distance for each vertex"
-      :bad_vertex(index) => "vertex {index} has a coordinate that's too large, or isn't a number"
-      :bad_landmark(index) =>
-        "landmark {index} has a coordinate that's too large, or isn't a number"
-      :too_few(counts) =>
-        "too few landmarks: {counts.pairs.with_noun("whole pair", "whole pairs")} and "
-          + "{counts.midline.with_noun("midline point", "midline points")} were observed, and it "
-          + "takes {min_pairs} pairs and {min_landmarks} landmarks in all"
-      :coincident(clash) if clash.first == clash.second =>
-        "both sides of landmark {clash.first} are at the same point"
-      :coincident(clash) => "landmarks {clash.first} and {clash.second} are at the same point"
-      :nearly_coplanar(thickness) => explain_thickness(thickness, min_thickness)
-      :sides_swapped(index) => "landmark {index} seems to have its left and right swapped"
-      :would_flatten(ratio) =>
-        "the landmarks have too little depth apart from the distortion: undoing it would leave "
-          + "{percent(ratio)} of the skull's volume"
-      :imprecise => "rounding has spoiled the fit: try moving the scan closer to the origin"
-      :either_swapped(clash) =>
-        "landmarks {clash.first} and {clash.second} run opposite ways, and the pairs are evenly "
-          + "split: one or the other has its left and right swapped"
-      :flat_once_restored(thickness) =>
-        "the landmarks are nearly coplanar: after restoration they're {percent(thickness)} as "
-          + "thick as they're long, and it takes {percent(min_thickness)}"
-      :wrong_side(index) =>
-        "the only observed side of landmark {index} would end up on the wrong side of the skull: "
-          + "check its label, or add a midline point near it"
-      :fold(index) => "the restoration would fold the bone inside out at vertex {index}: look for mismatched pairs"
-      :lengths_differ(index) =>
-        "the fossil's and the reference's lists of landmarks differ in length, and stop matching "
-          + "at landmark {index}"
-      :kinds_differ(index) =>
-        "landmark {index} is a pair in one skull and a midline point in the other"
-      :too_different(difference) =>
-        "the skulls differ by more than a stretch can explain: the difference is "
-          + "{percent_rounded_up(difference.fraction)} of the reference's radius, which is over "
-          + "{percent(max_difference)}, and it's greatest at landmark {difference.worst}"
-      :too_uneven(evenness) =>
-        "the stretch would be too uneven: its least factor is {percent(evenness)} of its greatest, "
-          + "and it takes {percent(min_evenness)}"
-      :no_markings => "there are no markings to average"
-      :marking_length(entry) =>
-        "marking {entry.marking} differs in length from marking 0, and stops matching it at "
-          + "landmark {entry.landmark}"
-      :marking_kind(entry) =>
-        "landmark {entry.landmark} is a pair in one of markings 0 and {entry.marking}, and a "
-          + "midline point in the other"
-      :marking_coordinate(entry) =>
-        "landmark {entry.landmark} of marking {entry.marking} has a coordinate that's too large, "
-          + "or isn't a number"
-      :split_pair(index) =>
-        "landmark {index} is observed on the left in one marking and on the right in another, but "
-          + "on both sides in none: check its labels, or mark both sides in one marking"
-    }
-  }
-}
-
-pub fn explain_thickness(thickness: F64, limit: F64) -> Text {
-  "the landmarks are nearly coplanar: they're {percent(thickness)} as thick as they're long, and it "
-    + "takes {percent(limit)}"
-}
-
-// It rounds down, so that a figure that's too low never looks as if it reached its limit. A skull
-// that would be flat or inside out has no volume left.
-fn percent(fraction: F64) -> Text {
-  tenths = (max(fraction, 0.0) * 1000.0).floor()
-  "{(tenths / 10.0).to_fixed(1)}%"
-}
-
-// This is for a figure that's too high.
-fn percent_rounded_up(fraction: F64) -> Text {
-  tenths = (fraction * 1000.0).ceil()
-  "{(tenths / 10.0).to_fixed(1)}%"
 }

@@ -1,6 +1,6 @@
 import random
 import vectors { vec3 }
-import ../landmarks { Mark, Match }
+import ../landmarks { Counts, Mark, Match }
 import ../samples {
   Pose, any_point, bent, distorted, flipped, living_skull, marked, pair_of, plain_thickness,
   sheared, small_skull, swapped,
@@ -372,73 +372,3 @@ test "a surviving half on the wrong side is the last fault to be found in the la
   expect trusted_warp(half + marked(twisted_skull(1, 0.0))) fails :would_flatten(_)
   expect trusted_warp(half + marked(wrung_slab(18.5))) fails :flat_once_restored(_)
 }
-
-expect "{Refusal.wrong_side(5)}"
-  == "the only observed side of landmark 5 would end up on the wrong side of the skull: check its "
-    + "label, or add a midline point near it"
-
-expect "{Refusal.too_few(Counts { pairs: 1, midline: 3 })}"
-  == "too few landmarks: 1 whole pair and 3 midline points were observed, and it takes 2 pairs and "
-    + "5 landmarks in all"
-
-expect "{Refusal.nearly_coplanar(0.0123)}"
-  == "the landmarks are nearly coplanar: they're 1.2% as thick as they're long, and it takes 2.0%"
-
-expect "{Refusal.sizes_differ}" == "there has to be room for exactly one distance for each vertex"
-
-expect "{Refusal.bad_landmark(3)}"
-  == "landmark 3 has a coordinate that's too large, or isn't a number"
-
-expect "{Refusal.coincident(Clash { first: 2, second: 5 })}"
-  == "landmarks 2 and 5 are at the same point"
-
-expect "{Refusal.coincident(Clash { first: 4, second: 4 })}"
-  == "both sides of landmark 4 are at the same point"
-
-expect "{Refusal.sides_swapped(6)}" == "landmark 6 seems to have its left and right swapped"
-
-expect "{Refusal.either_swapped(Clash { first: 0, second: 3 })}"
-  == "landmarks 0 and 3 run opposite ways, and the pairs are evenly split: one or the other has "
-    + "its left and right swapped"
-
-expect "{Refusal.would_flatten(0.314)}"
-  == "the landmarks have too little depth apart from the distortion: undoing it would leave 31.4% "
-    + "of the skull's volume"
-
-expect "{Refusal.imprecise}"
-  == "rounding has spoiled the fit: try moving the scan closer to the origin"
-
-test "a figure that's just short of its limit isn't shown as reaching it" {
-  thickness = each(0.01999, F64.from_bits(F64(0.02).bits() - 1))
-  expect "{Refusal.nearly_coplanar(thickness)}".contains("they're 1.9% as thick")
-  expect "{Refusal.flat_once_restored(thickness)}".contains("they're 1.9% as thick")
-  ratio = each(0.4999, F64.from_bits(F64(0.5).bits() - 1))
-  expect "{Refusal.would_flatten(ratio)}".contains("would leave 49.9%")
-}
-
-// The first percentage in a refusal's message.
-fn figure_in(refusal: Refusal) -> F64 {
-  words = "{refusal}".cut('%').0.words().map(word => word.to_float())
-  words[words.size - 1] else panic("there's no percentage")
-}
-
-test "a refused figure is shown on the refused side of its limit, to within a tenth" (seed: u32) {
-  var rng = random.new(seed)
-  for share in [0.0, rng.float() * F64(10).powi(-rng.between(1, 16))] {
-    under = [0.02, 0.3, 0.5].map(limit => F64.from_bits(limit.bits() - 1) * (1.0 - share))
-    over = F64.from_bits(F64(0.15).bits() + 1) * (1.0 + share)
-    for (refusal, fraction, limit) in [
-      (Refusal.nearly_coplanar(under[0]), under[0], 2.0),
-      (Refusal.flat_once_restored(under[0]), under[0], 2.0),
-      (Refusal.too_uneven(under[1]), under[1], 30.0),
-      (Refusal.would_flatten(under[2]), under[2], 50.0),
-      (Refusal.too_different(Difference { fraction: over, worst: 0 }), over, 15.0),
-    ] {
-      shown = figure_in(refusal)
-      expect shown.is_near(100.0 * fraction, 0.100001)
-      expect if refusal is :too_different(_) { shown > limit } else { shown < limit }
-    }
-  }
-}
-
-expect "{Refusal.would_flatten(-1e-17)}".contains("would leave 0.0%")

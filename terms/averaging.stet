@@ -1,9 +1,9 @@
 // The terms of the claims about averaging. They're written from NOTES.md and README.md, and call
 // none of the code but `distance`, which is only tested.
 
-import ../checks/skull { Entry, Refusal }
 import ../landmarks { Landmark, Mark, Point }
 import ../mean { Average, Side, distance }
+import ../refusals { Entry, Refusal }
 import ./restoring { is_usable_landmark }
 
 pub spec fn can_be_averaged(markings: [List<Landmark>]) -> Bool {

@@ -3,10 +3,10 @@
 // that they're compared with are the code's, and are only tested. So are the bounds in
 // `Warp.is_bounded`.
 
-import ../checks/skull { Refusal }
 import ../estimates { restored_landmark }
 import ../landmarks { Evidence, Landmark, Mark, Pair, Point }
 import ../mesh { is_first_fold }
+import ../refusals { Refusal }
 import ../spread { Spread }
 import ../symmetry { Plane }
 import ../warp { Warp }

@@ -2,11 +2,10 @@
 // restoring.stet, the limits are written out, and the measurements that they're compared with are
 // the code's.
 
-import ../checks/reference { Fault }
-import ../checks/skull { Refusal }
 import ../landmarks { Evidence, Landmark }
 import ../overlap { Overlap }
 import ../proportions { Comparison }
+import ../refusals { Fault, Refusal }
 import ../spread { Spread }
 import ../stretch { Sizing, Stretch }
 import ../warp { Warp }
