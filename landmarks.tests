@@ -1,13 +1,12 @@
 import vectors { vec3 }
+import ./samples { pair_of }
 
 const a: Point = vec3(-1.0, 0.0, 0.0)
 const b: Point = vec3(1.0, 0.0, 0.0)
 const c: Point = vec3(0.0, 2.0, 1.0)
 
-fn pair(left: Mark, right: Mark) -> Landmark { :pair(Pair { left, right }) }
-
 test "observed pairs and midline points are evidence" {
-  evidence = Evidence.of([:midline(:observed(c)), pair(:observed(a), :observed(b))])
+  evidence = Evidence.of([:midline(:observed(c)), pair_of(:observed(a), :observed(b))])
   expect evidence == Evidence { pairs: [Match { left: a, right: b }], midline: [c] }
   expect evidence.points() == [a, b, c]
 }
@@ -15,7 +14,7 @@ test "observed pairs and midline points are evidence" {
 test "nothing that's mirrored or lost is evidence, and nor is its partner" {
   unseen = each(Mark.mirrored(b), Mark.lost)
   partner = each(Mark.observed(a), Mark.mirrored(a), Mark.lost)
-  evidence = Evidence.of([pair(unseen, partner), pair(partner, unseen), :midline(unseen)])
+  evidence = Evidence.of([pair_of(unseen, partner), pair_of(partner, unseen), :midline(unseen)])
   expect evidence.points().is_empty()
 }
 

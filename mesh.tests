@@ -1,7 +1,6 @@
-import random
 import vectors { vec3 }
 import ./samples {
-  Pose, any_bone, bent, distorted, living_skull, mismatched, posed_stretch, sheared,
+  Pose, bent_fossil, bones, distorted, living_skull, mismatched, posed_stretch, sheared,
 }
 
 fn plain_warp_mesh(warp: Warp, edit vertices: [Point], edit moved: [F64]) {
@@ -13,13 +12,12 @@ fn plain_warp_mesh(warp: Warp, edit vertices: [Point], edit moved: [F64]) {
 }
 
 fn matches_plain(seed: u32, count: Size, is_stretched: Bool = false) -> Bool {
-  var rng = random.new(seed)
-  var warp = Warp.of(distorted(living_skull(seed), point => sheared(bent(point))))
+  var warp = Warp.of(bent_fossil(seed))
   if is_stretched {
     warp.stretch = posed_stretch(Pose.new(seed), vec3(1.2, 1.7, 1.0))
   }
 
-  var vertices = List.filled_by(count, _ => any_bone(edit rng)), moved = List.filled(count, -1.0)
+  var vertices = bones(seed, count), moved = List.filled(count, -1.0)
   var plain_vertices = copy vertices, plain_moved = copy moved
   warp_mesh(warp, edit vertices, edit moved)
   plain_warp_mesh(warp, edit plain_vertices, edit plain_moved)
@@ -41,19 +39,17 @@ fn folding_warp() -> Warp {
 }
 
 test "it finds the fold that a plain search does" (seed: u32, count: u8) {
-  var rng = random.new(seed)
   warp = Warp.of(mismatched(distorted(living_skull(seed), sheared), 1, 3))
-  vertices = List.filled_by(count, _ => any_bone(edit rng))
+  vertices = bones(seed, count)
   expect find_fold(warp, vertices)
     == vertices.find_where(vertex => warp.volume_ratio_at(vertex) <= 0.0)
 }
 
 // Two points that are all but the same, of which only the second is folded.
 fn edge_of_fold(warp: Warp) -> (Point, Point) {
-  var rng = random.new(1)
-  bones = List.filled_by(1000, _ => any_bone(edit rng))
-  var sound = bones.first_where(bone => warp.volume_ratio_at(bone) > 0.0) else panic("all folded")
-  var folded = bones.first_where(bone => warp.volume_ratio_at(bone) < 0.0) else panic("no fold")
+  points = bones(1, 1000)
+  var sound = points.first_where(bone => warp.volume_ratio_at(bone) > 0.0) else panic("all folded")
+  var folded = points.first_where(bone => warp.volume_ratio_at(bone) < 0.0) else panic("no fold")
   for _ in 0..60 {
     middle = (sound + folded) / 2.0
     if warp.volume_ratio_at(middle) > 0.0 { sound = middle } else { folded = middle }

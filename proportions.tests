@@ -1,7 +1,7 @@
 import random
 import ./equations { Equation }
-import ./landmarks { Evidence, Match }
-import ./samples { Pose, any_bone, distorted, flipped, is_near, living_skull, marked, relative }
+import ./landmarks { Evidence }
+import ./samples { Pose, any_bone, axes, distorted, is_near, living_skull, marked, relative, slab }
 import ./spread { determinant }
 
 // Compares two skulls that are symmetric already.
@@ -9,8 +9,6 @@ fn compared(fossil: Evidence, reference: Evidence) -> Comparison {
   plane = Plane.of(fossil) else panic("no plane")
   Comparison.of(Overlap.of(marked(fossil), marked(reference)), plane)
 }
-
-const axes: List<Point> = [vec3(1.0, 0.0, 0.0), vec3(0.0, 1.0, 0.0), vec3(0.0, 0.0, 1.0)]
 
 // The ticket's words, worked out slowly and with no use of the symmetry. It solves the normal
 // equations for the map and its shift together, and finds the turning by Newton's method. Each
@@ -99,10 +97,7 @@ test "where the factors are equal, the directions are still perpendicular" (seed
 
 test "of landmarks that are missed alike, the first is the worst" (seed: u32) {
   // No linear map can follow a box that's made a wedge, and it misses every corner by 30.
-  rights = [(500.0, 100.0), (500.0, -100.0), (-500.0, 100.0), (-500.0, -100.0)].map(
-    ((y, z)) => vec3(200.0, y, z)
-  )
-  box = Evidence { pairs: rights.map(right => Match { left: flipped(right), right }), midline: [] }
+  box = slab(200.0, has_center: false)
   pose = Pose.new(seed)
   wedge = distorted(box, point => pose.place(point * vec3(1.0, 1.0, 1.0 + 0.3 * point.y / 500.0)))
   expect compared(box, wedge).worst == 0

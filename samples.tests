@@ -9,6 +9,8 @@ import ./warp { Warp }
 
 pub fn is_near(a: Point, b: Point, tolerance: F64 = 1e-9) -> Bool { (a - b).length() <= tolerance }
 
+pub const axes: List<Point> = [vec3(1.0, 0.0, 0.0), vec3(0.0, 1.0, 0.0), vec3(0.0, 0.0, 1.0)]
+
 // A point in the cube from -1 to 1.
 pub fn any_point(edit rng: random.Rng) -> Point {
   vec3(rng.float(), rng.float(), rng.float()) * 2.0 - 1.0
@@ -38,6 +40,13 @@ pub fn posed_stretch(pose: Pose, factors: Point) -> Stretch {
   }
 }
 
+pub fn symmetric_match(right: Point) -> Match { Match { left: flipped(right), right } }
+
+// The skull that has these right sides, and their mirror images in x = 0 as its left.
+pub fn symmetric_skull(rights: [Point], midline: [Point] = []) -> Evidence {
+  Evidence { pairs: rights.map(symmetric_match), midline }
+}
+
 // The landmarks of a skull as it was in life, in millimeters. It's symmetric about x = 0, long in y
 // and low in z. The first few are fixed, so that no seed gives a flat one.
 pub fn living_skull(seed: u32) -> Evidence {
@@ -54,7 +63,7 @@ pub fn living_skull(seed: u32) -> Evidence {
   }
 
   for _ in 0..rng.below(4) { midline.push(any_point(edit rng) * vec3(0.0, 450.0, 120.0)) }
-  Evidence { pairs: rights.map(right => Match { left: flipped(right), right }), midline }
+  symmetric_skull(rights, midline)
 }
 
 // Another species, which is as symmetric as this skull. It's wider or narrower, it's stretched at a
@@ -64,19 +73,24 @@ pub fn relative(skull: Evidence, edit rng: random.Rng) -> Evidence {
   stretched =
     distorted(skull, point => point * scale + vec3(0.0, slant.y * point.z, slant.z * point.y))
   rights = stretched.pairs.map(pair => pair.right + any_point(edit rng) * 15.0)
-  Evidence {
-    pairs: rights.map(right => Match { left: flipped(right), right }),
-    midline: stretched.midline.map(point => point + any_point(edit rng) * vec3(0.0, 15.0, 15.0)),
-  }
+  midline = stretched.midline.map(point => point + any_point(edit rng) * vec3(0.0, 15.0, 15.0))
+  symmetric_skull(rights, midline)
 }
 
 // Three pairs, of which the second is wider than the others together. Its radius is 384.3.
 pub fn small_skull() -> Evidence {
   rights = [vec3(60.0, -400.0, 100.0), vec3(200.0, -300.0, -60.0), vec3(50.0, 300.0, 0.0)]
-  Evidence {
-    pairs: rights.map(right => Match { left: flipped(right), right }),
-    midline: [vec3(0.0, 500.0, 0.0), vec3(0.0, -450.0, 40.0)],
-  }
+  symmetric_skull(rights, [vec3(0.0, 500.0, 0.0), vec3(0.0, -450.0, 40.0)])
+}
+
+// The corners of a box that's 400 wide and 1,000 long, with its two ends tilted opposite ways by
+// `tilt` at each side. Its center makes a fifth landmark, which leaves its thickness as it was.
+pub fn slab(height: F64, tilt: F64 = 0.0, has_center: Bool = true) -> Evidence {
+  rights = [(500.0, 0.5), (500.0, -0.5), (-500.0, 0.5), (-500.0, -0.5)].map(
+    ((y, z)) => vec3(200.0, y, z * height)
+  )
+  box = symmetric_skull(rights, List.filled(if has_center { 1 } else { 0 }, Point.zero()))
+  distorted(box, point => point + vec3(0.0, 0.0, tilt * point.x * point.y / 100_000.0))
 }
 
 // A skull with each coordinate multiplied by its own factor.
@@ -86,6 +100,11 @@ pub fn scaled(skull: Evidence, x: F64, y: F64, z: F64) -> Evidence {
 
 // A point somewhere in a living skull.
 pub fn any_bone(edit rng: random.Rng) -> Point { any_point(edit rng) * vec3(200.0, 450.0, 100.0) }
+
+pub fn bones(seed: u32, count: Size) -> List<Point> {
+  var rng = random.new(seed)
+  List.filled_by(count, _ => any_bone(edit rng))
+}
 
 // A point on the surface of a skull that narrows to its snout, as a whale's does. It's `angle`
 // above the middle of the right side.
@@ -105,8 +124,7 @@ pub fn whale_skull(seed: u32, height: F64) -> Evidence {
   midline = [(-450.0, 1.0), (-200.0, -1.0), (150.0, 1.0), (480.0, -1.0)].map(
     ((y, side)) => whale_bone(y, side * pi / 2.0)
   )
-  skull = Evidence { pairs: rights.map(right => Match { left: flipped(right), right }), midline }
-  distorted(skull, point => point * vec3(1.0, 1.0, height))
+  scaled(symmetric_skull(rights, midline), 1.0, 1.0, height)
 }
 
 pub fn flipped(point: Point) -> Point { vec3(-point.x, point.y, point.z) }
@@ -140,6 +158,10 @@ pub fn bent(point: Point) -> Point {
   point + vec3(40.0 * along * along - 0.1 * along * point.z, 0.0, 0.1 * along * point.x)
 }
 
+pub fn bent_fossil(seed: u32) -> Evidence {
+  distorted(living_skull(seed), point => sheared(bent(point)))
+}
+
 // Turns the tip of the snout one way about the skull's length, and the back of the skull the other.
 pub fn twisted(point: Point, degrees: F64) -> Point {
   angle = degrees.to_radians() * point.y / 500.0
@@ -158,7 +180,7 @@ pub fn marked(skull: Evidence) -> List<Landmark> {
     + skull.midline.map(point => Landmark.midline(:observed(point)))
 }
 
-// The small skull's landmarks, which the tickets call BASE, multiplied by these factors.
+// The small skull's landmarks, multiplied by these factors.
 pub fn base(x: F64 = 1.0, y: F64 = 1.0, z: F64 = 1.0) -> List<Landmark> {
   marked(scaled(small_skull(), x, y, z))
 }
@@ -200,7 +222,6 @@ pub fn plain_thickness(points: [Point]) -> F64 {
 
 // What becomes of the volume of a tiny octahedron around the point. It only calls `apply`.
 pub fn measured_volume_ratio(warp: Warp, point: Point) -> F64 {
-  axes: List<Point> = [vec3(1.0, 0.0, 0.0), vec3(0.0, 1.0, 0.0), vec3(0.0, 0.0, 1.0)]
   edges =
     axes.map(axis => (warp.apply(point + axis * 1e-3) - warp.apply(point - axis * 1e-3)) / 2e-3)
   edges[0].cross(edges[1]).dot(edges[2])

@@ -1,11 +1,12 @@
 import random
 import vectors { vec3 }
-import ./landmarks { Mark, Match, Pair }
+import ./landmarks { Mark, Pair }
 import ./refusals { Entry }
 import ./samples {
-  Pose, any_bone, any_point, base, base_with, bent, distorted, flipped, is_near, living_skull,
-  lost_pair, marked, measured_volume_ratio, mismatched, on_midline, pair_of, relative, scaled,
-  sheared, small_skull, swapped, twisted, whale_bone, whale_skull, whole_pair,
+  Pose, any_bone, any_point, axes, base, base_with, bent, bent_fossil, bones, distorted, flipped,
+  is_near, living_skull, lost_pair, marked, measured_volume_ratio, mismatched, on_midline, pair_of,
+  relative, scaled, sheared, small_skull, swapped, symmetric_skull, twisted, whale_bone,
+  whale_skull, whole_pair,
 }
 
 // A viewer's lists, as it passes them to `restore`.
@@ -19,15 +20,6 @@ fn Scan.restore(edit self) -> Fit { restore(edit @vertices, edit @moved, edit @l
 
 fn Scan.restore_by(edit self, reference: [Landmark], sizing: Sizing = :compacted) -> ReferenceFit {
   restore_with_reference(edit @vertices, edit @moved, edit @landmarks, reference, sizing)
-}
-
-fn bones(seed: u32, count: Size) -> List<Point> {
-  var rng = random.new(seed)
-  List.filled_by(count, _ => any_bone(edit rng))
-}
-
-fn bent_fossil(seed: u32) -> Evidence {
-  distorted(living_skull(seed), point => sheared(bent(point)))
 }
 
 test "each vertex is restored in its own place, with how far it moved" (seed: u32, count: u8) {
@@ -51,11 +43,7 @@ test "a twist doesn't tip over the plane of a low skull that narrows to its snou
     vec3(x, y, 15.0),
     vec3(x, y, -15.0),
   ])
-  skull = Evidence {
-    pairs: rights.map(right => Match { left: flipped(right), right }),
-    midline: [vec3(0.0, 500.0, 0.0), vec3(0.0, -450.0, 30.0)],
-  }
-
+  skull = symmetric_skull(rights, [vec3(0.0, 500.0, 0.0), vec3(0.0, -450.0, 30.0)])
   fossil = distorted(skull, point => twisted(point, 12.0))
   var scan = Scan.new(fossil.points(), marked(fossil))
   fit = scan.restore()
@@ -216,7 +204,6 @@ test "the reported bend is how far the evidence moved, apart from the shear" (se
 
 test "the reported volume ratio is what becomes of a box around the skull" (seed: u32) {
   // These are the middles of its faces, which are too far away for any one landmark to pull on.
-  axes: List<Point> = [vec3(1.0, 0.0, 0.0), vec3(0.0, 1.0, 0.0), vec3(0.0, 0.0, 1.0)]
   faces = axes.flat_map(axis => [axis * 1e7, axis * -1e7])
   var scan = Scan.new(faces, marked(bent_fossil(seed)))
   fit = scan.restore()
@@ -316,7 +303,7 @@ test "wild landmarks at any scale give finite numbers or a refusal" (seed: u32) 
 
 test "the steepest fits still give finite distances and figures" (seed: u32) {
   // A midline point that's all but on a pair's side has to be torn away from it.
-  var skull = distorted(living_skull(seed), point => sheared(sheared(sheared(bent(point)))))
+  var skull = distorted(bent_fossil(seed), point => sheared(sheared(point)))
   skull.midline.push(skull.pairs[0].left + vec3(0.0, 0.0, 0.001))
   unit = each(1e-14, 1.0, 1e15)
   corners = [1e18, -1e18].flat_map(x => [vec3(x, 1e18, -1e18), vec3(x, -1e18, -1e18)])
@@ -344,16 +331,12 @@ test "a lost landmark is put where it was in life" (seed: u32) {
 }
 
 test "a surviving half that's just across the plane is mirrored, and one further over is refused" {
-  var scan =
-    Scan.new([], marked(small_skull()) + [pair_of(:lost, :observed(vec3(-3.0, 400.0, 0.0)))])
+  var scan = Scan.new([], base() + [pair_of(:lost, :observed(vec3(-3.0, 400.0, 0.0)))])
   expect scan.restore().evidence == Counts { pairs: 3, midline: 2 }
   expect scan.landmarks[5] is :pair(Pair { left: :mirrored(left), right: :observed(_) })
     and is_near(left, vec3(3.0, 400.0, 0.0))
 
-  before = Scan.new(
-    bones(1, 9),
-    marked(small_skull()) + [pair_of(:lost, :observed(vec3(-5.0, 400.0, 0.0)))],
-  )
+  before = Scan.new(bones(1, 9), base() + [pair_of(:lost, :observed(vec3(-5.0, 400.0, 0.0)))])
   scan = copy before
   expect scan.restore() fails :wrong_side(5)
   expect scan == before
@@ -382,8 +365,6 @@ test "restoring twice moves nothing more, and an estimate stays an estimate" (se
 // The ticket's mesh, with these landmarks.
 fn one_vertex(landmarks: [Landmark]) -> Scan { Scan.new([vec3(50.0, 20.0, 30.0)], landmarks) }
 
-fn flattened_base(share: F64) -> List<Landmark> { marked(scaled(small_skull(), 1.0, 1.0, share)) }
-
 // The factor across, and then the greater and the lesser.
 fn ReferenceFit.factors(self) -> Point {
   stretch = @proportions.stretch
@@ -392,7 +373,7 @@ fn ReferenceFit.factors(self) -> Point {
 
 test "case 1: a skull that was flattened by half gets its height back" {
   elsewhere = distorted(small_skull(), point => vec3(point.y + 7000.0, point.x, point.z) / 1000.0)
-  var scan = one_vertex(flattened_base(0.5))
+  var scan = one_vertex(base(z: 0.5))
   found = scan.restore_by(each(base(), marked(elsewhere)))
   Proportions { stretch, shared, difference } = found.proportions
   expect is_near(found.factors(), vec3(1.0, 2.0, 1.0))
@@ -403,7 +384,7 @@ test "case 1: a skull that was flattened by half gets its height back" {
 }
 
 test "case 2: the volume can be kept" {
-  var scan = one_vertex(flattened_base(0.512))
+  var scan = one_vertex(base(z: 0.512))
   expect is_near(scan.restore_by(base(), :volume_kept).factors(), vec3(0.8, 1.5625, 0.8))
   expect is_near(scan.vertices[0], vec3(40.0, -2.75, 42.555))
 }
@@ -426,7 +407,7 @@ test "case 3: a skull that was flattened at a slant gets its shape back" {
 }
 
 test "case 4: a surviving half isn't shared, and its estimate mirrors where it ends" {
-  var scan = one_vertex(flattened_base(0.5) + [pair_of(:lost, :observed(vec3(40.0, 400.0, 10.0)))])
+  var scan = one_vertex(base(z: 0.5) + [pair_of(:lost, :observed(vec3(40.0, 400.0, 10.0)))])
   found = scan.restore_by(base() + [whole_pair(vec3(90.0, 100.0, 70.0))])
   expect is_near(found.factors(), vec3(1.0, 2.0, 1.0))
   expect found.proportions.shared == Counts { pairs: 3, midline: 2 }
@@ -436,7 +417,7 @@ test "case 4: a surviving half isn't shared, and its estimate mirrors where it e
 }
 
 test "case 4: nor is an estimate of the reference's, though the fossil's pair counts in its center" {
-  var scan = one_vertex(flattened_base(0.5) + [whole_pair(vec3(40.0, 400.0, 10.0))])
+  var scan = one_vertex(base(z: 0.5) + [whole_pair(vec3(40.0, 400.0, 10.0))])
   right = vec3(90.0, 100.0, 70.0)
   found = scan.restore_by(base() + [pair_of(:mirrored(flipped(right)), :observed(right))])
   expect is_near(found.factors(), vec3(1.0, 2.0, 1.0))
@@ -446,10 +427,9 @@ test "case 4: nor is an estimate of the reference's, though the fossil's pair co
 }
 
 test "case 5: a surviving half that the stretch takes too far across is refused" {
-  narrow = marked(scaled(small_skull(), 0.5, 1.0, 1.0))
-  before = one_vertex(narrow + [pair_of(:lost, :observed(vec3(-3.0, 400.0, 0.0)))])
+  before = one_vertex(base(x: 0.5) + [pair_of(:lost, :observed(vec3(-3.0, 400.0, 0.0)))])
   var scan = copy before
-  expect scan.restore_by(base() + [pair_of(:lost, :lost)]) fails fault
+  expect scan.restore_by(base() + [lost_pair]) fails fault
     and fault == Fault { subject: :stretched, reason: :wrong_side(5) }
   expect scan.restore_by(base()) fails Fault { subject: :both, reason: :lengths_differ(5), .. }
   expect scan == before
@@ -495,7 +475,7 @@ fn fossil_and_relative(seed: u32) -> (Scan, Evidence) {
   (scan, distorted(relative(scaled(living_skull(seed), 1.0, 1.0, 1.25), edit rng), bent))
 }
 
-fn as_reference(skull: Evidence) -> List<Landmark> { marked(skull) + [pair_of(:lost, :lost)] }
+fn as_reference(skull: Evidence) -> List<Landmark> { marked(skull) + [lost_pair] }
 
 test "the result is the one without a reference, stretched as it reports" (
   seed: u16,

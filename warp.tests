@@ -1,13 +1,13 @@
 import random
 import vectors { vec3 }
 import ./samples {
-  Pose, any_bone, bent, distorted, flipped, is_near, living_skull, marked, measured_volume_ratio,
-  mismatched, posed_stretch, sheared,
+  Pose, any_bone, bent, bent_fossil, distorted, flipped, is_near, living_skull, marked,
+  measured_volume_ratio, mismatched, posed_stretch, sheared, symmetric_skull,
 }
 
 test "a sheared and bent skull's landmarks end up symmetric" (seed: u32) {
   pose = Pose.new(seed)
-  fossil = distorted(living_skull(seed), point => pose.place(sheared(bent(point))))
+  fossil = distorted(bent_fossil(seed), point => pose.place(point))
   warp = Warp.of(fossil)
   plane = warp.shear.plane
   for pair in fossil.pairs {
@@ -36,7 +36,7 @@ test "a symmetric skull doesn't move" (seed: u32) {
 test "a stretch comes after the shear is undone and the rest is bent" (seed: u32) {
   var rng = random.new(seed)
   bone = any_bone(edit rng)
-  warp = Warp.of(distorted(living_skull(seed), point => sheared(bent(point))))
+  warp = Warp.of(bent_fossil(seed))
   stretch = posed_stretch(Pose.new(seed), vec3(1.2, 1.7, 1.0))
   expect warp.with_stretch(stretch).apply(bone) == stretch.apply(warp.apply(bone))
   expect warp.with_stretch(stretch).is_bounded()
@@ -45,7 +45,7 @@ test "a stretch comes after the shear is undone and the rest is bent" (seed: u32
 
 test "bone between the landmarks loses most of its asymmetry too" (seed: u16) {
   var rng = random.new(seed)
-  warp = Warp.of(distorted(living_skull(seed), point => sheared(bent(point))))
+  warp = Warp.of(bent_fossil(seed))
   plane = warp.shear.plane
 
   var before = 0.0, after = 0.0
@@ -67,12 +67,8 @@ test "the bend is the root mean square of how far the evidence has to move" {
     vec3(-3.0, 100.0, -50.0),
     vec3(-3.0, -100.0, 50.0),
   ]
-  pairs = [vec3(90.0, 0.0, 80.0), vec3(90.0, 0.0, -80.0)].map(right => Match {
-    left: flipped(right),
-    right,
-  })
-
-  expect Warp.of(Evidence { pairs, midline }).bend().is_near(F64(4.5).sqrt(), 1e-12)
+  skull = symmetric_skull([vec3(90.0, 0.0, 80.0), vec3(90.0, 0.0, -80.0)], midline)
+  expect Warp.of(skull).bend().is_near(F64(4.5).sqrt(), 1e-12)
 }
 
 test "one landmark that's left out of place is noticed" {
@@ -95,7 +91,7 @@ test "the volume ratio at a point is what becomes of a speck there, even on a la
 ) {
   var rng = random.new(seed)
   pose = Pose.new(seed)
-  fossil = distorted(living_skull(seed), point => pose.place(sheared(bent(point))))
+  fossil = distorted(bent_fossil(seed), point => pose.place(point))
   for skull in [fossil, mismatched(fossil, 1, 3)] {
     warp = Warp.of(skull)
     for point in skull.points() + List.filled_by(10, _ => pose.place(any_bone(edit rng))) {

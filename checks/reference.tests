@@ -4,7 +4,7 @@ import ../landmarks { Mark }
 import ../refusals { Clash }
 import ../samples {
   Pose, base, base_with, bent, distorted, living_skull, lost_pair, marked, on_midline, pair_of,
-  plain_thickness, scaled, small_skull, swapped, whole_pair,
+  plain_thickness, scaled, slab, small_skull, swapped, whole_pair,
 }
 
 fn lent(landmarks: [Landmark], reference: [Landmark], sizing: Sizing = :compacted) -> Proportions {
@@ -76,17 +76,6 @@ test "it takes two shared pairs, however many midline points there are" {
   _ = lent(base_with(0, lost_pair) + more, base() + more)
 }
 
-// The corners and the center of a box that's 400 wide and 1,000 long. Its ends are tilted opposite
-// ways by `tilt`.
-fn slab(height: F64, tilt: F64 = 0.0) -> List<Landmark> {
-  [(500.0, 0.5), (500.0, -0.5), (-500.0, 0.5), (-500.0, -0.5)].map(
-    ((y, z)) => pair_of(
-      :observed(vec3(-200.0, y, z * height - tilt * y / 500.0)),
-      :observed(vec3(200.0, y, z * height + tilt * y / 500.0)),
-    )
-  ) + [on_midline(0.0, 0.0)]
-}
-
 test "shared landmarks are refused under 2% thick in the symmetric fossil, or 10% in the reference" {
   // Each skull has a landmark of its own that makes it thick enough alone.
   ours = [on_midline(0.0, 200.0), Landmark.midline(:lost)]
@@ -98,18 +87,17 @@ test "shared landmarks are refused under 2% thick in the symmetric fossil, or 10
     (130.0, 99.9, 0.0999, true),
     (19.0, 18.0, 0.019, false),
   )
-  expect lent(slab(fossil, tilt) + ours, slab(reference, tilt) + theirs) fails Fault {
-    subject: :shared,
-    reason: :nearly_coplanar(found),
-    is_low_in_reference,
-  }
+  expect lent(
+    marked(slab(fossil, tilt)) + ours,
+    marked(slab(reference, tilt)) + theirs,
+  ) fails Fault { subject: :shared, reason: :nearly_coplanar(found), is_low_in_reference }
     and found.is_near(thickness, 1e-9)
     and is_low_in_reference == is_theirs
 
-  _ = lent(slab(100.1, tilt) + ours, slab(100.1, tilt) + theirs)
+  _ = lent(marked(slab(100.1, tilt)) + ours, marked(slab(100.1, tilt)) + theirs)
 
   // A fossil that's just thick enough gets past this, to be refused for its stretch.
-  expect lent(slab(20.1, tilt) + ours, slab(100.1, tilt) + theirs) fails Fault {
+  expect lent(marked(slab(20.1, tilt)) + ours, marked(slab(100.1, tilt)) + theirs) fails Fault {
     reason: :too_uneven(_),
     ..,
   }
@@ -219,7 +207,7 @@ test "a result that the stretch makes flat is refused" {
   // Only the fossil has the two landmarks that make it far longer than what's shared.
   far = [on_midline(8000.0, 0.0), on_midline(-8000.0, 0.0)]
   unseen = [Landmark.midline(:lost), Landmark.midline(:lost)]
-  expect lent(slab(240.0) + far, slab(120.0) + unseen) fails Fault {
+  expect lent(marked(slab(240.0)) + far, marked(slab(120.0)) + unseen) fails Fault {
     subject: :stretched,
     reason: :flat_once_restored(found),
     ..,

@@ -2,21 +2,10 @@ import random
 import vectors { vec3 }
 import ../landmarks { Counts, Mark, Match }
 import ../samples {
-  Pose, any_point, bent, distorted, flipped, living_skull, marked, pair_of, plain_thickness,
-  sheared, small_skull, swapped,
+  Pose, any_point, bent, bent_fossil, distorted, flipped, living_skull, marked, pair_of,
+  plain_thickness, sheared, slab, small_skull, swapped, symmetric_match, whole_pair,
 }
 import ../symmetry { Shear }
-
-// The corners of a box that's 400 wide and 1,000 long.
-fn slab(height: F64) -> Evidence {
-  rights = [(500.0, 0.5), (500.0, -0.5), (-500.0, 0.5), (-500.0, -0.5)].map(
-    ((y, z)) => vec3(200.0, y, z * height)
-  )
-  Evidence { pairs: rights.map(right => Match { left: flipped(right), right }), midline: [] }
-}
-
-// Its center makes a fifth landmark, which leaves its thickness as it was.
-fn centered_slab(height: F64) -> Evidence { Evidence { ..slab(height), midline: [Point.zero()] } }
 
 // A skull that's twisted about its length, and has this fraction of its own height left.
 fn twisted_skull(seed: u32, height: F64) -> Evidence {
@@ -28,12 +17,12 @@ fn twisted_skull(seed: u32, height: F64) -> Evidence {
 
 test "a sheared and bent skull is accepted, in any unit" (seed: u32) {
   for unit in [1e-15, 1e-3, 1.0, 1e15] {
-    _ = trusted_warp(marked(distorted(living_skull(seed), point => sheared(bent(point)) * unit)))
+    _ = trusted_warp(marked(distorted(bent_fossil(seed), point => point * unit)))
   }
 }
 
 test "so is a shear that's nearly as steep as thick enough landmarks can show" {
-  narrow = distorted(centered_slab(200.0), point => point * vec3(0.05, 0.4, 1.0))
+  narrow = distorted(slab(200.0), point => point * vec3(0.05, 0.4, 1.0))
   fossil = distorted(narrow, point => point + vec3(0.0, 20.0, 0.0) * point.x)
   expect trusted_warp(marked(fossil)).shear.slide.length().is_near(20.0, 1e-9)
 }
@@ -41,7 +30,8 @@ test "so is a shear that's nearly as steep as thick enough landmarks can show" {
 test "too few landmarks are refused, and estimates don't make up the number" {
   expect trusted_warp([]) fails :too_few(Counts { pairs: 0, midline: 0 })
 
-  var landmarks = marked(slab(200.0)) + [:midline(:observed(vec3(0.0, 500.0, 0.0)))]
+  var landmarks =
+    marked(slab(200.0, has_center: false)) + [:midline(:observed(vec3(0.0, 500.0, 0.0)))]
   landmarks[3] =
     pair_of(:observed(vec3(-200.0, -500.0, -100.0)), :mirrored(vec3(200.0, -500.0, -100.0)))
   landmarks.push(:midline(:mirrored(Point.zero())))
@@ -54,12 +44,11 @@ test "too few landmarks are refused, and estimates don't make up the number" {
 test "landmarks under 2% thick are refused, however they lie" (seed: u32) {
   pose = Pose.new(seed)
   for height in [0.01, 19.9] {
-    expect trusted_warp(
-      marked(distorted(centered_slab(height), point => pose.place(point)))
-    ) fails :nearly_coplanar(_)
+    skull = distorted(slab(height), point => pose.place(point))
+    expect trusted_warp(marked(skull)) fails :nearly_coplanar(_)
   }
 
-  _ = trusted_warp(marked(distorted(centered_slab(20.1), point => pose.place(point))))
+  _ = trusted_warp(marked(distorted(slab(20.1), point => pose.place(point))))
 }
 
 test "a skull is refused as coplanar just if the plain measure is under 2%" (seed: u32) {
@@ -127,31 +116,23 @@ test "the limit is half of the volume" {
   expect 0.5 <= trusted_warp(marked(twisted_skull(1, accepted))).spline.volume_ratio() < 0.500001
 }
 
-// The slab, with its two ends tilted opposite ways by 6 at each side.
-fn wrung_slab(height: F64) -> Evidence {
-  distorted(
-    centered_slab(height),
-    point => point + vec3(0.0, 0.0, 6.0 * point.x * point.y / 100_000.0),
-  )
-}
-
 test "landmarks that are under 2% thick once restored are refused, however they lie" (seed: u32) {
   pose = Pose.new(seed)
   for height in [18.5, 19.999] {
-    skull = distorted(wrung_slab(height), point => pose.place(point))
+    skull = distorted(slab(height, tilt: 6.0), point => pose.place(point))
     expect plain_thickness(skull.points()) > 0.022
     expect trusted_warp(marked(skull)) fails :flat_once_restored(found)
       and found.is_near(height / 1000.0, 1e-9)
   }
 
   for height in [20.001, 22.0] {
-    _ = trusted_warp(marked(distorted(wrung_slab(height), point => pose.place(point))))
+    _ = trusted_warp(marked(distorted(slab(height, tilt: 6.0), point => pose.place(point))))
   }
 }
 
 test "the refusal gives the restored figure, which an estimate doesn't add to" {
   half = pair_of(:observed(vec3(-50.0, 0.0, 300.0)), :lost)
-  expect trusted_warp(marked(wrung_slab(18.5)) + [half]) fails refusal
+  expect trusted_warp(marked(slab(18.5, tilt: 6.0)) + [half]) fails refusal
     and "{refusal}"
       == "the landmarks are nearly coplanar: after restoration they're 1.8% as thick "
         + "as they're long, and it takes 2.0%"
@@ -165,7 +146,7 @@ test "a coordinate that can't be used is refused, even with no partner" {
     pair_of(:observed(point), :lost),
     pair_of(:observed(Point.zero()), :observed(point)),
   )
-  expect trusted_warp(marked(slab(200.0)) + [landmark]) fails :bad_landmark(4)
+  expect trusted_warp(marked(slab(200.0, has_center: false)) + [landmark]) fails :bad_landmark(4)
 }
 
 test "a coordinate may be as large as 1e18, and no larger" {
@@ -175,7 +156,7 @@ test "a coordinate may be as large as 1e18, and no larger" {
   check_mesh([largest], [0.0])
   expect check_mesh([largest, beyond, beyond], [0.0, 0.0, 0.0]) fails :bad_vertex(1)
 
-  landmarks = marked(centered_slab(200.0))
+  landmarks = marked(slab(200.0))
   half = if largest.x < 0.0 {
     pair_of(:observed(largest), :lost)
   } else {
@@ -187,7 +168,7 @@ test "a coordinate may be as large as 1e18, and no larger" {
 }
 
 test "points that coincide are refused, and close ones aren't" {
-  landmarks = marked(slab(200.0))
+  landmarks = marked(slab(200.0, has_center: false))
   corner = vec3(200.0, 500.0, -100.0)
   expect trusted_warp(
     landmarks + [:midline(:lost), :midline(:observed(corner + 1e-5))]
@@ -196,14 +177,12 @@ test "points that coincide are refused, and close ones aren't" {
     landmarks + [pair_of(:observed(Point.zero()), :observed(Point.zero()))]
   ) fails :coincident(Clash { first: 4, second: 4 })
 
-  _ = trusted_warp(
-    landmarks + [pair_of(:observed(flipped(corner + 0.01)), :observed(corner + 0.01))]
-  )
+  _ = trusted_warp(landmarks + [whole_pair(corner + 0.01)])
 }
 
-// The slab, and a fifth pair at its center whose sides are `across` apart.
+// The slab's corners, and a fifth pair at its center whose sides are `across` apart.
 fn slab_around(across: Point, unit: F64) -> List<Landmark> {
-  var skull = distorted(slab(200.0), point => point * unit)
+  var skull = distorted(slab(200.0, has_center: false), point => point * unit)
   skull.pairs.push(Match { left: across / -2.0, right: across / 2.0 })
   marked(skull)
 }
@@ -230,16 +209,14 @@ test "a right side has to be further right than its left by that same margin" {
 }
 
 test "landmarks that are too small to compute with are refused" {
-  expect trusted_warp(
-    marked(distorted(centered_slab(200.0), point => point * 1e-160))
-  ) fails :coincident(_)
+  expect trusted_warp(marked(distorted(slab(200.0), point => point * 1e-160))) fails :coincident(_)
 }
 
 // A steeply sheared skull that's `far` from the origin, with two of its points about `gap` apart.
 fn distant_skull(seed: u32, far: F64, gap: F64) -> Evidence {
   var rng = random.new(seed)
   pose = Pose.new(seed)
-  var skull = distorted(living_skull(seed), point => pose.turn(sheared(sheared(bent(point)))))
+  var skull = distorted(bent_fossil(seed), point => pose.turn(sheared(point)))
   skull.midline.push(skull.midline[0] + any_point(edit rng) * gap)
   distorted(skull, point => point + vec3(far, far, far))
 }
@@ -278,33 +255,30 @@ expect trusted_warp(marked(shifted_skull(77039024, 4e15))) fails :coincident(Cla
 
 fn shifted_skull(seed: u32, far: F64) -> Evidence {
   pose = Pose.new(seed)
-  distorted(living_skull(seed), point => pose.turn(sheared(bent(point))) + vec3(far, far, far))
+  distorted(bent_fossil(seed), point => pose.turn(point) + vec3(far, far, far))
 }
 
 test "a pair that's the wrong way around is named" {
-  var skull = distorted(living_skull(1), sheared)
-  skull.pairs[1] = Match { left: skull.pairs[1].right, right: skull.pairs[1].left }
+  skull = swapped(distorted(living_skull(1), sheared), [1])
   expect trusted_warp(marked(skull)) fails :sides_swapped(1)
 }
 
 test "it's named even if it's as wide as the others together, or wider" {
   var skull = small_skull()
-  right = vec3(each(200.0, 110.0), -300.0, -60.0)
-  skull.pairs[1] = Match { left: flipped(right), right }
+  skull.pairs[1] = symmetric_match(vec3(each(200.0, 110.0), -300.0, -60.0))
   expect trusted_warp(marked(swapped(skull, [1]))) fails :sides_swapped(1)
 }
 
 test "a refusal counts lost and estimated landmarks in the position that it gives" {
   unseen = [Landmark.midline(:lost), pair_of(:mirrored(Point.zero()), :observed(Point.zero()))]
-  landmarks = unseen + marked(slab(200.0))
+  landmarks = unseen + marked(slab(200.0, has_center: false))
   backward = pair_of(:observed(vec3(50.0, 0.0, 0.0)), :observed(vec3(-50.0, 0.0, 0.0)))
   expect trusted_warp(landmarks + [backward]) fails :sides_swapped(6)
   expect trusted_warp(landmarks + [landmarks[3]]) fails :coincident(Clash { first: 3, second: 6 })
 }
 
 test "pairs that cancel out are refused" {
-  var skull = centered_slab(200.0)
-  for edit pair in skull.pairs[2..] { pair = Match { left: pair.right, right: pair.left } }
+  skull = swapped(slab(200.0), [2, 3])
   expect trusted_warp(marked(skull)) fails :either_swapped(Clash { first: 0, second: 2 })
 }
 
@@ -319,7 +293,7 @@ test "of two pairs that disagree, both are named" {
 }
 
 test "a pair that has no width has no vote" {
-  var skull = slab(200.0)
+  var skull = slab(200.0, has_center: false)
   skull.pairs.push(Match { left: Point.zero(), right: vec3(0.0, 0.0, 0.001) })
   expect trusted_warp(marked(swapped(skull, [1, 2]))) fails :either_swapped(Clash {
     first: 0,
@@ -370,5 +344,5 @@ test "a surviving half on the wrong side is the last fault to be found in the la
   half = [pair_of(:observed(vec3(90.0, 0.0, 0.0)), :lost)]
   expect trusted_warp(half + marked(swapped(small_skull(), [1]))) fails :sides_swapped(2)
   expect trusted_warp(half + marked(twisted_skull(1, 0.0))) fails :would_flatten(_)
-  expect trusted_warp(half + marked(wrung_slab(18.5))) fails :flat_once_restored(_)
+  expect trusted_warp(half + marked(slab(18.5, tilt: 6.0))) fails :flat_once_restored(_)
 }
