@@ -1,6 +1,7 @@
 import random
 import ./landmarks { Counts }
 import ./refusals { Clash, Difference, Entry }
+import ./unsquash { explain }
 
 expect "{Refusal.wrong_side(5)}"
   == "the only observed side of landmark 5 would end up on the wrong side of the skull: check its "
@@ -14,6 +15,11 @@ expect "{Refusal.nearly_coplanar(0.0123)}"
   == "the landmarks are nearly coplanar: they're 1.2% as thick as they're long, and it takes 2.0%"
 
 expect "{Refusal.sizes_differ}" == "there has to be room for exactly one distance for each vertex"
+
+expect explain(:bad_vertex(7)) == "vertex 7 has a coordinate that's too large, or isn't a number"
+
+expect explain(:fold(135))
+  == "the restoration would fold the bone inside out at vertex 135: look for mismatched pairs"
 
 expect "{Refusal.bad_landmark(3)}"
   == "landmark 3 has a coordinate that's too large, or isn't a number"

@@ -169,6 +169,30 @@ pub fn twisted(point: Point, degrees: F64) -> Point {
   vec3(point.x * cos - point.z * sin, point.y, point.x * sin + point.z * cos)
 }
 
+// What the rock did to a skull. None of it turns the plane of symmetry as a whole.
+pub data Burial { twist_degrees: F64, snout_shift: F64, slide: Point, pose: Pose }
+
+pub fn Burial.new(edit rng: random.Rng) -> Burial {
+  amounts = any_point(edit rng)
+  Burial {
+    twist_degrees: 20.0 * amounts.x,
+    snout_shift: 80.0 * amounts.y,
+    slide: any_point(edit rng) * vec3(0.0, 0.3, 0.3),
+    pose: Pose.new(u32(rng.below(1_000_000))),
+  }
+}
+
+pub fn Burial.apply(self, point: Point) -> Point {
+  curved = twisted(point, @twist_degrees) + vec3(@snout_shift * (point.y / 500.0).powi(2), 0.0, 0.0)
+  @pose.place(curved + @slide * curved.x)
+}
+
+// The landmarks of a buried whale, each marked to within a millimeter along each axis.
+pub fn Burial.landmarks(self, seed: u32, height: F64) -> List<Landmark> {
+  var rng = random.new(seed)
+  marked(distorted(whale_skull(seed, height), point => @apply(point) + any_point(edit rng)))
+}
+
 pub fn pair_of(left: Mark, right: Mark) -> Landmark { :pair(Pair { left, right }) }
 
 // A pair that's observed on both sides of x = 0.
@@ -194,6 +218,18 @@ pub fn base_with(at: Size, take landmark: Landmark) -> List<Landmark> {
 pub fn on_midline(y: F64, z: F64) -> Landmark { :midline(:observed(vec3(0.0, y, z))) }
 
 pub const lost_pair = pair_of(:lost, :lost)
+
+// The root mean square error in the distances between points, which no change of pose affects.
+pub fn shape_error(points: [Point], living: [Point]) -> F64 {
+  var squares = List<F64>()
+  for i in 0..points.size {
+    for j in 0..i {
+      squares.push(((points[i] - points[j]).length() - (living[i] - living[j]).length()).powi(2))
+    }
+  }
+
+  (squares.sum() / F64(squares.size)).sqrt()
+}
 
 // A slow measure of thickness that shares nothing with Spread's. It needs no center and solves no
 // cubic. It turns the lines between all the points, about one axis after another, until the cloud
