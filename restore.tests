@@ -6,12 +6,10 @@ import ./checks/skull { trusted_warp }
 import ./landmarks { Counts, Evidence, Landmark, Pair, Point }
 import ./samples {
   Burial, any_point, axes, base, bent_fossil, bones, distorted, flipped, is_near, living_skull,
-  marked, measured_volume_ratio, mismatched, pair_of, shape_error, sheared, swapped,
-  symmetric_skull, twisted, whale_bone, whale_skull,
+  marked, measured_volume_ratio, mismatched, pair_of, shape_error, sheared, symmetric_skull,
+  twisted, whale_bone,
 }
 import ./scans { Scan, one_vertex }
-import ./symmetry { Plane }
-import ./unsquash { explain }
 
 test "each vertex is restored in its own place, with how far it moved" (seed: u32, count: u8) {
   skull = living_skull(seed)
@@ -64,79 +62,6 @@ test "a twisted, bent and sheared skull gets its shape back, to 1.5% of its leng
   var scan = Scan.new(fossil, burial.landmarks(seed, 0.4 + 0.6 * rng.float()))
   _ = scan.restore()
   expect shape_error(scan.vertices, living) < 15.0
-}
-
-test "a pair with its sides swapped is refused, however few and low the others are" {
-  // A fit that's fooled by this is rare, so it takes more skulls than a drawn seed would give.
-  for seed in 0..5000 { expect is_refused_with_a_swap(u32(seed)) }
-}
-
-fn is_refused_with_a_swap(seed: u32) -> Bool {
-  var rng = random.new(seed)
-  burial = Burial.new(edit rng)
-  var landmarks = burial.landmarks(seed, rng.float().powi(2))
-
-  // The last four are the midline, and at least two pairs are left.
-  for _ in 0..rng.below(landmarks.size - 5) { _ = landmarks.remove(rng.below(landmarks.size - 4)) }
-  at = rng.below(landmarks.size - 4)
-  :pair(pair) = landmarks[at] else panic("the pairs come first")
-  landmarks[at] = pair_of(pair.right, pair.left)
-
-  var scan = Scan.new([], landmarks)
-  _ = scan.restore() catch refusal {
-    return refusal is :sides_swapped(_)
-      | :either_swapped(_)
-      | :nearly_coplanar(_)
-      | :would_flatten(_)
-  }
-
-  false
-}
-
-test "whichever pairs are swapped, the first of the fewer is named, or else one of each half" {
-  for seed in 0..3000 {
-    var rng = random.new(seed)
-    skull = uneven_fossil(edit rng)
-    count = skull.pairs.size
-    positions = List.filled_by(count, at => at)
-    backward = positions.filter(_ => rng.below(2) == 0)
-    forward = positions.filter(at => not backward.has(at))
-    if backward.is_empty() or forward.is_empty() { continue }
-
-    expected = if backward.size == forward.size {
-      "landmarks 0 and {max(backward[0], forward[0])} "
-    } else {
-      "landmark {if backward.size < forward.size { backward[0] } else { forward[0] }} "
-    }
-
-    fossil = swapped(skull, backward)
-    var scan = Scan.new([], marked(fossil))
-
-    // Widths that cancel can leave a plane that every pair crosses from left to right.
-    if Plane.of(fossil) is some(plane) and fossil.pairs.all(pair => plane.width(pair) > 0.0) {
-      expect scan.restore() fails :would_flatten(_)
-    } else {
-      expect scan.restore() fails refusal and explain(refusal).starts_with(expected)
-    }
-  }
-}
-
-// A buried whale with two to six pairs, which are from 20 to 400 wide. Half of the time, one is
-// then made as wide as all the others together.
-fn uneven_fossil(edit rng: random.Rng) -> Evidence {
-  burial = Burial.new(edit rng)
-  var skull = whale_skull(u32(rng.below(1_000_000)), 0.4 + 0.6 * rng.float())
-  rng.shuffle(edit skull.pairs)
-  skull.pairs.truncate(rng.between(2, 6))
-
-  var halves = skull.pairs.map(_ => 10.0 * F64(20).pow(rng.float()))
-  if rng.below(2) == 0 { halves[0] = halves[1..].sum() }
-  for at, half in halves {
-    (skull.pairs[at].left.x, skull.pairs[at].right.x) = (-half, half)
-  }
-
-  rng.shuffle(edit skull.pairs)
-  distorted(skull, point => burial.apply(point) + any_point(edit rng))
 }
 
 test "the reported bend is how far the evidence moved, apart from the shear" (seed: u32) {

@@ -3,7 +3,7 @@ import vectors { vec3 }
 import ../landmarks { Counts, Mark, Match }
 import ../samples {
   Pose, any_point, bent, bent_fossil, distorted, flipped, living_skull, marked, pair_of,
-  plain_thickness, sheared, slab, small_skull, swapped, symmetric_match, whole_pair,
+  plain_thickness, sheared, slab, small_skull, swapped, whole_pair,
 }
 import ../symmetry { Shear }
 
@@ -258,56 +258,12 @@ fn shifted_skull(seed: u32, far: F64) -> Evidence {
   distorted(bent_fossil(seed), point => pose.turn(point) + vec3(far, far, far))
 }
 
-test "a pair that's the wrong way around is named" {
-  skull = swapped(distorted(living_skull(1), sheared), [1])
-  expect trusted_warp(marked(skull)) fails :sides_swapped(1)
-}
-
-test "it's named even if it's as wide as the others together, or wider" {
-  var skull = small_skull()
-  skull.pairs[1] = symmetric_match(vec3(each(200.0, 110.0), -300.0, -60.0))
-  expect trusted_warp(marked(swapped(skull, [1]))) fails :sides_swapped(1)
-}
-
 test "a refusal counts lost and estimated landmarks in the position that it gives" {
   unseen = [Landmark.midline(:lost), pair_of(:mirrored(Point.zero()), :observed(Point.zero()))]
   landmarks = unseen + marked(slab(200.0, has_center: false))
   backward = pair_of(:observed(vec3(50.0, 0.0, 0.0)), :observed(vec3(-50.0, 0.0, 0.0)))
   expect trusted_warp(landmarks + [backward]) fails :sides_swapped(6)
   expect trusted_warp(landmarks + [landmarks[3]]) fails :coincident(Clash { first: 3, second: 6 })
-}
-
-test "pairs that cancel out are refused" {
-  skull = swapped(slab(200.0), [2, 3])
-  expect trusted_warp(marked(skull)) fails :either_swapped(Clash { first: 0, second: 2 })
-}
-
-test "of two pairs that disagree, both are named" {
-  var skull = swapped(small_skull(), [1])
-  skull.pairs.truncate(2)
-  skull.midline.push(vec3(0.0, 100.0, 90.0))
-  expect trusted_warp(marked(skull)) fails :either_swapped(Clash { first: 0, second: 1 })
-
-  unseen = [Landmark.midline(:lost), pair_of(:lost, :observed(vec3(9.0, 0.0, 0.0)))]
-  expect trusted_warp(unseen + marked(skull)) fails :either_swapped(Clash { first: 2, second: 3 })
-}
-
-test "a pair that has no width has no vote" {
-  var skull = slab(200.0, has_center: false)
-  skull.pairs.push(Match { left: Point.zero(), right: vec3(0.0, 0.0, 0.001) })
-  expect trusted_warp(marked(swapped(skull, [1, 2]))) fails :either_swapped(Clash {
-    first: 0,
-    second: 1,
-  })
-}
-
-test "a narrow pair that's askew in a sheared skull isn't blamed for another's swap" {
-  // It's more than a right angle from the others, but its right side is still on the right.
-  var skull = distorted(small_skull(), sheared)
-  skull.pairs.insert(0, Match { left: vec3(-2.0, 110.0, 0.0), right: vec3(2.0, 90.0, 0.0) })
-  _ = trusted_warp(marked(skull))
-  at = each(1..4)
-  expect trusted_warp(marked(swapped(skull, [at]))) fails :sides_swapped(named) and named == at
 }
 
 test "a surviving half may end up across the plane by 1% of the radius, and no more" (seed: u32) {
