@@ -16,13 +16,15 @@ fn shifted_base(shift: Point) -> List<Landmark> {
   marked(distorted(small_skull(), point => point + shift))
 }
 
-test "averaging, case 1: nothing is aligned, and the first landmark is named on a tie" {
+// ---- The mean ----
+
+test "nothing is aligned, and the first landmark is named on a tie" {
   found = average([base(), shifted_base(vec3(2.0, 4.0, 4.0))])
   expect found.landmarks == shifted_base(vec3(1.0, 2.0, 2.0))
   expect found.scatter.is_near(3.0, 1e-12) and found.worst == 0
 }
 
-test "averaging, case 2: one odd point moves its own side, wherever its marking comes" {
+test "one odd point moves its own side, wherever its marking comes" {
   left = Mark.observed(vec3(-200.0, -300.0, -60.0))
   var markings: List<List<Landmark>> = [base(), base()]
   markings.insert(each(0..3), base_with(1, pair_of(left, :observed(vec3(200.0, -270.0, -60.0)))))
@@ -31,7 +33,13 @@ test "averaging, case 2: one odd point moves its own side, wherever its marking 
   expect found.scatter.is_near(20.0, 1e-12) and found.worst == 1
 }
 
-test "averaging, case 3: markings that are too few alone make up for each other" {
+test "a marking that's repeated comes back exactly, with no scatter" {
+  marking = base_with(3, on_midline(500.0, 0.1))
+  expect average(List.filled(each(1, 3), marking))
+    == Average { landmarks: marking, scatter: 0.0, worst: none }
+}
+
+test "markings that are too few alone make up for each other" {
   var one = base_with(3, :midline(:lost)) + [lost_pair]
   var other = base_with(4, :midline(:lost)) + [lost_pair]
   other[2] = pair_of(:observed(vec3(-50.0, 300.0, 0.0)), :lost)
@@ -48,50 +56,6 @@ test "averaging, case 3: markings that are too few alone make up for each other"
   // But not for a pair that neither has whole.
   one[2] = pair_of(:lost, :observed(vec3(50.0, 300.0, 0.0)))
   expect average([one, other]) fails Fault { subject: :markings, reason: :split_pair(2), .. }
-}
-
-test "limits, case 3: a left from one marking and a right from another don't make a pair" {
-  right = vec3(50.0, 300.0, 0.0)
-  unseen = each(Mark.lost, Mark.mirrored(right))
-  halves = [
-    base_with(2, pair_of(unseen, :observed(right))),
-    base_with(2, pair_of(:observed(flipped(right)), unseen)),
-  ]
-
-  var markings = if each(false, true) { halves.reversed() } else { copy halves[..] }
-  expect average(markings) fails Fault { subject: :markings, reason: :split_pair(2), .. }
-
-  markings.insert(each(0..3), base())
-  expect average(markings) == Average { landmarks: base(), scatter: 0.0, worst: none }
-}
-
-test "averaging, case 4: a marking that's repeated comes back exactly, with no scatter" {
-  marking = base_with(3, on_midline(500.0, 0.1))
-  expect average(List.filled(each(1, 3), marking))
-    == Average { landmarks: marking, scatter: 0.0, worst: none }
-}
-
-test "averaging, case 5: a refusal is about the markings" {
-  expect average([]) fails Fault { subject: :markings, reason: :no_markings, .. }
-  expect average([base(), base(), base()[..4]]) fails fault
-    and fault.reason == :marking_length(Entry { marking: 2, landmark: 4 })
-    and explain_fault(fault) == explain(fault.reason)
-}
-
-test "rounding doesn't decide which landmark is named, but a real difference does" (seed: u32) {
-  var rng = random.new(seed)
-  shift = any_point(edit rng)
-  var second = shifted_base(shift)
-  expect average([base(), second]).worst == 0
-  second[3] = :midline(:observed(vec3(0.0, 500.0, 0.0) + shift * 1.00001))
-  expect average([base(), second]).worst == 3
-}
-
-test "no scatter is too large, and none is so small that it passes for 0" {
-  reach = each(1e18, 1e-200, 5e-324)
-  found = average([base_with(4, on_midline(reach, 0.0)), base_with(4, on_midline(-reach, 0.0))])
-  expect found
-    == Average { landmarks: base_with(4, on_midline(0.0, 0.0)), scatter: reach, worst: 4 }
 }
 
 test "markings with nothing in them have a mean with nothing in it" {
@@ -166,4 +130,46 @@ test "the mean and the scatter are those that are worked out by hand, in any ord
   expect found.scatter.is_near(scatter, 1e-9) and found.worst == worst
   rng.shuffle(edit markings)
   expect average(markings) == found
+}
+
+// ---- The scatter ----
+
+test "rounding doesn't decide which landmark is named, but a real difference does" (seed: u32) {
+  var rng = random.new(seed)
+  shift = any_point(edit rng)
+  var second = shifted_base(shift)
+  expect average([base(), second]).worst == 0
+  second[3] = :midline(:observed(vec3(0.0, 500.0, 0.0) + shift * 1.00001))
+  expect average([base(), second]).worst == 3
+}
+
+test "no scatter is too large, and none is so small that it passes for 0" {
+  reach = each(1e18, 1e-200, 5e-324)
+  found = average([base_with(4, on_midline(reach, 0.0)), base_with(4, on_midline(-reach, 0.0))])
+  expect found
+    == Average { landmarks: base_with(4, on_midline(0.0, 0.0)), scatter: reach, worst: 4 }
+}
+
+// ---- Refusals ----
+
+test "a refusal is about the markings" {
+  expect average([]) fails Fault { subject: :markings, reason: :no_markings, .. }
+  expect average([base(), base(), base()[..4]]) fails fault
+    and fault.reason == :marking_length(Entry { marking: 2, landmark: 4 })
+    and explain_fault(fault) == explain(fault.reason)
+}
+
+test "a left from one marking and a right from another don't make a pair" {
+  right = vec3(50.0, 300.0, 0.0)
+  unseen = each(Mark.lost, Mark.mirrored(right))
+  halves = [
+    base_with(2, pair_of(unseen, :observed(right))),
+    base_with(2, pair_of(:observed(flipped(right)), unseen)),
+  ]
+
+  var markings = if each(false, true) { halves.reversed() } else { copy halves[..] }
+  expect average(markings) fails Fault { subject: :markings, reason: :split_pair(2), .. }
+
+  markings.insert(each(0..3), base())
+  expect average(markings) == Average { landmarks: base(), scatter: 0.0, worst: none }
 }

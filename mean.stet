@@ -5,8 +5,8 @@ import math { exact_sum }
 import vectors { vec3 }
 import ./landmarks { Landmark, Mark, Pair, Point }
 import ./terms/averaging {
-  are_alike, has_true_scatter, is_among, is_between, is_like, is_sound_at, mark_at, mark_on,
-  marked_places, names_the_worst, stays_put, strays,
+  are_alike, has_true_scatter, is_among, is_between, is_like, mark_at, mark_on, marked_places,
+  names_the_worst, stays_put, strays,
 }
 import ./terms/restoring { is_usable, is_usable_landmark, is_usable_mark }
 import ./ties { first_largest }

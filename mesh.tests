@@ -28,9 +28,11 @@ test "it gives exactly the plain loop's answers" (seed: u32, count: u8) {
   expect matches_plain(seed, count)
 }
 
-test "it does so with a stretch" (seed: u32, count: u8) { expect matches_plain(seed, count, true) }
+test "it matches the plain loop with a stretch" (seed: u32, count: u8) {
+  expect matches_plain(seed, count, true)
+}
 
-test "it does so where one run ends and the next begins" {
+test "it matches the plain loop where one run ends and the next begins" {
   expect matches_plain(1, each(run_size - 1, run_size, run_size + 1, 2 * run_size + lanes + 3))
 }
 

@@ -10,9 +10,9 @@ fn compared(fossil: Evidence, reference: Evidence) -> Comparison {
   Comparison.of(Overlap.of(marked(fossil), marked(reference)), plane)
 }
 
-// The ticket's words, worked out slowly and with no use of the symmetry. It solves the normal
-// equations for the map and its shift together, and finds the turning by Newton's method. Each
-// matrix is a list of its columns.
+// The least squares map between two lists of points, and its stretch, worked out slowly and with no
+// use of the symmetry. It solves the normal equations for the map and its shift together, and finds
+// the turning by Newton's method. Each matrix is a list of its columns.
 data PlainFit { stretch: List<Point>, misses: List<F64> }
 
 fn PlainFit.of(from: [Point], to: [Point]) -> PlainFit {

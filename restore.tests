@@ -11,6 +11,8 @@ import ./samples {
 }
 import ./scans { Scan, one_vertex }
 
+// ---- The restored shape ----
+
 test "each vertex is restored in its own place, with how far it moved" (seed: u32, count: u8) {
   skull = living_skull(seed)
   living = bones(seed, count)
@@ -25,6 +27,13 @@ test "each vertex is restored in its own place, with how far it moved" (seed: u3
   expect fit.shear_degrees.is_near(26.565051177, 1e-6)
   expect fit.bend < 1e-9 and fit.volume_ratio.is_near(1.0, 1e-9)
   expect fit.evidence == Counts { pairs: skull.pairs.size, midline: skull.midline.size }
+}
+
+test "a landmark that's on a vertex stays exactly on it" (seed: u32) {
+  fossil = bent_fossil(seed)
+  var scan = Scan.new(fossil.points(), marked(fossil))
+  _ = scan.restore()
+  expect Evidence.of(scan.landmarks).points() == scan.vertices
 }
 
 test "a twist doesn't tip over the plane of a low skull that narrows to its snout" {
@@ -64,6 +73,8 @@ test "a twisted, bent and sheared skull gets its shape back, to 1.5% of its leng
   expect shape_error(scan.vertices, living) < 15.0
 }
 
+// ---- The report ----
+
 test "the reported bend is how far the evidence moved, apart from the shear" (seed: u32) {
   fossil = bent_fossil(seed)
   var scan = Scan.new(fossil.points(), marked(fossil))
@@ -100,105 +111,7 @@ test "a wrongly matched pair shows in the bend and in the volume ratio" {
   expect fit.bend > 50.0 and fit.volume_ratio < 0.9
 }
 
-test "a mesh is refused, and left alone, just if a speck at some vertex is turned inside out" (
-  seed: u16,
-) {
-  fossil = mismatched(bent_fossil(seed), 1, 3)
-  warp = trusted_warp(marked(fossil)) catch _ { return }
-  before = Scan.new(bones(seed, 20) + fossil.points(), marked(fossil))
-  var scan = copy before
-  if before.vertices.find_where(vertex => measured_volume_ratio(warp, vertex) <= 0.0)
-      is some(first) {
-    expect scan.restore() fails :fold(named) and named == first
-    expect scan == before
-  } else {
-    _ = scan.restore()
-  }
-}
-
-test "a fold is the last fault to be found" {
-  var scan = Scan.new(bones(1, 200), marked(mismatched(living_skull(1), 1, 3)))
-  expect scan.restore() fails :fold(_)
-  scan.landmarks.insert(0, pair_of(:observed(vec3(300.0, 0.0, 0.0)), :lost))
-  expect scan.restore() fails :wrong_side(0)
-}
-
-test "a bad last vertex leaves the earlier ones alone" {
-  bad = each(F64.nan(), F64.infinity(), 1.1e18)
-  before =
-    Scan.new(bones(1, 9) + [vec3(0.0, bad, 0.0)], marked(distorted(living_skull(1), sheared)))
-  var scan = copy before
-  expect scan.restore() fails :bad_vertex(9)
-  expect scan.vertices[..9] == before.vertices[..9] and scan.moved == before.moved
-}
-
-test "there has to be one distance for each vertex" {
-  var scan = Scan.new(bones(1, 9), marked(living_skull(1)))
-  scan.moved = List.filled(each(0, 8, 10), 0.0)
-  expect scan.restore() fails :sizes_differ
-}
-
-test "limits, case 1: four landmarks on a bent skull are too few, and five are enough" {
-  four = [
-    pair_of(:observed(vec3(-123.0, -20.0, 18.0)), :observed(vec3(121.0, -69.0, 67.0))),
-    pair_of(:observed(vec3(-88.0, 429.0, -41.0)), :observed(vec3(-6.0, 412.0, -24.0))),
-    Landmark.midline(:observed(vec3(-57.0, -439.0, 124.0))),
-    Landmark.midline(:observed(vec3(-65.0, 493.0, -45.0))),
-  ]
-
-  var scan = one_vertex(four)
-  expect scan.restore() fails :too_few(Counts { pairs: 2, midline: 2 })
-  expect scan == one_vertex(four)
-
-  scan = one_vertex(base())
-  _ = scan.restore()
-  expect scan.moved[0] < 1e-9
-}
-
-test "coplanar landmarks leave the mesh unchanged" {
-  flat = distorted(living_skull(1), point => sheared(point * vec3(1.0, 1.0, 0.0)))
-  before = Scan.new(bones(1, 9), marked(flat))
-  var scan = copy before
-  expect scan.restore() fails :nearly_coplanar(_)
-  expect scan == before
-}
-
-test "wild landmarks at any scale give finite numbers or a refusal" (seed: u32) {
-  var rng = random.new(seed)
-  scale = F64(10).powi(rng.between(-22, 14))
-  noise = F64(10).powi(rng.between(-1, 3))
-  skull = distorted(living_skull(seed), point => (point + any_point(edit rng) * noise) * scale)
-  before =
-    Scan.new([vec3(1e18, -1e18, 1e18), vec3(5e-324, 0.0, 0.0), skull.midline[0]], marked(skull))
-
-  var scan = copy before
-  fit = scan.restore() catch refusal {
-    expect scan == before and refusal is not :imprecise
-    return
-  }
-
-  expect scan.vertices.all(vertex => vertex.is_finite()) and scan.moved.all(far => far.is_finite())
-  expect fit.plane.offset(scan.vertices[2]).abs() < 1e-8 * scale
-}
-
-test "the steepest fits still give finite distances and figures" (seed: u32) {
-  // A midline point that's all but on a pair's side has to be torn away from it.
-  var skull = distorted(bent_fossil(seed), point => sheared(sheared(point)))
-  skull.midline.push(skull.pairs[0].left + vec3(0.0, 0.0, 0.001))
-  unit = each(1e-14, 1.0, 1e15)
-  corners = [1e18, -1e18].flat_map(x => [vec3(x, 1e18, -1e18), vec3(x, -1e18, -1e18)])
-  var scan = Scan.new(corners, marked(distorted(skull, point => point * unit)))
-  fit = scan.restore()
-  expect scan.moved.all(far => far.is_finite())
-  expect [fit.shear_degrees, fit.bend, fit.volume_ratio].all(figure => figure.is_finite())
-}
-
-test "a landmark that's on a vertex stays exactly on it" (seed: u32) {
-  fossil = bent_fossil(seed)
-  var scan = Scan.new(fossil.points(), marked(fossil))
-  _ = scan.restore()
-  expect Evidence.of(scan.landmarks).points() == scan.vertices
-}
+// ---- Estimates ----
 
 test "a lost landmark is put where it was in life" (seed: u32) {
   bone = vec3(150.0, 20.0, -70.0)
@@ -240,4 +153,101 @@ test "restoring twice moves nothing more, and an estimate stays an estimate" (se
   expect scan.moved.all(distance => distance < 1e-9)
   expect scan.landmarks[0] is :pair(Pair { left: :observed(_), right: :mirrored(_) })
   expect second.evidence == first.evidence
+}
+
+// ---- Refusals ----
+
+test "there has to be one distance for each vertex" {
+  var scan = Scan.new(bones(1, 9), marked(living_skull(1)))
+  scan.moved = List.filled(each(0, 8, 10), 0.0)
+  expect scan.restore() fails :sizes_differ
+}
+
+test "a bad last vertex leaves the earlier ones alone" {
+  bad = each(F64.nan(), F64.infinity(), 1.1e18)
+  before =
+    Scan.new(bones(1, 9) + [vec3(0.0, bad, 0.0)], marked(distorted(living_skull(1), sheared)))
+  var scan = copy before
+  expect scan.restore() fails :bad_vertex(9)
+  expect scan.vertices[..9] == before.vertices[..9] and scan.moved == before.moved
+}
+
+test "four landmarks on a bent skull are too few, and five are enough" {
+  four = [
+    pair_of(:observed(vec3(-123.0, -20.0, 18.0)), :observed(vec3(121.0, -69.0, 67.0))),
+    pair_of(:observed(vec3(-88.0, 429.0, -41.0)), :observed(vec3(-6.0, 412.0, -24.0))),
+    Landmark.midline(:observed(vec3(-57.0, -439.0, 124.0))),
+    Landmark.midline(:observed(vec3(-65.0, 493.0, -45.0))),
+  ]
+
+  var scan = one_vertex(four)
+  expect scan.restore() fails :too_few(Counts { pairs: 2, midline: 2 })
+  expect scan == one_vertex(four)
+
+  scan = one_vertex(base())
+  _ = scan.restore()
+  expect scan.moved[0] < 1e-9
+}
+
+test "coplanar landmarks leave the mesh unchanged" {
+  flat = distorted(living_skull(1), point => sheared(point * vec3(1.0, 1.0, 0.0)))
+  before = Scan.new(bones(1, 9), marked(flat))
+  var scan = copy before
+  expect scan.restore() fails :nearly_coplanar(_)
+  expect scan == before
+}
+
+test "a mesh is refused, and left alone, just if a speck at some vertex is turned inside out" (
+  seed: u16,
+) {
+  fossil = mismatched(bent_fossil(seed), 1, 3)
+  warp = trusted_warp(marked(fossil)) catch _ { return }
+  before = Scan.new(bones(seed, 20) + fossil.points(), marked(fossil))
+  var scan = copy before
+  if before.vertices.find_where(vertex => measured_volume_ratio(warp, vertex) <= 0.0)
+      is some(first) {
+    expect scan.restore() fails :fold(named) and named == first
+    expect scan == before
+  } else {
+    _ = scan.restore()
+  }
+}
+
+test "a fold is the last fault to be found" {
+  var scan = Scan.new(bones(1, 200), marked(mismatched(living_skull(1), 1, 3)))
+  expect scan.restore() fails :fold(_)
+  scan.landmarks.insert(0, pair_of(:observed(vec3(300.0, 0.0, 0.0)), :lost))
+  expect scan.restore() fails :wrong_side(0)
+}
+
+// ---- Extreme numbers ----
+
+test "wild landmarks at any scale give finite numbers or a refusal" (seed: u32) {
+  var rng = random.new(seed)
+  scale = F64(10).powi(rng.between(-22, 14))
+  noise = F64(10).powi(rng.between(-1, 3))
+  skull = distorted(living_skull(seed), point => (point + any_point(edit rng) * noise) * scale)
+  before =
+    Scan.new([vec3(1e18, -1e18, 1e18), vec3(5e-324, 0.0, 0.0), skull.midline[0]], marked(skull))
+
+  var scan = copy before
+  fit = scan.restore() catch refusal {
+    expect scan == before and refusal is not :imprecise
+    return
+  }
+
+  expect scan.vertices.all(vertex => vertex.is_finite()) and scan.moved.all(far => far.is_finite())
+  expect fit.plane.offset(scan.vertices[2]).abs() < 1e-8 * scale
+}
+
+test "the steepest fits still give finite distances and figures" (seed: u32) {
+  // A midline point that's all but on a pair's side has to be torn away from it.
+  var skull = distorted(bent_fossil(seed), point => sheared(sheared(point)))
+  skull.midline.push(skull.pairs[0].left + vec3(0.0, 0.0, 0.001))
+  unit = each(1e-14, 1.0, 1e15)
+  corners = [1e18, -1e18].flat_map(x => [vec3(x, 1e18, -1e18), vec3(x, -1e18, -1e18)])
+  var scan = Scan.new(corners, marked(distorted(skull, point => point * unit)))
+  fit = scan.restore()
+  expect scan.moved.all(far => far.is_finite())
+  expect [fit.shear_degrees, fit.bend, fit.volume_ratio].all(figure => figure.is_finite())
 }

@@ -21,7 +21,22 @@ fn ReferenceFit.factors(self) -> Point {
   vec3(stretch.across.factor, stretch.greater.factor, stretch.lesser.factor)
 }
 
-test "case 1: a skull that was flattened by half gets its height back" {
+// A bent and sheared fossil with an estimate and some vertices, and the landmarks of a relative
+// that's been bent too. It's taller, so that no seed makes it too low to be a reference.
+fn fossil_and_relative(seed: u32) -> (Scan, Evidence) {
+  var rng = random.new(seed)
+  pose = Pose.new(seed)
+  fossil = distorted(bent_fossil(seed), point => pose.place(point))
+  half = pair_of(:observed(pose.place(vec3(-90.0, 9.0, 9.0))), :lost)
+  scan = Scan.new(bones(seed, 11).map(bone => pose.place(bone)), marked(fossil) + [half])
+  (scan, distorted(relative(scaled(living_skull(seed), 1.0, 1.0, 1.25), edit rng), bent))
+}
+
+fn as_reference(skull: Evidence) -> List<Landmark> { marked(skull) + [lost_pair] }
+
+// ---- The stretch ----
+
+test "a skull that was flattened by half gets its height back" {
   elsewhere = distorted(small_skull(), point => vec3(point.y + 7000.0, point.x, point.z) / 1000.0)
   var scan = one_vertex(base(z: 0.5))
   found = scan.restore_by(each(base(), marked(elsewhere)))
@@ -33,13 +48,13 @@ test "case 1: a skull that was flattened by half gets its height back" {
   expect is_near(scan.vertices[0], vec3(50.0, 20.0, 52.5)) and scan.moved[0].is_near(22.5, 1e-9)
 }
 
-test "case 2: the volume can be kept" {
+test "the volume can be kept" {
   var scan = one_vertex(base(z: 0.512))
   expect is_near(scan.restore_by(base(), :volume_kept).factors(), vec3(0.8, 1.5625, 0.8))
   expect is_near(scan.vertices[0], vec3(40.0, -2.75, 42.555))
 }
 
-test "case 3: a skull that was flattened at a slant gets its shape back" {
+test "a skull that was flattened at a slant gets its shape back" {
   fossil = distorted(small_skull(), point => {
     vec3(0.8 * point.x - 0.2 * point.z, point.y, 0.8 * point.z - 0.2 * point.x)
   })
@@ -56,76 +71,19 @@ test "case 3: a skull that was flattened at a slant gets its shape back" {
   expect scan.moved[0] < 1e-9
 }
 
-test "case 4: a surviving half isn't shared, and its estimate mirrors where it ends" {
-  var scan = one_vertex(base(z: 0.5) + [pair_of(:lost, :observed(vec3(40.0, 400.0, 10.0)))])
-  found = scan.restore_by(base() + [whole_pair(vec3(90.0, 100.0, 70.0))])
-  expect is_near(found.factors(), vec3(1.0, 2.0, 1.0))
-  expect found.proportions.shared == Counts { pairs: 3, midline: 2 }
-  expect scan.landmarks[5] is :pair(Pair { left: :mirrored(left), right: :observed(right) })
-    and is_near(left, vec3(-40.0, 400.0, 12.5))
-    and is_near(right, vec3(40.0, 400.0, 12.5))
-}
-
-test "case 4: nor is an estimate of the reference's, though the fossil's pair counts in its center" {
-  var scan = one_vertex(base(z: 0.5) + [whole_pair(vec3(40.0, 400.0, 10.0))])
-  right = vec3(90.0, 100.0, 70.0)
-  found = scan.restore_by(base() + [pair_of(:mirrored(flipped(right)), :observed(right))])
-  expect is_near(found.factors(), vec3(1.0, 2.0, 1.0))
-  expect found.proportions.shared == Counts { pairs: 3, midline: 2 }
-  expect found.fit.evidence == Counts { pairs: 4, midline: 2 }
-  expect is_near(scan.vertices[0], vec3(50.0, 20.0, 52.0))
-}
-
-test "case 5: a surviving half that the stretch takes too far across is refused" {
-  before = one_vertex(base(x: 0.5) + [pair_of(:lost, :observed(vec3(-3.0, 400.0, 0.0)))])
-  var scan = copy before
-  expect scan.restore_by(base() + [lost_pair]) fails fault
-    and fault == Fault { subject: :stretched, reason: :wrong_side(5) }
-  expect scan.restore_by(base()) fails Fault { subject: :both, reason: :lengths_differ(5), .. }
-  expect scan == before
-  _ = scan.restore()
-}
-
-test "limits, case 4: a reference whose shared landmarks are under 10% thick is refused" {
-  var scan = one_vertex(base())
-  expect scan.restore_by(base(z: 0.65)) fails fault
-    and fault is Fault { subject: :shared, reason: :nearly_coplanar(_), .. }
-    and explain_fault(fault).contains("it takes 10.0%")
-  expect scan == one_vertex(base())
-  expect is_near(scan.restore_by(base(z: 0.7)).factors(), vec3(1.429, 1.429, 1.0), 1e-3)
-
-  // A fossil may be lower than that, since it may have been flattened.
-  scan = one_vertex(base(z: 0.5))
-  expect is_near(scan.restore_by(base()).factors(), vec3(1.0, 2.0, 1.0))
-}
-
-test "what's refused without a reference is refused first, in the same words" {
-  before = each(
-    Scan.new([vec3(F64.nan(), 0.0, 0.0)], base()),
-    one_vertex(base()[..3]),
-    one_vertex(marked(swapped(small_skull(), [1]))),
-    Scan.new(bones(1, 200), marked(mismatched(living_skull(1), 1, 3))),
+test "a skull that was flattened at any slant, and is its own reference, is as it was in life" (
+  seed: u32,
+) {
+  axis = Pose.new(seed).x
+  skull = living_skull(seed)
+  living = bones(seed, 9)
+  var scan = Scan.new(
+    living.map(bone => bone - axis * (0.4 * bone.dot(axis))),
+    marked(distorted(skull, point => point - axis * (0.4 * point.dot(axis)))),
   )
-
-  var scan = copy before
-  expect scan.restore() fails reason
-    and scan.restore_by([]) fails fault
-    and fault == Fault { subject: :fossil, reason }
-    and explain_fault(fault) == explain(reason)
+  _ = scan.restore_by(marked(skull), :volume_kept)
+  expect shape_error(scan.vertices, living.map(bone => bone * F64(0.6).cbrt())) < 1e-8
 }
-
-// A bent and sheared fossil with an estimate and some vertices, and the landmarks of a relative
-// that's been bent too. It's taller, so that no seed makes it too low to be a reference.
-fn fossil_and_relative(seed: u32) -> (Scan, Evidence) {
-  var rng = random.new(seed)
-  pose = Pose.new(seed)
-  fossil = distorted(bent_fossil(seed), point => pose.place(point))
-  half = pair_of(:observed(pose.place(vec3(-90.0, 9.0, 9.0))), :lost)
-  scan = Scan.new(bones(seed, 11).map(bone => pose.place(bone)), marked(fossil) + [half])
-  (scan, distorted(relative(scaled(living_skull(seed), 1.0, 1.0, 1.25), edit rng), bent))
-}
-
-fn as_reference(skull: Evidence) -> List<Landmark> { marked(skull) + [lost_pair] }
 
 test "the result is the one without a reference, stretched as it reports" (
   seed: u16,
@@ -184,6 +142,28 @@ test "the reference's place, direction, handedness and unit don't matter" (
   }
 }
 
+// ---- Estimates ----
+
+test "a surviving half isn't shared, and its estimate mirrors where it ends" {
+  var scan = one_vertex(base(z: 0.5) + [pair_of(:lost, :observed(vec3(40.0, 400.0, 10.0)))])
+  found = scan.restore_by(base() + [whole_pair(vec3(90.0, 100.0, 70.0))])
+  expect is_near(found.factors(), vec3(1.0, 2.0, 1.0))
+  expect found.proportions.shared == Counts { pairs: 3, midline: 2 }
+  expect scan.landmarks[5] is :pair(Pair { left: :mirrored(left), right: :observed(right) })
+    and is_near(left, vec3(-40.0, 400.0, 12.5))
+    and is_near(right, vec3(40.0, 400.0, 12.5))
+}
+
+test "a reference's estimate isn't shared, though the fossil's pair counts in its center" {
+  var scan = one_vertex(base(z: 0.5) + [whole_pair(vec3(40.0, 400.0, 10.0))])
+  right = vec3(90.0, 100.0, 70.0)
+  found = scan.restore_by(base() + [pair_of(:mirrored(flipped(right)), :observed(right))])
+  expect is_near(found.factors(), vec3(1.0, 2.0, 1.0))
+  expect found.proportions.shared == Counts { pairs: 3, midline: 2 }
+  expect found.fit.evidence == Counts { pairs: 4, midline: 2 }
+  expect is_near(scan.vertices[0], vec3(50.0, 20.0, 52.0))
+}
+
 test "estimates and their partners in either skull don't affect the mesh or the fit" (
   seed: u16,
   estimate: Point,
@@ -198,19 +178,47 @@ test "estimates and their partners in either skull don't affect the mesh or the 
   expect padded.vertices == plain.vertices and padded.moved == plain.moved
 }
 
-test "a skull that was flattened at any slant, and is its own reference, is as it was in life" (
-  seed: u32,
-) {
-  axis = Pose.new(seed).x
-  skull = living_skull(seed)
-  living = bones(seed, 9)
-  var scan = Scan.new(
-    living.map(bone => bone - axis * (0.4 * bone.dot(axis))),
-    marked(distorted(skull, point => point - axis * (0.4 * point.dot(axis)))),
+// ---- Refusals ----
+
+test "what's refused without a reference is refused first, in the same words" {
+  before = each(
+    Scan.new([vec3(F64.nan(), 0.0, 0.0)], base()),
+    one_vertex(base()[..3]),
+    one_vertex(marked(swapped(small_skull(), [1]))),
+    Scan.new(bones(1, 200), marked(mismatched(living_skull(1), 1, 3))),
   )
-  _ = scan.restore_by(marked(skull), :volume_kept)
-  expect shape_error(scan.vertices, living.map(bone => bone * F64(0.6).cbrt())) < 1e-8
+
+  var scan = copy before
+  expect scan.restore() fails reason
+    and scan.restore_by([]) fails fault
+    and fault == Fault { subject: :fossil, reason }
+    and explain_fault(fault) == explain(reason)
 }
+
+test "a reference whose shared landmarks are under 10% thick is refused" {
+  var scan = one_vertex(base())
+  expect scan.restore_by(base(z: 0.65)) fails fault
+    and fault is Fault { subject: :shared, reason: :nearly_coplanar(_), .. }
+    and explain_fault(fault).contains("it takes 10.0%")
+  expect scan == one_vertex(base())
+  expect is_near(scan.restore_by(base(z: 0.7)).factors(), vec3(1.429, 1.429, 1.0), 1e-3)
+
+  // A fossil may be lower than that, since it may have been flattened.
+  scan = one_vertex(base(z: 0.5))
+  expect is_near(scan.restore_by(base()).factors(), vec3(1.0, 2.0, 1.0))
+}
+
+test "a surviving half that the stretch takes too far across is refused" {
+  before = one_vertex(base(x: 0.5) + [pair_of(:lost, :observed(vec3(-3.0, 400.0, 0.0)))])
+  var scan = copy before
+  expect scan.restore_by(base() + [lost_pair]) fails fault
+    and fault == Fault { subject: :stretched, reason: :wrong_side(5) }
+  expect scan.restore_by(base()) fails Fault { subject: :both, reason: :lengths_differ(5), .. }
+  expect scan == before
+  _ = scan.restore()
+}
+
+// ---- Extreme numbers ----
 
 test "wild skulls at any two scales give finite numbers or a refusal" (seed: u32, sizing: Sizing) {
   var rng = random.new(seed)

@@ -9,33 +9,20 @@ fn refusal(markings: [List<Landmark>]) -> Refusal? {
 
 fn entry(marking: Size, landmark: Size) -> Entry { Entry { marking, landmark } }
 
-test "case 5: no markings at all are refused" { expect refusal([]) == :no_markings }
+// ---- Each fault ----
 
-test "case 5: a marking of another length is refused where the shorter one ends" {
+test "no markings at all are refused" { expect refusal([]) == :no_markings }
+
+test "a marking of another length is refused where the shorter one ends" {
   expect refusal([base(), base(), base()[..4]]) == :marking_length(entry(2, 4))
   expect refusal([base(), base() + [lost_pair]]) == :marking_length(entry(1, 5))
   expect refusal([[], base()]) == :marking_length(entry(1, 0))
 }
 
-test "case 5: a midline point is refused where the first marking has a pair, even if it's lost" {
+test "a midline point is refused where the first marking has a pair, even if it's lost" {
   midline = each(on_midline(300.0, 0.0), Landmark.midline(:lost))
   expect refusal([base(), base_with(2, midline)]) == :marking_kind(entry(1, 2))
   expect refusal([base_with(2, midline), base(), base()]) == :marking_kind(entry(1, 2))
-}
-
-test "case 5: the first marking at fault is named, whatever is wrong with a later one" {
-  holed = base_with(3, on_midline(F64.nan(), 0.0))
-  expect refusal([base(), holed, base()[..4]]) == :marking_coordinate(entry(1, 3))
-  expect refusal([base(), base()[..4], holed]) == :marking_length(entry(1, 4))
-  expect refusal([holed, []]) == :marking_coordinate(entry(0, 3))
-}
-
-test "the first faulty position is named, whatever is wrong at a later one" {
-  holed = base_with(3, on_midline(F64.nan(), 0.0))
-  expect refusal([base(), holed[..4]]) == :marking_coordinate(entry(1, 3))
-  expect refusal([base_with(4, lost_pair), holed]) == :marking_coordinate(entry(1, 3))
-  expect refusal([base(), holed[1..]]) == :marking_kind(entry(1, 2))
-  expect refusal([base()[..3], holed]) == :marking_length(entry(1, 3))
 }
 
 test "a coordinate is refused just if restoring would refuse it" {
@@ -57,6 +44,23 @@ test "the first pair that's split is named, and halves on the same side aren't s
     [left_half, right_half, lost_pair, right_half],
     [lost_pair, right_half, right_half, lost_pair],
   ]) == :split_pair(2)
+}
+
+// ---- Which fault is named ----
+
+test "the first marking at fault is named, whatever is wrong with a later one" {
+  holed = base_with(3, on_midline(F64.nan(), 0.0))
+  expect refusal([base(), holed, base()[..4]]) == :marking_coordinate(entry(1, 3))
+  expect refusal([base(), base()[..4], holed]) == :marking_length(entry(1, 4))
+  expect refusal([holed, []]) == :marking_coordinate(entry(0, 3))
+}
+
+test "the first faulty position is named, whatever is wrong at a later one" {
+  holed = base_with(3, on_midline(F64.nan(), 0.0))
+  expect refusal([base(), holed[..4]]) == :marking_coordinate(entry(1, 3))
+  expect refusal([base_with(4, lost_pair), holed]) == :marking_coordinate(entry(1, 3))
+  expect refusal([base(), holed[1..]]) == :marking_kind(entry(1, 2))
+  expect refusal([base()[..3], holed]) == :marking_length(entry(1, 3))
 }
 
 test "any other fault comes before a split pair, even in a later marking or position" {

@@ -12,6 +12,8 @@ fn lent(landmarks: [Landmark], reference: [Landmark], sizing: Sizing = :compacte
   trusted_proportions(warp, landmarks, reference, sizing)
 }
 
+// ---- The lists, and the reference alone ----
+
 test "lists that don't match are refused, at the first position where they don't" {
   expect lent(base(), []) fails Fault { subject: :both, reason: :lengths_differ(0), .. }
   expect lent(base(), base()[..4]) fails Fault { subject: :both, reason: :lengths_differ(4), .. }
@@ -40,13 +42,15 @@ test "a reference is refused for whatever it would be alone, even where it isn't
     and fault == Fault { subject: :reference, reason }
 }
 
-test "case 6: a reference's swap is the reference's" {
+test "a reference's swap is the reference's" {
   expect lent(base(), marked(swapped(small_skull(), [1]))) fails fault
     and fault == Fault { subject: :reference, reason: :sides_swapped(1) }
     and "{fault}" == "the reference is refused: landmark 1 seems to have its left and right swapped"
 }
 
-test "case 6: too few may be shared, and an estimate doesn't make up the number" {
+// ---- Too few shared landmarks ----
+
+test "too few may be shared, and an estimate doesn't make up the number" {
   unseen = Landmark.midline(each(Mark.lost, Mark.mirrored(vec3(0.0, 500.0, 0.0))))
   more = [on_midline(100.0, 90.0)]
   expect lent(base_with(3, unseen) + more, base_with(4, unseen) + more) fails fault
@@ -56,7 +60,7 @@ test "case 6: too few may be shared, and an estimate doesn't make up the number"
     == Counts { pairs: 3, midline: 2 }
 }
 
-test "limits, case 2: skulls that have five landmarks each, and share four, are refused" {
+test "skulls that have five landmarks each, and share four, are refused" {
   more = [whole_pair(vec3(90.0, 100.0, 70.0))]
   (fossil, reference) = (base_with(3, :midline(:lost)) + more, base_with(4, :midline(:lost)) + more)
   _ = trusted_warp(fossil)
@@ -75,6 +79,8 @@ test "it takes two shared pairs, however many midline points there are" {
 
   _ = lent(base_with(0, lost_pair) + more, base() + more)
 }
+
+// ---- Low shared landmarks ----
 
 test "shared landmarks are refused under 2% thick in the symmetric fossil, or 10% in the reference" {
   // Each skull has a landmark of its own that makes it thick enough alone.
@@ -127,7 +133,9 @@ test "what's shared is refused just if the plain measure is under its own skull'
     and "{fault}".contains("it takes {limit}")
 }
 
-test "case 7: a difference over 15% is refused, with the landmark that's missed by the most" {
+// ---- The difference ----
+
+test "a difference over 15% is refused, with the landmark that's missed by the most" {
   expect lent(base(), base_with(3, on_midline(100.0, 0.0))) fails fault
     and fault is Fault { subject: :both, reason: :too_different(Difference { worst: 3, .. }), .. }
     and "{fault}"
@@ -136,14 +144,14 @@ test "case 7: a difference over 15% is refused, with the landmark that's missed 
   expect lent(base(), base_with(3, on_midline(300.0, 0.0))).difference.is_near(0.148, 0.0005)
 }
 
-test "limits, case 8: a difference that's just over the limit is shown as over it" {
+test "a difference that's just over the limit is shown as over it" {
   expect lent(base(), base_with(3, on_midline(297.3, 0.0))) fails fault
     and "{fault}"
       == "the skulls differ by more than a stretch can explain: the difference is 15.1% of the "
         + "reference's radius, which is over 15.0%, and it's greatest at landmark 3"
 }
 
-test "the limit is 15% exactly" {
+test "the difference may be 15%, and no more" {
   // This closes in on the place at which the answer changes.
   var refused = 100.0, accepted = 300.0
   for _ in 0..40 {
@@ -162,7 +170,9 @@ test "the worst landmark's position counts those that aren't shared" {
   ) fails Fault { reason: :too_different(Difference { worst: 4, .. }), .. }
 }
 
-test "case 7: a least factor under 30% of the greatest is refused" {
+// ---- An uneven stretch ----
+
+test "a least factor under 30% of the greatest is refused" {
   _ = lent(base(z: 0.31), base())
   expect lent(base(z: 0.2955), base()) fails fault
     and fault is Fault { subject: :both, reason: :too_uneven(_), .. }
@@ -171,7 +181,7 @@ test "case 7: a least factor under 30% of the greatest is refused" {
         + "30.0%"
 }
 
-test "that's so in any direction, whichever skull is the flat one, and at either size" {
+test "the limit on evenness holds in any direction, for either skull, and at either size" {
   axis = each(vec3(1.0, 0.0, 0.0), vec3(0.0, 1.0, 0.0), vec3(0.0, 0.0, 1.0))
   (sizing, is_fossil) = (each(Sizing.all), each(true, false))
   for share in [0.29999, 0.30001] {
@@ -188,6 +198,8 @@ test "that's so in any direction, whichever skull is the flat one, and at either
     }
   }
 }
+
+// ---- The stretched result ----
 
 test "a surviving half may be stretched across the plane by 1% of the radius as given" {
   // That radius is 373.0, and the stretched skull's is 384.3.
@@ -229,7 +241,9 @@ test "a result whose rounding the stretch makes too much of is refused" {
   expect refused > 0
 }
 
-test "of several faults, the one that the ticket lists first is given" {
+// ---- Which fault is named ----
+
+test "the lists come first, then the reference, what's shared, the difference and the stretch" {
   flat = base(z: 0.2)
   backward = marked(swapped(small_skull(), [1]))
   expect lent(flat + [lost_pair], backward + [:midline(:lost)]) fails Fault { subject: :both, .. }

@@ -15,17 +15,52 @@ fn twisted_skull(seed: u32, height: F64) -> Evidence {
   )
 }
 
+// ---- What's accepted ----
+
 test "a sheared and bent skull is accepted, in any unit" (seed: u32) {
   for unit in [1e-15, 1e-3, 1.0, 1e15] {
     _ = trusted_warp(marked(distorted(bent_fossil(seed), point => point * unit)))
   }
 }
 
-test "so is a shear that's nearly as steep as thick enough landmarks can show" {
+test "a shear may be nearly as steep as thick enough landmarks can show" {
   narrow = distorted(slab(200.0), point => point * vec3(0.05, 0.4, 1.0))
   fossil = distorted(narrow, point => point + vec3(0.0, 20.0, 0.0) * point.x)
   expect trusted_warp(marked(fossil)).shear.slide.length().is_near(20.0, 1e-9)
 }
+
+// ---- Coordinates ----
+
+test "a coordinate that can't be used is refused, even with no partner" {
+  bad = each(F64.nan(), F64.infinity(), -1.1e18)
+  point = each(vec3(bad, 0.0, 0.0), vec3(0.0, bad, 0.0), vec3(0.0, 0.0, bad))
+  landmark = each(
+    Landmark.midline(:observed(point)),
+    pair_of(:observed(point), :lost),
+    pair_of(:observed(Point.zero()), :observed(point)),
+  )
+  expect trusted_warp(marked(slab(200.0, has_center: false)) + [landmark]) fails :bad_landmark(4)
+}
+
+test "a coordinate may be as large as 1e18, and no larger" {
+  axis = each(vec3(1.0, 0.0, 0.0), vec3(0.0, 1.0, 0.0), vec3(0.0, 0.0, 1.0)) * each(1.0, -1.0)
+  largest = axis * 1e18
+  beyond = axis * F64.from_bits(F64(1e18).bits() + 1)
+  check_mesh([largest], [0.0])
+  expect check_mesh([largest, beyond, beyond], [0.0, 0.0, 0.0]) fails :bad_vertex(1)
+
+  landmarks = marked(slab(200.0))
+  half = if largest.x < 0.0 {
+    pair_of(:observed(largest), :lost)
+  } else {
+    pair_of(:lost, :observed(largest))
+  }
+
+  _ = trusted_warp(landmarks + [half])
+  expect trusted_warp(landmarks + [pair_of(:lost, :observed(beyond))]) fails :bad_landmark(5)
+}
+
+// ---- Too few landmarks ----
 
 test "too few landmarks are refused, and estimates don't make up the number" {
   expect trusted_warp([]) fails :too_few(Counts { pairs: 0, midline: 0 })
@@ -40,6 +75,55 @@ test "too few landmarks are refused, and estimates don't make up the number" {
   landmarks.push(:midline(:observed(Point.zero())))
   _ = trusted_warp(landmarks)
 }
+
+// ---- Points that are too close ----
+
+test "points that coincide are refused, and close ones aren't" {
+  landmarks = marked(slab(200.0, has_center: false))
+  corner = vec3(200.0, 500.0, -100.0)
+  expect trusted_warp(
+    landmarks + [:midline(:lost), :midline(:observed(corner + 1e-5))]
+  ) fails :coincident(Clash { first: 1, second: 5 })
+  expect trusted_warp(
+    landmarks + [pair_of(:observed(Point.zero()), :observed(Point.zero()))]
+  ) fails :coincident(Clash { first: 4, second: 4 })
+
+  _ = trusted_warp(landmarks + [whole_pair(corner + 0.01)])
+}
+
+// The slab's corners, and a fifth pair at its center whose sides are `across` apart.
+fn slab_around(across: Point, unit: F64) -> List<Landmark> {
+  var skull = distorted(slab(200.0, has_center: false), point => point * unit)
+  skull.pairs.push(Match { left: across / -2.0, right: across / 2.0 })
+  marked(skull)
+}
+
+// Each unit is given with the gap that goes with it. Eight of the ten points are at the slab's
+// corners, so their radius is the square root of 0.8 * (200^2 + 500^2 + 100^2), which is 489.898.
+const gaps: List<(F64, F64)> = [(1.0, 489.898e-6), (1e9, 489.898e3), (1e-16, 1e-18)]
+
+test "points coincide within a millionth of the radius, or within 1e-18" {
+  (unit, gap) = each(gaps)
+  expect trusted_warp(slab_around(vec3(0.999 * gap, 0.0, 0.0), unit)) fails :coincident(Clash {
+    first: 4,
+    second: 4,
+  })
+
+  _ = trusted_warp(slab_around(vec3(1.001 * gap, 0.0, 0.0), unit))
+}
+
+test "a right side has to be further right than its left by the gap at which points coincide" {
+  (unit, gap) = each(gaps)
+  width = each(-1.001, 0.0, 0.999) * gap
+  expect trusted_warp(slab_around(vec3(width, 0.0, 2.0 * gap), unit)) fails :sides_swapped(4)
+  _ = trusted_warp(slab_around(vec3(1.001 * gap, 0.0, 2.0 * gap), unit))
+}
+
+test "landmarks that are too small to compute with are refused" {
+  expect trusted_warp(marked(distorted(slab(200.0), point => point * 1e-160))) fails :coincident(_)
+}
+
+// ---- Nearly coplanar landmarks ----
 
 test "landmarks under 2% thick are refused, however they lie" (seed: u32) {
   pose = Pose.new(seed)
@@ -84,6 +168,8 @@ test "an estimate doesn't give flat landmarks depth" {
   expect trusted_warp(landmarks) fails :nearly_coplanar(_)
 }
 
+// ---- Too little volume ----
+
 test "flat landmarks that only a twist has made thick are refused" (seed: u32) {
   skull = twisted_skull(seed, 0.0)
 
@@ -98,7 +184,7 @@ expect trusted_warp(marked(twisted_skull(290168402, 0.0))) fails :coincident(Cla
   second: 10,
 })
 
-test "the limit is half of the volume" {
+test "a restoration has to leave half of the volume" {
   // This closes in on the height at which the answer changes.
   var refused = 0.0, accepted = 1.0
   for _ in 0..40 {
@@ -115,6 +201,8 @@ test "the limit is half of the volume" {
     and 0.499999 < ratio < 0.5
   expect 0.5 <= trusted_warp(marked(twisted_skull(1, accepted))).spline.volume_ratio() < 0.500001
 }
+
+// ---- Flat once restored ----
 
 test "landmarks that are under 2% thick once restored are refused, however they lie" (seed: u32) {
   pose = Pose.new(seed)
@@ -138,79 +226,7 @@ test "the refusal gives the restored figure, which an estimate doesn't add to" {
         + "as they're long, and it takes 2.0%"
 }
 
-test "a coordinate that can't be used is refused, even with no partner" {
-  bad = each(F64.nan(), F64.infinity(), -1.1e18)
-  point = each(vec3(bad, 0.0, 0.0), vec3(0.0, bad, 0.0), vec3(0.0, 0.0, bad))
-  landmark = each(
-    Landmark.midline(:observed(point)),
-    pair_of(:observed(point), :lost),
-    pair_of(:observed(Point.zero()), :observed(point)),
-  )
-  expect trusted_warp(marked(slab(200.0, has_center: false)) + [landmark]) fails :bad_landmark(4)
-}
-
-test "a coordinate may be as large as 1e18, and no larger" {
-  axis = each(vec3(1.0, 0.0, 0.0), vec3(0.0, 1.0, 0.0), vec3(0.0, 0.0, 1.0)) * each(1.0, -1.0)
-  largest = axis * 1e18
-  beyond = axis * F64.from_bits(F64(1e18).bits() + 1)
-  check_mesh([largest], [0.0])
-  expect check_mesh([largest, beyond, beyond], [0.0, 0.0, 0.0]) fails :bad_vertex(1)
-
-  landmarks = marked(slab(200.0))
-  half = if largest.x < 0.0 {
-    pair_of(:observed(largest), :lost)
-  } else {
-    pair_of(:lost, :observed(largest))
-  }
-
-  _ = trusted_warp(landmarks + [half])
-  expect trusted_warp(landmarks + [pair_of(:lost, :observed(beyond))]) fails :bad_landmark(5)
-}
-
-test "points that coincide are refused, and close ones aren't" {
-  landmarks = marked(slab(200.0, has_center: false))
-  corner = vec3(200.0, 500.0, -100.0)
-  expect trusted_warp(
-    landmarks + [:midline(:lost), :midline(:observed(corner + 1e-5))]
-  ) fails :coincident(Clash { first: 1, second: 5 })
-  expect trusted_warp(
-    landmarks + [pair_of(:observed(Point.zero()), :observed(Point.zero()))]
-  ) fails :coincident(Clash { first: 4, second: 4 })
-
-  _ = trusted_warp(landmarks + [whole_pair(corner + 0.01)])
-}
-
-// The slab's corners, and a fifth pair at its center whose sides are `across` apart.
-fn slab_around(across: Point, unit: F64) -> List<Landmark> {
-  var skull = distorted(slab(200.0, has_center: false), point => point * unit)
-  skull.pairs.push(Match { left: across / -2.0, right: across / 2.0 })
-  marked(skull)
-}
-
-// Each unit is given with the gap that goes with it. Eight of the ten points are at the slab's
-// corners, so their radius is the square root of 0.8 * (200^2 + 500^2 + 100^2), which is 489.898.
-const gaps: List<(F64, F64)> = [(1.0, 489.898e-6), (1e9, 489.898e3), (1e-16, 1e-18)]
-
-test "points coincide within a millionth of the radius, or within 1e-18" {
-  (unit, gap) = each(gaps)
-  expect trusted_warp(slab_around(vec3(0.999 * gap, 0.0, 0.0), unit)) fails :coincident(Clash {
-    first: 4,
-    second: 4,
-  })
-
-  _ = trusted_warp(slab_around(vec3(1.001 * gap, 0.0, 0.0), unit))
-}
-
-test "a right side has to be further right than its left by that same margin" {
-  (unit, gap) = each(gaps)
-  width = each(-1.001, 0.0, 0.999) * gap
-  expect trusted_warp(slab_around(vec3(width, 0.0, 2.0 * gap), unit)) fails :sides_swapped(4)
-  _ = trusted_warp(slab_around(vec3(1.001 * gap, 0.0, 2.0 * gap), unit))
-}
-
-test "landmarks that are too small to compute with are refused" {
-  expect trusted_warp(marked(distorted(slab(200.0), point => point * 1e-160))) fails :coincident(_)
-}
+// ---- Rounding ----
 
 // A steeply sheared skull that's `far` from the origin, with two of its points about `gap` apart.
 fn distant_skull(seed: u32, far: F64, gap: F64) -> Evidence {
@@ -236,6 +252,11 @@ test "points that rounding merges as the shear is undone are refused" {
   for skull in merged { expect trusted_warp(marked(skull)) fails :imprecise }
 }
 
+fn shifted_skull(seed: u32, far: F64) -> Evidence {
+  pose = Pose.new(seed)
+  distorted(bent_fossil(seed), point => pose.turn(point) + vec3(far, far, far))
+}
+
 test "a skull is refused once it's too far from the origin to be made symmetric" (seed: u32) {
   // A ten-thousandth of its radius is about 0.035. Coordinates go in steps of 0.002, and then 0.5.
   _ = trusted_warp(marked(shifted_skull(seed, 1e13)))
@@ -253,18 +274,7 @@ expect trusted_warp(marked(shifted_skull(77039024, 4e15))) fails :coincident(Cla
   second: 17,
 })
 
-fn shifted_skull(seed: u32, far: F64) -> Evidence {
-  pose = Pose.new(seed)
-  distorted(bent_fossil(seed), point => pose.turn(point) + vec3(far, far, far))
-}
-
-test "a refusal counts lost and estimated landmarks in the position that it gives" {
-  unseen = [Landmark.midline(:lost), pair_of(:mirrored(Point.zero()), :observed(Point.zero()))]
-  landmarks = unseen + marked(slab(200.0, has_center: false))
-  backward = pair_of(:observed(vec3(50.0, 0.0, 0.0)), :observed(vec3(-50.0, 0.0, 0.0)))
-  expect trusted_warp(landmarks + [backward]) fails :sides_swapped(6)
-  expect trusted_warp(landmarks + [landmarks[3]]) fails :coincident(Clash { first: 3, second: 6 })
-}
+// ---- The wrong side ----
 
 test "a surviving half may end up across the plane by 1% of the radius, and no more" (seed: u32) {
   pose = Pose.new(seed)
@@ -294,6 +304,16 @@ test "it's where a surviving half ends up that counts, and not where it was foun
   expect plane.offset(tip) > 8.0
   _ = trusted_warp(marked(fossil) + [pair_of(:observed(tip), :lost)])
   expect trusted_warp([pair_of(:lost, :observed(tip))] + marked(fossil)) fails :wrong_side(0)
+}
+
+// ---- Which fault is named ----
+
+test "a refusal counts lost and estimated landmarks in the position that it gives" {
+  unseen = [Landmark.midline(:lost), pair_of(:mirrored(Point.zero()), :observed(Point.zero()))]
+  landmarks = unseen + marked(slab(200.0, has_center: false))
+  backward = pair_of(:observed(vec3(50.0, 0.0, 0.0)), :observed(vec3(-50.0, 0.0, 0.0)))
+  expect trusted_warp(landmarks + [backward]) fails :sides_swapped(6)
+  expect trusted_warp(landmarks + [landmarks[3]]) fails :coincident(Clash { first: 3, second: 6 })
 }
 
 test "a surviving half on the wrong side is the last fault to be found in the landmarks" {

@@ -14,7 +14,7 @@ test "a pair that's the wrong way around is named" {
   expect trusted_warp(marked(skull)) fails :sides_swapped(1)
 }
 
-test "it's named even if it's as wide as the others together, or wider" {
+test "a swapped pair is named even if it's as wide as the others together, or wider" {
   var skull = small_skull()
   skull.pairs[1] = symmetric_match(vec3(each(200.0, 110.0), -300.0, -60.0))
   expect trusted_warp(marked(swapped(skull, [1]))) fails :sides_swapped(1)
