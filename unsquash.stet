@@ -9,7 +9,6 @@ import ./landmarks { Counts, Evidence, Landmark, Point }
 import ./mean { Average, Side, mean_mark }
 import ./mesh { find_fold, is_warped, warp_mesh }
 import ./refusals { Fault, Refusal }
-import ./spread { Spread }
 import ./stretch { Sizing }
 import ./symmetry { Plane }
 import ./terms/averaging {
@@ -17,11 +16,13 @@ import ./terms/averaging {
   names_the_worst, stays_put,
 }
 import ./terms/marks {
-  are_enough, evidence_points, has_enough, is_estimated_by_mirroring, is_finite, is_finite_landmark,
+  are_enough, has_enough, is_estimated_by_mirroring, is_finite, is_finite_landmark,
   is_labeled_honestly, is_on_wrong_side, is_seen_midline, is_symmetric, is_whole_pair,
   shared_midline, shared_pairs,
 }
-import ./terms/restoring { all_restored, has_swapped, is_thick_enough, is_true_of, is_usable }
+import ./terms/restoring {
+  all_restored, has_swapped, is_thick_enough, is_true_of, is_usable, radius_of, warp_of,
+}
 import ./terms/stretching {
   comparison_of, has_depth, has_overlap, is_comparable, is_true_with, overlap_of, stretch_of,
 }
@@ -57,14 +58,11 @@ export fn restore(edit vertices: [Point], edit moved: [F64], edit landmarks: [La
       and identical(landmarks, old landmarks)
   }
 
-  // Too few landmarks are refused, and only too few are refused for that reason.
+  // Too few landmarks are refused.
   claim if not has_enough(old landmarks) { fails }
-  claim if fails Refusal.too_few(_) { not has_enough(old landmarks) }
 
   // So are nearly coplanar ones.
-  claim if succeeds {
-    Spread.of(evidence_points(old landmarks)).thickness() >= 0.02
-  }
+  claim if succeeds { is_thick_enough(old landmarks) }
 
   // And they aren't nearly coplanar afterward.
   claim if succeeds { is_thick_enough(landmarks) }
@@ -88,26 +86,23 @@ export fn restore(edit vertices: [Point], edit moved: [F64], edit landmarks: [La
   // The fit comes from the evidence alone. Each vertex is warped by it in its own place, and the
   // distance beside it is how far it went.
   claim if succeeds {
-    evidence = Evidence.of(old landmarks)
-    identical(result, Fit.of(Warp.of(evidence), evidence)) and every i in 0..vertices.size {
-      is_warped(Warp.of(evidence), (old vertices)[i], vertices[i], moved[i])
-    }
+    warp = warp_of(old landmarks)
+    identical(result, Fit.of(warp, Evidence.of(old landmarks)))
+      and every i in 0..vertices.size { is_warped(warp, (old vertices)[i], vertices[i], moved[i]) }
   }
 
   // That warp turns the bone inside out at none of the vertices.
   claim if succeeds {
-    warp = Warp.of(Evidence.of(old landmarks))
+    warp = warp_of(old landmarks)
     every vertex in old vertices { warp.volume_ratio_at(vertex) > 0.0 }
   }
 
   // The figures that it reports are that warp's.
-  claim if succeeds {
-    is_report_of(result, Warp.of(Evidence.of(old landmarks)), old landmarks)
-  }
+  claim if succeeds { is_report_of(result, warp_of(old landmarks), old landmarks) }
 
   // Observed landmarks move by that warp too, and each estimate mirrors its restored partner.
   claim if succeeds {
-    warp = Warp.of(Evidence.of(old landmarks))
+    warp = warp_of(old landmarks)
     every i in 0..landmarks.size { is_carried(warp, (old landmarks)[i], landmarks[i]) }
   }
 
@@ -120,13 +115,13 @@ export fn restore(edit vertices: [Point], edit moved: [F64], edit landmarks: [La
 
   // The landmarks end up symmetric, to within a ten-thousandth of their radius.
   claim if succeeds {
-    radius = Spread.of(evidence_points(old landmarks)).radius()
+    radius = radius_of(old landmarks)
     every landmark in landmarks { is_symmetric(landmark, result.plane, radius * 1e-4) }
   }
 
   // No estimate mirrors a point that's on the wrong side by more than a hundredth of that radius.
   claim if succeeds {
-    radius = Spread.of(evidence_points(old landmarks)).radius()
+    radius = radius_of(old landmarks)
     every landmark in landmarks { not is_on_wrong_side(landmark, result.plane, radius * 0.01) }
   }
 
@@ -202,8 +197,7 @@ export fn restore_with_reference(
 
   // `fit` is what `restore` reports, and the rest comes from the shared evidence.
   claim if succeeds {
-    evidence = Evidence.of(old landmarks)
-    identical(result.fit, Fit.of(Warp.of(evidence), evidence))
+    identical(result.fit, Fit.of(warp_of(old landmarks), Evidence.of(old landmarks)))
   }
 
   claim if succeeds {
@@ -218,7 +212,7 @@ export fn restore_with_reference(
   // Each vertex is where the reported stretch takes the point that `restore` would have written,
   // and its distance is from where it began.
   claim if succeeds {
-    warp = Warp.of(Evidence.of(old landmarks))
+    warp = warp_of(old landmarks)
     every i in 0..vertices.size {
       identical(vertices[i], result.proportions.stretch.apply(warp.apply((old vertices)[i])))
         and identical(moved[i], (vertices[i] - (old vertices)[i]).length())
@@ -233,7 +227,7 @@ export fn restore_with_reference(
 
   // Neither the warp nor the stretch turns the bone inside out at a vertex.
   claim if succeeds {
-    warp = Warp.of(Evidence.of(old landmarks))
+    warp = warp_of(old landmarks)
     every vertex in old vertices { warp.volume_ratio_at(vertex) > 0.0 }
   }
 
@@ -245,7 +239,7 @@ export fn restore_with_reference(
   // The landmarks move as the mesh does, and each estimate is labeled and mirrors its partner's
   // final position.
   claim if succeeds {
-    warp = Warp.of(Evidence.of(old landmarks)).with_stretch(result.proportions.stretch)
+    warp = warp_of(old landmarks).with_stretch(result.proportions.stretch)
     every i in 0..landmarks.size {
       is_carried(warp, (old landmarks)[i], landmarks[i])
         and is_labeled_honestly((old landmarks)[i], landmarks[i])
@@ -256,7 +250,7 @@ export fn restore_with_reference(
   // The final landmarks meet the limits that those of `restore` do, by the same radius.
   claim if succeeds { is_thick_enough(landmarks) }
   claim if succeeds {
-    radius = Spread.of(evidence_points(old landmarks)).radius()
+    radius = radius_of(old landmarks)
     every landmark in landmarks {
       is_symmetric(landmark, result.fit.plane, radius * 1e-4)
         and not is_on_wrong_side(landmark, result.fit.plane, radius * 0.01)

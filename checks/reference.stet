@@ -1,13 +1,13 @@
 // Decides whether a reference can lend a fossil its proportions, and says whose fault it is if not.
 
-import ../landmarks { Counts, Evidence, Landmark }
+import ../landmarks { Counts, Landmark }
 import ../overlap { Overlap }
 import ../proportions { Comparison }
 import ../refusals { Difference, Fault, Refusal }
 import ../spread { Spread }
 import ../stretch { Sizing, Stretch }
 import ../terms/marks { are_enough, shared_midline, shared_pairs }
-import ../terms/restoring { has_plane }
+import ../terms/restoring { has_plane, warp_of }
 import ../terms/stretching {
   comparison_of, has_depth, is_comparable, is_true_of_comparison, is_true_of_lists,
   is_true_of_overlap, is_true_with, keeps_limits, overlap_of, stretch_of,
@@ -38,7 +38,7 @@ pub fn trusted_proportions(
   reference: [Landmark],
   sizing: Sizing,
 ) -> Proportions fails Fault {
-  proved require has_plane(landmarks) and identical(warp, Warp.of(Evidence.of(landmarks)))
+  proved require has_plane(landmarks) and identical(warp, warp_of(landmarks))
 
   claim if fails Fault(fault) { is_true_with(fault, landmarks, reference, sizing) }
   claim if succeeds {

@@ -10,7 +10,7 @@ import ../terms/marks { evidence_points, has_enough, is_on_wrong_side, is_symmet
 import ../terms/restoring {
   all_restored, coincide, ends_across, gap_of, has_plane, has_swapped, is_measurable, is_sound,
   is_thick_enough, is_true_of_landmarks, is_true_of_mesh, is_true_once_restored, is_usable,
-  is_usable_landmark, radius_of,
+  is_usable_landmark, radius_of, warp_of,
 }
 import ../terms/stretching { is_true_of_stretched, keeps_limits }
 import ../warp { Warp }
@@ -57,11 +57,11 @@ pub fn trusted_warp(landmarks: [Landmark]) -> Warp fails Refusal {
   }
 
   claim if succeeds {
-    identical(result, Warp.of(Evidence.of(landmarks))) and result.is_bounded()
+    identical(result, warp_of(landmarks)) and result.is_bounded()
   }
 
   claim if succeeds {
-    radius = Spread.of(evidence_points(landmarks)).radius()
+    radius = radius_of(landmarks)
     every landmark in landmarks {
       is_symmetric(restored_landmark(landmark, result), result.shear.plane, radius * 1e-4)
     }

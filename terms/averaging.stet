@@ -4,6 +4,7 @@
 import ../landmarks { Landmark, Mark, Point }
 import ../mean { Average, Side, distance }
 import ../refusals { Entry, Refusal }
+import ./marks { is_same_kind }
 import ./restoring { is_usable_landmark }
 
 pub spec fn can_be_averaged(markings: [List<Landmark>]) -> Bool {
@@ -23,10 +24,6 @@ pub spec fn is_sound_at(marking: [Landmark], first: [Landmark], at: Int) -> Bool
   0 <= at < min(marking.size, first.size)
     and is_same_kind(marking[at], first[at])
     and is_usable_landmark(marking[at])
-}
-
-spec fn is_same_kind(one: Landmark, other: Landmark) -> Bool {
-  (one, other) is (:pair(_), :pair(_)) | (:midline(_), :midline(_))
 }
 
 // Each side is observed in some marking, but no marking has both.

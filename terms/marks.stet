@@ -14,6 +14,10 @@ pub spec fn is_evidence(landmark: Landmark) -> Bool {
   is_whole_pair(landmark) or is_seen_midline(landmark)
 }
 
+pub spec fn is_same_kind(one: Landmark, other: Landmark) -> Bool {
+  (one, other) is (:pair(_), :pair(_)) | (:midline(_), :midline(_))
+}
+
 // A landmark's points, if it counts as evidence.
 pub spec fn points_of(landmark: Landmark) -> [Point] {
   match landmark {

@@ -23,7 +23,7 @@ pub spec fn is_true_of(
   landmarks: [Landmark],
 ) -> Bool {
   if refusal is :fold(at) {
-    has_plane(landmarks) and is_first_fold(Warp.of(Evidence.of(landmarks)), vertices, at)
+    has_plane(landmarks) and is_first_fold(warp_of(landmarks), vertices, at)
   } else {
     is_true_of_mesh(refusal, vertices, moved) or is_true_of_landmarks(refusal, landmarks)
   }
@@ -53,23 +53,18 @@ pub spec fn is_true_of_landmarks(refusal: Refusal, landmarks: [Landmark]) -> Boo
     :coincident(clash) =>
       is_measurable(landmarks) and coincide(landmarks, clash.first, clash.second, gap_of(landmarks))
     :nearly_coplanar(thickness) => is_measurable(landmarks)
-      and identical(thickness, Spread.of(evidence_points(landmarks)).thickness())
+      and identical(thickness, thickness_of(landmarks))
       and not (thickness >= 0.02)
     :sides_swapped(at) => has_swapped(landmarks) and is_to_blame(landmarks, at, gap_of(landmarks))
     :either_swapped(clash) => has_swapped(landmarks)
       and Plane.of_aligned(Evidence.of(landmarks)) is some(plane)
       and is_tie_between(landmarks, clash.first, clash.second, plane, gap_of(landmarks))
     :would_flatten(ratio) => has_plane(landmarks)
-      and identical(ratio, Warp.of(Evidence.of(landmarks)).spline.volume_ratio())
+      and identical(ratio, warp_of(landmarks).spline.volume_ratio())
       and not (ratio >= 0.5)
-    :imprecise => has_plane(landmarks) and not is_sound(Warp.of(Evidence.of(landmarks)), landmarks)
+    :imprecise => has_plane(landmarks) and not is_sound(warp_of(landmarks), landmarks)
     :flat_once_restored(_) | :wrong_side(_) => has_plane(landmarks)
-      and is_true_once_restored(
-        refusal,
-        Warp.of(Evidence.of(landmarks)),
-        landmarks,
-        radius_of(landmarks) * 0.01,
-      )
+      and is_true_once_restored(refusal, warp_of(landmarks), landmarks, radius_of(landmarks) * 0.01)
   }
 }
 
@@ -114,6 +109,12 @@ pub spec fn radius_of(landmarks: [Landmark]) -> F64 {
   require is_measurable(landmarks)
 
   Spread.of(evidence_points(landmarks)).radius()
+}
+
+spec fn thickness_of(landmarks: [Landmark]) -> F64 {
+  require is_measurable(landmarks)
+
+  Spread.of(evidence_points(landmarks)).thickness()
 }
 
 pub spec fn gap_of(landmarks: [Landmark]) -> F64 {
@@ -211,6 +212,13 @@ pub spec fn has_plane(landmarks: [Landmark]) -> Bool {
   is_measurable(landmarks) and Plane.of(Evidence.of(landmarks)) is not none
 }
 
+// The warp that makes these landmarks symmetric. It comes from their evidence alone.
+pub spec fn warp_of(landmarks: [Landmark]) -> Warp {
+  require has_plane(landmarks)
+
+  Warp.of(Evidence.of(landmarks))
+}
+
 pub spec fn is_sound(warp: Warp, landmarks: [Landmark]) -> Bool {
   require is_measurable(landmarks)
 
@@ -220,7 +228,7 @@ pub spec fn is_sound(warp: Warp, landmarks: [Landmark]) -> Bool {
 }
 
 pub spec fn is_thick_enough(landmarks: [Landmark]) -> Bool {
-  is_measurable(landmarks) and Spread.of(evidence_points(landmarks)).thickness() >= 0.02
+  is_measurable(landmarks) and thickness_of(landmarks) >= 0.02
 }
 
 pub spec fn all_restored(warp: Warp, landmarks: [Landmark]) -> [Landmark] {
@@ -229,7 +237,7 @@ pub spec fn all_restored(warp: Warp, landmarks: [Landmark]) -> [Landmark] {
 
 spec fn is_thickness_after(warp: Warp, landmarks: [Landmark], thickness: F64) -> Bool {
   restored = all_restored(warp, landmarks)
-  is_measurable(restored) and identical(thickness, Spread.of(evidence_points(restored)).thickness())
+  is_measurable(restored) and identical(thickness, thickness_of(restored))
 }
 
 spec fn is_first_across(warp: Warp, landmarks: [Landmark], at: Int, margin: F64) -> Bool {

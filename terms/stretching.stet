@@ -2,17 +2,17 @@
 // restoring.stet, the limits are written out, and the measurements that they're compared with are
 // the code's.
 
-import ../landmarks { Evidence, Landmark }
+import ../landmarks { Landmark }
 import ../overlap { Overlap }
 import ../proportions { Comparison }
 import ../refusals { Fault, Refusal }
 import ../spread { Spread }
 import ../stretch { Sizing, Stretch }
 import ../warp { Warp }
-import ./marks { are_enough }
+import ./marks { are_enough, is_same_kind }
 import ./restoring {
   all_restored, ends_across, has_plane, is_measurable, is_sound, is_thick_enough,
-  is_true_of_landmarks, is_true_once_restored, radius_of,
+  is_true_of_landmarks, is_true_once_restored, radius_of, warp_of,
 }
 
 // Whether a fault that isn't the fossil's own is true, down to its subject, positions and figures.
@@ -33,7 +33,7 @@ pub spec fn is_true_with(
     :stretched => is_comparable(landmarks, reference)
       and is_true_of_stretched(
         fault.reason,
-        Warp.of(Evidence.of(landmarks)).with_stretch(stretch_of(landmarks, reference, sizing)),
+        warp_of(landmarks).with_stretch(stretch_of(landmarks, reference, sizing)),
         landmarks,
       )
   }
@@ -47,8 +47,7 @@ pub spec fn has_overlap(landmarks: [Landmark], reference: [Landmark]) -> Bool {
 pub spec fn overlap_of(landmarks: [Landmark], reference: [Landmark]) -> Overlap {
   require has_overlap(landmarks, reference)
 
-  Overlap.of(landmarks, reference)
-    .restored(Warp.of(Evidence.of(landmarks)), Warp.of(Evidence.of(reference)))
+  Overlap.of(landmarks, reference).restored(warp_of(landmarks), warp_of(reference))
 }
 
 pub spec fn is_comparable(landmarks: [Landmark], reference: [Landmark]) -> Bool {
@@ -58,7 +57,7 @@ pub spec fn is_comparable(landmarks: [Landmark], reference: [Landmark]) -> Bool 
 pub spec fn comparison_of(landmarks: [Landmark], reference: [Landmark]) -> Comparison {
   require is_comparable(landmarks, reference)
 
-  Comparison.of(overlap_of(landmarks, reference), Warp.of(Evidence.of(landmarks)).shear.plane)
+  Comparison.of(overlap_of(landmarks, reference), warp_of(landmarks).shear.plane)
 }
 
 pub spec fn stretch_of(landmarks: [Landmark], reference: [Landmark], sizing: Sizing) -> Stretch {
@@ -88,18 +87,17 @@ spec fn is_first_mismatch(landmarks: [Landmark], reference: [Landmark], at: Int)
 
 // Both lists have a pair at this position, or both have a midline point.
 spec fn match_at(landmarks: [Landmark], reference: [Landmark], at: Int) -> Bool {
-  0 <= at < min(landmarks.size, reference.size)
-    and (landmarks[at], reference[at]) is (:pair(_), :pair(_)) | (:midline(_), :midline(_))
+  0 <= at < min(landmarks.size, reference.size) and is_same_kind(landmarks[at], reference[at])
 }
 
 pub spec fn is_true_of_overlap(fault: Fault, overlap: Overlap) -> Bool {
   match fault.reason {
     :too_few(counts) => counts == overlap.counts and not are_enough(counts.pairs, counts.midline)
     :nearly_coplanar(thickness) if fault.is_low_in_reference => overlap.twins.size > 0
-      and identical(thickness, Spread.of(overlap.twins.map(twin => twin.reference)).thickness())
+      and identical(thickness, thickness_in_reference(overlap))
       and not (thickness >= 0.1)
     :nearly_coplanar(thickness) => overlap.twins.size > 0
-      and identical(thickness, Spread.of(overlap.twins.map(twin => twin.fossil)).thickness())
+      and identical(thickness, thickness_in_fossil(overlap))
       and not (thickness >= 0.02)
     else => false
   }
@@ -108,8 +106,20 @@ pub spec fn is_true_of_overlap(fault: Fault, overlap: Overlap) -> Bool {
 // The shared landmarks are tall enough to fix a stretch.
 pub spec fn has_depth(overlap: Overlap) -> Bool {
   overlap.twins.size > 0
-    and Spread.of(overlap.twins.map(twin => twin.fossil)).thickness() >= 0.02
-    and Spread.of(overlap.twins.map(twin => twin.reference)).thickness() >= 0.1
+    and thickness_in_fossil(overlap) >= 0.02
+    and thickness_in_reference(overlap) >= 0.1
+}
+
+spec fn thickness_in_fossil(overlap: Overlap) -> F64 {
+  require overlap.twins.size > 0
+
+  Spread.of(overlap.twins.map(twin => twin.fossil)).thickness()
+}
+
+spec fn thickness_in_reference(overlap: Overlap) -> F64 {
+  require overlap.twins.size > 0
+
+  Spread.of(overlap.twins.map(twin => twin.reference)).thickness()
 }
 
 pub spec fn is_true_of_comparison(reason: Refusal, comparison: Comparison) -> Bool {
