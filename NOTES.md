@@ -1,6 +1,8 @@
 # Notes
 
 ## Rules that must always hold
+The claims in unsquash.stet cite these by number.
+
 1. If the library refuses, my mesh, my distances and my landmarks are exactly as I passed them.
 2. Too few landmarks are refused, and so are ones that are nearly coplanar, either as I gave them or once they're restored. The same goes for a reference, and for the landmarks that it shares with the fossil.
 3. A landmark that was estimated by mirroring is always labeled so, even after I pass it back in.

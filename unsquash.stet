@@ -1,5 +1,6 @@
 // Restores the symmetry of a distorted skull from its landmarks, and its proportions from a
-// reference's. Several markings of a skull can be averaged first.
+// reference's. Several markings of a skull can be averaged first. A claim that's about one of
+// the rules in NOTES.md gives its number.
 
 import ./checks/markings { check_markings }
 import ./checks/reference { Proportions, trusted_proportions }
@@ -51,20 +52,17 @@ export fn restore(edit vertices: [Point], edit moved: [F64], edit landmarks: [La
   claim never panics
   claim terminates
 
-  // A refusal changes nothing.
+  // Rule 1: a refusal changes nothing.
   claim if fails {
     identical(vertices, old vertices)
       and identical(moved, old moved)
       and identical(landmarks, old landmarks)
   }
 
-  // Too few landmarks are refused.
+  // Rule 2: too few landmarks are refused, and so are ones that are nearly coplanar, either before
+  // or after restoration.
   claim if not has_enough(old landmarks) { fails }
-
-  // So are nearly coplanar ones.
   claim if succeeds { is_thick_enough(old landmarks) }
-
-  // And they aren't nearly coplanar afterward.
   claim if succeeds { is_thick_enough(landmarks) }
 
   // A swapped pair is refused, however the vote on which to name comes out.
@@ -78,20 +76,20 @@ export fn restore(edit vertices: [Point], edit moved: [F64], edit landmarks: [La
     }
   }
 
-  // Every estimate is labeled as one.
+  // Rule 3: every estimate is labeled as one.
   claim if succeeds {
     every i in 0..landmarks.size { is_labeled_honestly((old landmarks)[i], landmarks[i]) }
   }
 
-  // The fit comes from the evidence alone. Each vertex is warped by it in its own place, and the
-  // distance beside it is how far it went.
+  // Rules 4 and 5: the fit comes from the evidence alone. Each vertex is warped by it in its own
+  // place, and the distance beside it is how far it went.
   claim if succeeds {
     warp = warp_of(old landmarks)
     identical(result, Fit.of(warp, Evidence.of(old landmarks)))
       and every i in 0..vertices.size { is_warped(warp, (old vertices)[i], vertices[i], moved[i]) }
   }
 
-  // That warp turns the bone inside out at none of the vertices.
+  // Rule 8: that warp turns the bone inside out at none of the vertices.
   claim if succeeds {
     warp = warp_of(old landmarks)
     every vertex in old vertices { warp.volume_ratio_at(vertex) > 0.0 }
@@ -100,7 +98,8 @@ export fn restore(edit vertices: [Point], edit moved: [F64], edit landmarks: [La
   // The figures that it reports are that warp's.
   claim if succeeds { is_report_of(result, warp_of(old landmarks), old landmarks) }
 
-  // Observed landmarks move by that warp too, and each estimate mirrors its restored partner.
+  // Rule 9: observed landmarks move by that warp too, and each estimate mirrors its restored
+  // partner.
   claim if succeeds {
     warp = warp_of(old landmarks)
     every i in 0..landmarks.size { is_carried(warp, (old landmarks)[i], landmarks[i]) }
@@ -113,19 +112,19 @@ export fn restore(edit vertices: [Point], edit moved: [F64], edit landmarks: [La
   // The claims that mirror in the reported plane only mean that if its normal has length 1.
   claim if succeeds { (result.plane.normal.length_squared() - 1.0).abs() <= 1e-12 }
 
-  // The landmarks end up symmetric, to within a ten-thousandth of their radius.
+  // Rule 6: the landmarks end up symmetric, to within a ten-thousandth of their radius.
   claim if succeeds {
     radius = radius_of(old landmarks)
     every landmark in landmarks { is_symmetric(landmark, result.plane, radius * 1e-4) }
   }
 
-  // No estimate mirrors a point that's on the wrong side by more than a hundredth of that radius.
+  // Rule 9: no estimate mirrors a point that's on the wrong side by over 1% of that radius.
   claim if succeeds {
     radius = radius_of(old landmarks)
     every landmark in landmarks { not is_on_wrong_side(landmark, result.plane, radius * 0.01) }
   }
 
-  // No position that it writes is a NaN or an infinity.
+  // Rule 7: no position that it writes is a NaN or an infinity.
   claim if succeeds {
     every vertex in vertices { is_finite(vertex) }
   }
@@ -156,7 +155,7 @@ export fn restore_with_reference(
   claim never panics
   claim terminates
 
-  // A refusal changes nothing.
+  // Rule 1: a refusal changes nothing.
   claim if fails {
     identical(vertices, old vertices)
       and identical(moved, old moved)
@@ -183,19 +182,19 @@ export fn restore_with_reference(
     every fault: Fault { not is_true_with(fault, old landmarks, reference, sizing) }
   }
 
-  // No stretch rests on too few landmarks, in either skull or between them.
+  // Rule 2: no stretch rests on too few landmarks, in either skull or between them.
   claim if succeeds {
     has_enough(old landmarks)
       and has_enough(reference)
       and are_enough(result.proportions.shared.pairs, result.proportions.shared.midline)
   }
 
-  // Nor on ones that are too low.
+  // Rule 2: nor does one rest on shared landmarks that are too low.
   claim if succeeds {
     has_overlap(old landmarks, reference) and has_depth(overlap_of(old landmarks, reference))
   }
 
-  // `fit` is what `restore` reports, and the rest comes from the shared evidence.
+  // Rule 4: `fit` is what `restore` reports, and the rest comes from the shared evidence.
   claim if succeeds {
     identical(result.fit, Fit.of(warp_of(old landmarks), Evidence.of(old landmarks)))
   }
@@ -209,8 +208,8 @@ export fn restore_with_reference(
       and shared.midline == shared_midline(old landmarks, reference, reference.size)
   }
 
-  // Each vertex is where the reported stretch takes the point that `restore` would have written,
-  // and its distance is from where it began.
+  // Rules 5 and 10: each vertex is where the reported stretch takes the point that `restore` would
+  // have written, and its distance is from where it began.
   claim if succeeds {
     warp = warp_of(old landmarks)
     every i in 0..vertices.size {
@@ -219,13 +218,13 @@ export fn restore_with_reference(
     }
   }
 
-  // That stretch is about the plane's point, and one of its directions is the plane's normal.
+  // Rule 10: that stretch is about the plane's point, and its first direction is the normal.
   claim if succeeds {
     result.proportions.stretch.is_about(result.fit.plane)
       and (result.fit.plane.normal.length_squared() - 1.0).abs() <= 1e-12
   }
 
-  // Neither the warp nor the stretch turns the bone inside out at a vertex.
+  // Rule 8: neither the warp nor the stretch turns the bone inside out at a vertex.
   claim if succeeds {
     warp = warp_of(old landmarks)
     every vertex in old vertices { warp.volume_ratio_at(vertex) > 0.0 }
@@ -236,8 +235,8 @@ export fn restore_with_reference(
     stretch.across.factor > 0.0 and stretch.greater.factor > 0.0 and stretch.lesser.factor > 0.0
   }
 
-  // The landmarks move as the mesh does, and each estimate is labeled and mirrors its partner's
-  // final position.
+  // Rules 3 and 9: the landmarks move as the mesh does, and each estimate is labeled and mirrors
+  // its partner's final position.
   claim if succeeds {
     warp = warp_of(old landmarks).with_stretch(result.proportions.stretch)
     every i in 0..landmarks.size {
@@ -247,7 +246,7 @@ export fn restore_with_reference(
     }
   }
 
-  // The final landmarks meet the limits that those of `restore` do, by the same radius.
+  // Rules 2, 6 and 9: the final landmarks meet the limits of `restore`, by the same radius.
   claim if succeeds { is_thick_enough(landmarks) }
   claim if succeeds {
     radius = radius_of(old landmarks)
@@ -257,7 +256,7 @@ export fn restore_with_reference(
     }
   }
 
-  // No position that it writes is a NaN or an infinity.
+  // Rule 7: no position that it writes is a NaN or an infinity.
   claim if succeeds {
     every vertex in vertices { is_finite(vertex) }
   }
@@ -326,7 +325,7 @@ export fn average(markings: [List<Landmark>]) -> Average fails Fault {
   // The mean has its pairs where the markings do, and no coordinate that restoring would refuse.
   claim if succeeds { is_like(result.landmarks, markings[0]) }
 
-  // A pair is whole in the mean only if some marking observed both its sides.
+  // Rule 13: a pair is whole in the mean only if some marking observed both its sides.
   claim if succeeds {
     every at in 0..result.landmarks.size {
       if is_whole_pair(result.landmarks[at]) {
@@ -335,8 +334,8 @@ export fn average(markings: [List<Landmark>]) -> Average fails Fault {
     }
   }
 
-  // Each point comes from the places where it was observed, and from nothing else. It never strays
-  // outside them, and if they're all the same, it's exactly there.
+  // Rules 4 and 12: each point comes from the places where it was observed, and from nothing else.
+  // It never strays outside them, and if they're all the same, it's exactly there.
   claim if succeeds {
     every at in 0..result.landmarks.size {
       every side: Side {
@@ -346,7 +345,7 @@ export fn average(markings: [List<Landmark>]) -> Average fails Fault {
     }
   }
 
-  // The scatter is the greatest distance from one of those places to its mean.
+  // Rule 4: the scatter is the greatest distance from one of those places to its mean.
   claim if succeeds {
     has_true_scatter(result, markings) and names_the_worst(result, markings)
   }
