@@ -118,7 +118,8 @@ refuses '^restore_obj: landmark 5 ' skull.obj landmarks.txt out --also mislabele
 new_site
 echo 'pair tympanic observed -90 -350 -90 lost' > left.txt
 echo 'pair tympanic lost observed 120 -280 -50' > right.txt
-refuses '^restore_obj: landmark 15 .* on both sides in none' skull.obj landmarks.txt out --also left.txt --also right.txt
+refuses '^restore_obj: landmark 15 .* on both sides in none' skull.obj landmarks.txt out \
+  --also left.txt --also right.txt
 test ! -s "$work/report"
 
 # The scatter is printed even if the restoration is then refused.

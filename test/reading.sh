@@ -32,7 +32,8 @@ done
 
 # Indented comments and blank lines are passed over, and an estimate with no partner becomes lost.
 new_site
-{ printf '  # checked\n\n' && sed 's/^midline rhinion lost/midline rhinion mirrored 1 2 3/' landmarks.txt; } > padded.txt
+printf '  # checked\n\n' > padded.txt
+sed 's/^midline rhinion lost/midline rhinion mirrored 1 2 3/' landmarks.txt >> padded.txt
 run skull.obj padded.txt out
 has_results_of plain
 grep -qx 'midline rhinion lost' out.landmarks.txt
